@@ -1,0 +1,34 @@
+fn at(x: F64, y: F64) -> Point { Point { x, y } }
+
+// The river runs along y = 100, apart from one loop that reaches up to y = 20. The loop overhangs
+// its neck, which is between x = 90 and x = 110.
+fn horseshoe() -> List<Point> {
+  [at(0, 100), at(90, 100), at(60, 60), at(100, 20), at(140, 60), at(110, 100), at(200, 100)]
+}
+
+test "land in a loop belongs to the bank that its neck joins" {
+  expect country_at(horseshoe(), at(95, 60)) == :rosmark
+  expect country_at(horseshoe(), at(30, 60)) == :ambria
+  expect country_at(horseshoe(), at(30, 140)) == :rosmark
+}
+
+test "land under an overhang is outside the loop" {
+  expect country_at(horseshoe(), at(70, 90)) == :ambria
+  expect country_at(horseshoe(), at(80, 70)) == :rosmark
+  expect country_at(horseshoe(), at(130, 90)) == :ambria
+  expect country_at(horseshoe(), at(120, 70)) == :rosmark
+}
+
+test "a place in line with a joint or with the tip of a bend is counted properly" {
+  expect country_at(horseshoe(), at(100, 60)) == :rosmark
+  expect country_at(horseshoe(), at(60, 80)) == :ambria
+  expect country_at(horseshoe(), at(140, 80)) == :ambria
+  expect country_at(horseshoe(), at(90, 150)) == :rosmark
+}
+
+test "a loop encloses what's between its shore and its neck" {
+  channel = horseshoe()
+  expect encloses(channel[1..6], at(100, 99))
+  expect not encloses(channel[1..6], at(100, 101))
+  expect not encloses(channel[1..6], at(70, 90))
+}
