@@ -11,16 +11,17 @@ pub const height = 680.0
 pub const dam_place = Point { x: 70.0, y: height / 2.0 }
 
 // The channel is a line of points that are about this far apart.
-pub const spacing = 10.0
+pub const spacing = 9.0
 
 // How far the current runs while it forgets a bend. This sets the size of the loops.
-const memory = 42.0
+const memory = 31.0
 const upstream_weight = 2.5
 const tightest_radius = 22.0
 
-// The ground is harder this close to the hills, the dam and the map's far edge.
+// The ground gets harder toward the hills on either side, and toward the two ends of the valley.
 const hard_margin = 60.0
 const hills_width = 36.0
+const foothills_width = 150.0
 
 // The step that each point of the channel takes for one unit of the current's power.
 pub fn drifts(channel: [Point]) -> List<Point> {
@@ -49,7 +50,7 @@ fn curvature(before: Point, here: Point, after: Point) -> F64 {
 fn softness(place: Point, step: Point) -> F64 {
   to_hills = (if step.y < 0.0 { place.y } else { height - place.y }) - hills_width
   to_ends = min(place.x - dam_place.x - 2.0 * spacing, width + hard_margin - place.x)
-  (min(to_hills, to_ends) / hard_margin).clamp(0.0, 1.0)
+  min(to_hills / foothills_width, to_ends / hard_margin).clamp(0.0, 1.0)
 }
 
 // Adds points where the channel has stretched, and drops them where it has bunched up.

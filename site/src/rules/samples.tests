@@ -1,0 +1,26 @@
+// Rivers that are simple enough to work out by hand, for the other tests to share.
+import ./meander { respaced }
+import ./point { Point }
+
+pub fn at(x: F64, y: F64) -> Point { Point { x, y } }
+
+// A channel that runs straight from each corner to the next.
+pub fn through(corners: [Point]) -> List<Point> {
+  var channel: List<Point> = corners
+  for _ in 0..8 { channel = respaced(channel) }
+  channel
+}
+
+// The corners of a loop that reaches into Ambria from a river at y = 340. Its neck is centered on
+// `x`, and (x, 230) is well inside it.
+pub fn loop_at(x: F64, gap: F64) -> List<Point> {
+  half = gap / 2.0
+  [
+    at(x - 110.0, 340), at(x - half, 310), at(x - 75.0, 230), at(x, 160), at(x + 75.0, 230),
+    at(x + half, 310), at(x + 110.0, 340),
+  ]
+}
+
+pub fn channel_with(loops: [Point]) -> List<Point> {
+  through([at(-20, 340)] + loops + [at(1260, 340)])
+}
