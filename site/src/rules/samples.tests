@@ -1,6 +1,8 @@
 // Rivers that are simple enough to work out by hand, for the other tests to share.
 import ./meander { respaced }
 import ./point { Point }
+import ./river { River }
+import ./valley { Valley, Village }
 
 pub fn at(x: F64, y: F64) -> Point { Point { x, y } }
 
@@ -23,4 +25,16 @@ pub fn loop_at(x: F64, gap: F64) -> List<Point> {
 
 pub fn channel_with(loops: [Point]) -> List<Point> {
   through([at(-20, 340)] + loops + [at(1260, 340)])
+}
+
+// Upton is stranded behind a neck that costs 4, and Downton is at home behind one that costs 8.
+pub fn two_loops() -> Valley {
+  Valley {
+    river: River { channel: channel_with(loop_at(300, 31) + loop_at(800, 47)) },
+    villages: [
+      Village { name: "Upton", place: at(300, 230), wish: :ambria },
+      Village { name: "Downton", place: at(800, 230), wish: :rosmark },
+    ],
+    water: 12,
+  }
 }

@@ -1,0 +1,66 @@
+// The water that's on its way down the river. Each unit from the dam travels as one surge.
+import ./dam { Units }
+import ./neck { Neck }
+
+// A held gate lets a unit through this often.
+pub const ticks_per_unit = 4
+
+// A surge passes this many points of the channel in a tick. The surges of one flood touch.
+pub const surge_speed = 8
+pub const surge_length = surge_speed * ticks_per_unit
+
+// How hard the current wears at the banks in a tick. Every unit adds the same, whenever it's spent.
+const calm_power = 0.25
+const surge_power = 6.5
+
+// A flood rises as it goes on: its first unit has a height of 1, its second a height of 2, and so
+// on. `front` is the first point of the channel that the surge hasn't reached.
+pub data Surge { height: Units, front: Int = 0 }
+
+pub fn Surge.covers(self, point: Int) -> Bool { @front - surge_length <= point < @front }
+
+// How high the water stands at a point of the channel.
+pub fn height_at(surges: [Surge], point: Int) -> Units {
+  claim result == 0 or surges.any(surge => surge.covers(point) and surge.height == result)
+  claim every surge in surges { not surge.covers(point) or surge.height <= result }
+
+  var highest: Units = 0
+  for surge in surges {
+    if surge.covers(point) { highest = max(highest, surge.height) }
+  }
+
+  highest
+}
+
+pub fn powers(surges: [Surge], points: Size) -> List<F64> {
+  claim result.size == points
+
+  List.filled_by(points, i => calm_power + surge_power * F64(surges.count(it => it.covers(i))))
+}
+
+// The first neck that the water is high enough to break.
+pub fn first_breach(surges: [Surge], necks: [Neck]) -> Neck? {
+  claim if result is some(neck) { necks.any(it => identical(it, neck)) }
+  claim if result is some(neck) { neck.price() <= height_at(surges, neck.from) }
+  claim (result is none) == necks.all(neck => neck.price() > height_at(surges, neck.from))
+
+  necks.first_where(neck => neck.price() <= height_at(surges, neck.from))
+}
+
+pub fn roll_on(edit surges: List<Surge>, points: Size) {
+  claim surges.size <= old surges.size
+
+  for edit surge in surges { surge.front += surge_speed }
+  surges.retain(surge => surge.front - surge_length < points)
+}
+
+// A cut renumbers the channel, so this keeps each surge where it was on the map.
+pub fn follow_cut(edit surges: List<Surge>, neck: Neck) {
+  claim surges.size == old surges.size
+
+  for edit surge in surges {
+    if surge.front > neck.from {
+      surge.front = max(surge.front - (neck.to - neck.from - 1), neck.from + 1)
+    }
+  }
+}

@@ -1,0 +1,127 @@
+// Fifty years in one valley. A game moves in whole ticks, and has no chance in it, so the same
+// floods at the same ticks always draw the same maps.
+import ./border { Country }
+import ./dam { Dam }
+import ./flood { Surge, ticks_per_unit }
+import ./neck { Neck }
+import ./point { Point }
+import ./river { River }
+import ./valley { Valley }
+
+pub const years = 50
+pub const ticks_per_year = 40
+pub const last_tick = years * ticks_per_year
+
+// The map that's drawn at the end of a year, with the country of each village.
+pub data Survey { channel: List<Point>, countries: List<Country> }
+
+// Villages and lakes are given by their positions in their lists.
+pub type Change = cut(lake: Size) | moved(village: Size, country: Country)
+pub data Event { tick: Int, change: Change }
+
+pub type Game {
+  pub readonly valley: Valley,
+  pub readonly river: River,
+  pub readonly countries: List<Country>,
+  pub readonly necks: List<Neck>,
+  pub readonly dam: Dam,
+  pub readonly surges: List<Surge> = [],
+  pub readonly tick: Int = 0,
+  pub readonly surveys: List<Survey> = [],
+  pub readonly events: List<Event> = [],
+  last_release: Int = 0,
+}
+  // A village's country is decided by its side of the main channel, now and on every map.
+  claim @countries == @valley.countries(@river.channel)
+  claim every survey in @surveys { survey.countries == @valley.countries(survey.channel) }
+  // There's a map for each year that has ended, and there are never more than fifty.
+  claim 0 <= @tick <= last_tick and @surveys.size == @tick / ticks_per_year
+  // The dam gets one thaw a year, and no other water.
+  claim @dam.received == @valley.water + @valley.melt * min(@surveys.size, years - 1)
+  claim every neck in @necks { neck.to < @river.channel.size }
+
+pub fn Game.new(take valley: Valley) -> Game {
+  Game {
+    river: valley.river,
+    countries: valley.countries(valley.river.channel),
+    necks: neck.find_all(valley.river.channel),
+    dam: Dam(valley.water),
+    valley,
+  }
+}
+
+pub fn Game.is_over(self) -> Bool { @tick == last_tick }
+pub fn Game.count_home(self) -> Size { @valley.count_home(@countries) }
+
+// The first unit goes at once, so that even the briefest press is a flood.
+pub fn Game.open_gate(edit self) {
+  spec can_flood = not (old self).is_over() and not old @dam.is_open and old @dam.stored > 0
+  claim if can_flood {
+    @dam.stored == old @dam.stored - 1 and @dam.allowance == old @dam.stored
+  }
+
+  claim if can_flood { @surges == old @surges + [Surge { height: 1 }] }
+  claim if not can_flood { identical(self, old self) }
+
+  if not @is_over() and @dam.open() { @pour() }
+}
+
+pub fn Game.shut_gate(edit self) {
+  claim not @dam.is_open and @dam.stored == old @dam.stored
+
+  @dam.shut()
+}
+
+pub fn Game.advance(edit self) {
+  claim if (old self).is_over() { identical(self, old self) } else { @tick == old @tick + 1 }
+
+  // Water only leaves through an open gate, a unit at a time, and every new surge is paid for.
+  claim @dam.released - old @dam.released <= if old @dam.is_open { 1 } else { 0 }
+
+  claim @surges.size - old @surges.size <= @dam.released - old @dam.released
+
+  // A map that has been drawn never changes, and a new one shows the river as it is.
+  claim identical(@surveys[..old @surveys.size], (old @surveys)[..])
+  claim every survey in @surveys[old @surveys.size..] { identical(survey.channel, @river.channel) }
+
+  if @is_over() { return }
+  @move_river()
+  @turn_clock()
+  if @dam.is_open and @tick - @last_release >= ticks_per_unit { @pour() }
+}
+
+fn Game.pour(edit self) {
+  if not @dam.release() { return }
+  @surges.push(Surge { height: @dam.spent })
+  @last_release = @tick
+}
+
+fn Game.move_river(edit self) {
+  flood.roll_on(edit @surges, @river.channel.size)
+  @river.erode(flood.powers(@surges, @river.channel.size))
+  @necks = neck.find_all(@river.channel)
+  while flood.first_breach(@surges, @necks) is some(breach) {
+    @events.push(Event { tick: @tick, change: :cut(@river.lakes.size) })
+    @river.cut(breach, @surveys.size)
+    flood.follow_cut(edit @surges, breach)
+    @necks = neck.find_all(@river.channel)
+  }
+
+  countries = @valley.countries(@river.channel)
+  for i, country in countries {
+    if country != @countries[i] {
+      @events.push(Event { tick: @tick, change: :moved(i, country) })
+    }
+  }
+
+  @countries = countries
+}
+
+fn Game.turn_clock(edit self) {
+  require not @is_over()
+
+  @tick += 1
+  if @tick % ticks_per_year != 0 { return }
+  @surveys.push(Survey { channel: @river.channel, countries: @countries })
+  if @tick == last_tick { @dam.shut() } else { @dam.fill(@valley.melt) }
+}

@@ -1,0 +1,63 @@
+import ./samples { two_loops }
+
+fn Game.run(edit self, ticks: Int) {
+  for _ in 0..ticks { @advance() }
+}
+
+// Holds the gate for this many units, and then waits for the water to pass.
+fn Game.flood(edit self, units: Int) {
+  @open_gate()
+  @run((units - 1) * ticks_per_unit)
+  @shut_gate()
+  while not @surges.is_empty() { @advance() }
+}
+
+test "a flood breaks the necks that it can pay for, and no others" {
+  units = each(1, 5, 12)
+  var game = Game(two_loops())
+  expect game.necks.map(neck => neck.price()) == [4, 8]
+  game.flood(units)
+  expect game.dam.released == units
+  expect game.countries == match units {
+    1 => [:rosmark, :rosmark]
+    5 => [:ambria, :rosmark]
+    else => [:ambria, :ambria]
+  }
+}
+
+test "a cut is reported, along with the village that it moves" {
+  var game = Game(two_loops())
+  game.flood(5)
+  expect game.events.map(event => event.change) == [:cut(0), :moved(0, :ambria)]
+  expect game.count_home() == 2
+}
+
+test "small floods don't add up to a large one" {
+  var game = Game(two_loops())
+  for _ in 0..5 {
+    game.open_gate()
+    game.shut_gate()
+    game.advance()
+  }
+
+  game.run(ticks_per_year)
+  expect game.dam.released == 5 and game.river.lakes.is_empty()
+}
+
+test "a gate that's held for ever spends only what the dam held" {
+  var game = Game(two_loops())
+  game.open_gate()
+  game.run(3 * ticks_per_year)
+  expect game.dam.released == 12 and game.dam.stored == 9
+}
+
+test "the game ends with fifty maps, and the gate stays shut" {
+  var game = Game(two_loops())
+  game.run(last_tick - 1)
+  game.open_gate()
+  expect not game.is_over() and game.surveys.size == 49
+  game.run(5)
+  game.open_gate()
+  expect game.is_over() and game.surveys.size == 50
+  expect game.dam.released == 1 and not game.dam.is_open
+}

@@ -1,0 +1,38 @@
+// What a game starts from.
+import ./border { Country }
+import ./dam { Units }
+import ./point { Point }
+import ./river { River }
+
+pub data Village { name: Text, place: Point, wish: Country }
+
+pub data Valley {
+  river: River,
+  villages: List<Village>,
+  // The water in the dam at the start, and what each later spring adds.
+  water: Units = 8,
+  melt: Units = 3,
+}
+
+// The country that each village is in, when the river runs in this channel.
+pub fn Valley.countries(self, channel: [Point]) -> List<Country> {
+  claim result.size == @villages.size
+  claim every i, village in @villages {
+    (result[i] == :rosmark) == border.is_odd(channel, village.place)
+  }
+
+  @villages.map(village => border.country_at(channel, village.place))
+}
+
+// How many villages have their wish, when they're in these countries.
+pub fn Valley.count_home(self, countries: [Country]) -> Size {
+  require countries.size == @villages.size
+  claim result == range_list(0, countries.size).count(i => countries[i] == @villages[i].wish)
+
+  var count: Size = 0
+  for i, village in @villages {
+    if countries[i] == village.wish { count += 1 }
+  }
+
+  count
+}
