@@ -53,10 +53,11 @@ fn softness(place: Point, step: Point) -> F64 {
   min(to_hills / foothills_width, to_ends / hard_margin).clamp(0.0, 1.0)
 }
 
-// Adds points where the channel has stretched, and drops them where it has bunched up.
+// Adds points where the channel has stretched, and drops them where it has bunched up or folded.
 pub fn respaced(channel: [Point]) -> List<Point> {
   var line = List<Point>()
   for i, point in channel {
+    while doubles_back(line, point) { line.truncate(line.size - 1) }
     if line.last() is some(previous) {
       gap = previous.distance_to(point)
       if gap < 0.6 * spacing and i < channel.size - 1 { continue }
@@ -67,6 +68,13 @@ pub fn respaced(channel: [Point]) -> List<Point> {
   }
 
   line
+}
+
+// A hairpin in hard ground can't open out by itself, and its two sides would end up crossing.
+fn doubles_back(line: [Point], next: Point) -> Bool {
+  if line.size < 2 { return false }
+  (before, tip) = (line[line.size - 2], line[line.size - 1])
+  (tip - before).dot(next - tip) < 0.0
 }
 
 // Moves each point by its drift, with the power that the current has there.

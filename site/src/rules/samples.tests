@@ -1,5 +1,5 @@
 // Rivers that are simple enough to work out by hand, for the other tests to share.
-import ./meander { respaced }
+import ./meander { spacing }
 import ./point { Point }
 import ./river { River }
 import ./valley { Valley, Village }
@@ -8,8 +8,12 @@ pub fn at(x: F64, y: F64) -> Point { Point { x, y } }
 
 // A channel that runs straight from each corner to the next.
 pub fn through(corners: [Point]) -> List<Point> {
-  var channel: List<Point> = corners
-  for _ in 0..8 { channel = respaced(channel) }
+  var channel: List<Point> = [corners[0]]
+  for i in 1..corners.size {
+    steps = (corners[i].distance_to(corners[i - 1]) / spacing).ceil().to_int_clamped(1, 1000)
+    for step in 1..=steps { channel.push(corners[i - 1].toward(corners[i], F64(step) / F64(steps))) }
+  }
+
   channel
 }
 
@@ -17,10 +21,8 @@ pub fn through(corners: [Point]) -> List<Point> {
 // `x`, and (x, 230) is well inside it.
 pub fn loop_at(x: F64, gap: F64) -> List<Point> {
   half = gap / 2.0
-  [
-    at(x - 110.0, 340), at(x - half, 310), at(x - 75.0, 230), at(x, 160), at(x + 75.0, 230),
-    at(x + half, 310), at(x + 110.0, 340),
-  ]
+  side = [at(half + 60.0, 340), at(half + 12.0, 330), at(half, 305), at(half + 12.0, 280), at(75, 240), at(60, 180)]
+  side.map(it => at(x - it.x, it.y)) + side.reversed().map(it => at(x + it.x, it.y))
 }
 
 pub fn channel_with(loops: [Point]) -> List<Point> {

@@ -9,6 +9,8 @@ pub data Village { name: Text, place: Point, wish: Country }
 pub data Valley {
   river: River,
   villages: List<Village>,
+  // The courses that the river took before the game began, oldest first. They're only for show.
+  old_courses: List<List<Point>> = [],
   // The water in the dam at the start, and what each later spring adds.
   water: Units = 8,
   melt: Units = 3,
