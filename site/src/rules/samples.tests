@@ -11,7 +11,9 @@ pub fn through(corners: [Point]) -> List<Point> {
   var channel: List<Point> = [corners[0]]
   for i in 1..corners.size {
     steps = (corners[i].distance_to(corners[i - 1]) / spacing).ceil().to_int_clamped(1, 1000)
-    for step in 1..=steps { channel.push(corners[i - 1].toward(corners[i], F64(step) / F64(steps))) }
+    for step in 1..=steps {
+      channel.push(corners[i - 1].toward(corners[i], F64(step) / F64(steps)))
+    }
   }
 
   channel
@@ -21,7 +23,14 @@ pub fn through(corners: [Point]) -> List<Point> {
 // `x`, and (x, 230) is well inside it.
 pub fn loop_at(x: F64, gap: F64) -> List<Point> {
   half = gap / 2.0
-  side = [at(half + 60.0, 340), at(half + 12.0, 330), at(half, 305), at(half + 12.0, 280), at(75, 240), at(60, 180)]
+  side = [
+    at(half + 60.0, 340),
+    at(half + 12.0, 330),
+    at(half, 305),
+    at(half + 12.0, 280),
+    at(75, 240),
+    at(60, 180),
+  ]
   side.map(it => at(x - it.x, it.y)) + side.reversed().map(it => at(x + it.x, it.y))
 }
 

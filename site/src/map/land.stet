@@ -1,0 +1,45 @@
+// The two countries, tinted by hand as in an old atlas.
+import browser
+import ../rules/border { Country }
+import ../rules/meander { height, width }
+import ../rules/point { Point }
+import ./sheet { Sheet, deep, wash }
+
+// A country is everything between the channel and its own edge of the map.
+pub fn trace_country(map: Sheet, country: Country, channel: [Point]) {
+  edge = if country == :ambria { -10.0 } else { height + 10.0 }
+  map.trace(channel)
+  map.pen.line_to(channel[channel.size - 1].x, edge)
+  map.pen.line_to(channel[0].x, edge)
+  map.pen.close_path()
+}
+
+// The tint is laid on more thickly along the border.
+pub fn draw_countries(map: Sheet, channel: [Point]) {
+  for country in Country.all {
+    map.pen.save()
+    trace_country(map, country, channel)
+    map.fill(wash(country, if country == :ambria { 0.22 } else { 0.17 }))
+    map.pen.clip()
+    map.trace(channel)
+    map.stroke(wash(country, 0.16), 46.0)
+    map.stroke(wash(country, 0.3), 27.0)
+    map.pen.restore()
+    name_country(map, country)
+  }
+}
+
+// The names go beside the dam, where the river never comes.
+fn name_country(map: Sheet, country: Country) {
+  from_edge = if map.fit.is_upright { 165.0 } else { 110.0 }
+  place = Point {
+    x: if map.fit.is_upright { 0.04 * width } else { 0.09 * width },
+    y: if country == :ambria { from_edge } else { height - from_edge },
+  }
+
+  map.symbol(place, () => {
+    map.pen.letter_spacing = if map.fit.is_upright { "2px" } else { "6px" }
+    size = if map.fit.is_upright { 17 } else { 24 }
+    map.write(country.title.upper_ascii(), 0, 0, "{size}px", deep(country))
+  })
+}
