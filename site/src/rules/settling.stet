@@ -11,9 +11,12 @@ import ./plan { Flood }
 import ./point { Point }
 import ./valley { Valley, Village }
 
-const most_stranded = 4
+const fewest_stranded = 4
 const most_villages = 6
-const sites_tried = 700
+const sites_tried = 600
+
+// The sizes of flood that a thoughtless keeper might release over and over.
+const habits: List<Int> = [3, 6, 12]
 
 // Villages keep this far from the water, and from each other.
 const least_clearance = 24.0
@@ -28,24 +31,23 @@ const names: List<Text> = [
 pub data Settled { valley: Valley, winning_floods: List<Flood> }
 
 // A place where a village could be. Better sites have more `merit`.
-data Site { village: Village, is_stranded: Bool, merit: F64 }
+data Site { village: Village, is_stranded: Bool, merit: F64, is_home_by_habit: List<Bool> }
 
 pub fn settle(seed: Int) -> Settled {
   var rng = random.new(seed)
   empty = ancient.empty_valley(seed)
   winning_floods = random_floods(edit rng)
   careful = plan.play(empty, winning_floods)
-  reckless =
-    plan.play(empty, List.filled_by(12, i => Flood { tick: 4 * i * ticks_per_year, units: 12 }))
+  habitual = habits.map(units => plan.play(empty, steady_floods(units, empty.melt)))
 
   var sites = List<Site>()
   for _ in 0..sites_tried {
     place = Point {
-      x: 170.0 + rng.float() * (width - 250.0),
+      x: 200.0 + rng.float() * (width - 280.0),
       y: 90.0 + rng.float() * (height - 180.0),
     }
 
-    if judge(place, careful, reckless) is some(site) { sites.push(site) }
+    if judge(place, careful, habitual) is some(site) { sites.push(site) }
   }
 
   var villages = choose(sites)
@@ -53,32 +55,49 @@ pub fn settle(seed: Int) -> Settled {
   Settled { valley: Valley { ..empty, villages }, winning_floods }
 }
 
+// Mostly small floods, with a large one now and then.
 fn random_floods(edit rng: random.Rng) -> List<Flood> {
   var floods = List<Flood>(), year = rng.between(1, 4)
   while year < 42 {
-    floods.push(Flood { tick: year * ticks_per_year, units: rng.between(2, 9) })
-    year += rng.between(2, 4)
+    units = if rng.chance(0.25) { rng.between(6, 12) } else { rng.between(2, 4) }
+    floods.push(Flood { tick: year * ticks_per_year, units })
+    year += 1 + units / 4 + rng.below(2)
   }
 
   floods
 }
 
-// A good site is well clear of the water, changes hands no more often than it must, and would be
-// let down by a keeper who only ever emptied the dam.
-fn judge(place: Point, careful: Game, reckless: Game) -> Site? {
+// Floods of one size, as often as the thaws allow.
+fn steady_floods(units: Int, melt: Int) -> List<Flood> {
+  List.filled_by(game.years, i => Flood { tick: i * units.ceil_div(melt) * ticks_per_year, units })
+}
+
+// A good site is well clear of the water, and changes hands no more often than it must. Best of
+// all, its fate hangs on a neck.
+fn judge(place: Point, careful: Game, habitual: [Game]) -> Site? {
   start = careful.valley.river
   clearance = min(distance(start.channel, place), distance(careful.river.channel, place))
   if clearance < least_clearance { return none }
-  if careful.river.lakes.any(lake => distance(lake.shore, place) < least_clearance) { return none }
+  if start.lakes.any(lake => distance(lake.shore, place) < least_clearance) { return none }
 
   wish = careful.river.country_at(place)
   is_stranded = start.country_at(place) != wish
-  years_at_risk = reckless.surveys.count(survey => country_at(survey.channel, place) != wish)
-  if not is_stranded and years_at_risk == 0 { return none }
+  is_home_by_habit = habitual.flat_map(played => {
+    played.surveys.map(survey => country_at(survey.channel, place) == wish)
+  })
 
-  var merit = min(clearance, 45.0) - 15.0 * F64(count_moves(careful, place))
-  if reckless.river.country_at(place) != wish { merit += 20.0 }
-  Site { village: Village { name: "", place, wish }, is_stranded, merit }
+  if not is_stranded and not is_home_by_habit.has(false) { return none }
+
+  var merit = min(clearance, 45.0) - 20.0 * F64(count_moves(careful, place))
+  if is_cut_off(careful, place) or habitual.any(played => is_cut_off(played, place)) {
+    merit += 30.0
+  }
+
+  Site { village: Village { name: "", place, wish }, is_stranded, merit, is_home_by_habit }
+}
+
+fn is_cut_off(played: Game, place: Point) -> Bool {
+  played.river.lakes.any(lake => lake.year >= 0 and border.encloses(lake.shore, place))
 }
 
 fn distance(line: [Point], place: Point) -> F64 {
@@ -98,14 +117,21 @@ fn count_moves(played: Game, place: Point) -> Int {
   moves
 }
 
-// Takes the best sites that aren't crowded, stranded ones first, and lists them from upstream.
-fn choose(sites: [Site]) -> List<Village> {
-  var villages = List<Village>()
-  for site in sites.sorted_by(it => (not it.is_stranded, -it.merit)) {
-    if villages.size >= (if site.is_stranded { most_stranded } else { most_villages }) { continue }
-    if villages.all(other => other.place.distance_to(site.village.place) >= least_distance) {
-      villages.push(site.village)
-    }
+// Picks sites one at a time, stranded ones first, and lists them from upstream. It favors a site
+// that's let down on the maps where a habit pleases everyone so far, so that thought is needed.
+fn choose(take sites: List<Site>) -> List<Village> {
+  var villages = List<Village>(), open_sites = sites
+  var easy_wins = List.filled_by(habits.size * game.years, i => i)
+  while villages.size < most_villages {
+    wants_stranded = villages.size < fewest_stranded
+    best = open_sites.max_by(site => {
+      spoiled = F64(easy_wins.count(i => not site.is_home_by_habit[i])) / F64(easy_wins.size + 1)
+      (wants_stranded and site.is_stranded, site.merit + 70.0 * spoiled)
+    }) else break
+
+    villages.push(best.village)
+    easy_wins.retain(i => best.is_home_by_habit[i])
+    open_sites.retain(site => site.village.place.distance_to(best.village.place) >= least_distance)
   }
 
   villages.sorted_by(village => village.place.x)
