@@ -1,4 +1,4 @@
-// What's at stake at each neck, so that the keeper can see what a flood would do.
+// What's at stake at each neck.
 import ./border
 import ./game { Game }
 import ./neck { Neck }
@@ -12,7 +12,6 @@ pub data Stake { price: Int, shore: List<Point>, stranded: List<Size>, at_home: 
 pub type Effect = helps | harms | mixed | nothing
 
 pub fn Stake.effect(self) -> Effect { effect_of(not @stranded.is_empty(), not @at_home.is_empty()) }
-pub fn Stake.holds(self, village: Size) -> Bool { @stranded.has(village) or @at_home.has(village) }
 
 table effect_of(frees_some: Bool, strands_some: Bool) -> Effect {
   true  | false => :helps
@@ -21,10 +20,7 @@ table effect_of(frees_some: Bool, strands_some: Bool) -> Effect {
   false | false => :nothing
 }
 
-// Cheapest first, which is the order in which a rising flood can break them.
-pub fn stakes(game: Game) -> List<Stake> {
-  game.necks.map(neck => stake_at(game, neck)).sorted_by(stake => stake.price)
-}
+pub fn stakes(game: Game) -> List<Stake> { game.necks.map(neck => stake_at(game, neck)) }
 
 fn stake_at(game: Game, neck: Neck) -> Stake {
   shore = game.river.loop_behind(neck)
@@ -35,17 +31,4 @@ fn stake_at(game: Game, neck: Neck) -> Stake {
   }
 
   stake
-}
-
-// The size of the smallest flood that can move this village by a cut, if any can.
-pub fn price_to_move(all: [Stake], village: Size) -> Int? {
-  all.filter(stake => stake.holds(village)).map(stake => stake.price).min()
-}
-
-// What a flood would do at just the necks that cost this much.
-pub fn effect_at(all: [Stake], price: Int) -> Effect {
-  effect_of(
-    all.any(stake => stake.price == price and not stake.stranded.is_empty()),
-    all.any(stake => stake.price == price and not stake.at_home.is_empty()),
-  )
 }
