@@ -1,5 +1,44 @@
 @import "stet/look";
 
-/* The build works out the page's colors from this one. `stet doc PAGE-PARTS.look` has the other settings, and the classes. */
-@palette { color: #2a5bd7 }
-.map { width: 100%; aspect-ratio: 1200 / 680 }
+@palette { color: #3f93bd; gray: cool }
+
+:root {
+  --font-heading: "Iowan Old Style", "Palatino Linotype", Palatino, Georgia, serif;
+  --paper: #f5edd8;
+  --ink: #3b2f26;
+}
+
+html, body { background: #14222a }
+
+/* The map is as wide as it can be while the controls below it still fit the window. */
+.desk {
+  --map-width: max(30rem, (100dvh - 235px) * 1200 / 680);
+  --side-width: 19rem;
+  max-width: calc(var(--map-width) + var(--side-width) + 64px);
+  margin: 0 auto;
+  padding: 0 20px 16px;
+  background: none;
+  outline: none;
+}
+
+.desk > header { display: flex; align-items: center; gap: 8px; height: 60px }
+.desk > header h1 { margin: 0 auto 0 0; color: var(--paper); font-size: 1.6rem; font-weight: 400; white-space: nowrap }
+
+.desk > main { display: grid; grid-template-columns: minmax(0, 1fr) var(--side-width); gap: 24px; align-items: start }
+.table { display: grid; grid-template-columns: minmax(0, 1fr); gap: 10px }
+
+.frame { position: relative; padding: 7px; border-radius: 3px; background: var(--paper); box-shadow: 0 6px 24px #0008 }
+.map { display: block; width: 100%; aspect-ratio: 1200 / 680; outline: 1px solid var(--ink) }
+
+.year {
+  position: absolute;
+  top: 16px;
+  right: 16px;
+  margin: 0;
+  padding: 2px 14px;
+  border: 3px double var(--ink);
+  background: var(--paper);
+  color: var(--ink);
+  font: 1.6rem/1.3 var(--font-heading);
+  font-variant-numeric: lining-nums tabular-nums;
+}

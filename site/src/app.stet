@@ -1,9 +1,28 @@
+import ./controls
 import ./map/painter
-import ./rules/game { Game }
-import ./rules/settling
-
-var current = Game(settling.settle(1).valley)
+import ./session
 
 view Page() {
-  <main><painter.Map game={@current}/></main>
+  // Space always works the gate, even if the last thing clicked was another button.
+  <div
+    class="desk dark"
+    on.keydown={if event.key == " " and not session.is_over { controls.hold_key(event) }}
+    on.keyup={
+      if event.key == " " and not session.is_over { event.prevent_default() }
+      session.let_go(:key(event.key))
+    }
+  >
+    <header>
+      <h1>"The Wandering Border"</h1>
+    </header>
+    <main>
+      <div class="table">
+        <div class="frame">
+          <painter.Map/>
+          <p class="year" role="timer">"{session.year}"</p>
+        </div>
+        <controls.Controls/>
+      </div>
+    </main>
+  </div>
 }

@@ -1,8 +1,105 @@
-import test_tabs { css, open_tab, wait }
+import test_tabs { css, wait }
+import ./keeper { flood, flood_button, gauge, is_flooding, one_year, open_game, text }
 
-test "the map has Ambria's amber on one bank, and Rosmark's rose on the other" with test_tabs {
-  tab = open_tab("/")
-  wait(100ms)
-  (left, right) = (tab.color_at(css(".map"), 100, 220), tab.color_at(css(".map"), 100, 500))
+with test_tabs
+
+test "the years wait for the keeper, and each spring adds to the dam until it's full" {
+  tab = open_game()
+  wait(3s)
+  expect text(tab, ".year") == "1901" and text(tab, ".stored") == "8 units in the dam"
+  tab.click("Play")
+  wait(one_year + 200ms)
+  expect text(tab, ".year") == "1902" and gauge(tab) == "###########."
+  wait(one_year)
+  expect text(tab, ".stored") == "12 units in the dam"
+  tab.click("Pause")
+  wait(3s)
+  expect text(tab, ".year") == "1903"
+}
+
+test "holding the button spends a unit at a time, until it's let go anywhere" {
+  tab = open_game()
+  tab.hover(flood_button)
+  tab.pointer_down()
+  wait(620ms)
+  expect gauge(tab) == "vvv#####...." and text(tab, ".stored") == "5 units in the dam"
+  tab.point_at(css(".map"), 300, 300)
+  tab.pointer_up()
+  wait(1s)
+  expect gauge(tab) == "#####......."
+}
+
+test "a quick click spends exactly one unit" {
+  tab = open_game()
+  tab.click(flood_button)
+  wait(1s)
+  expect text(tab, ".stored") == "7 units in the dam"
+}
+
+test "a key that's held past the last unit doesn't spend the next thaw" {
+  tab = open_game()
+  tab.key_down("space")
+  wait(2200ms)
+  expect text(tab, ".stored") == "0 units in the dam" and not is_flooding(tab)
+  wait(500ms)
+  tab.key_repeat("space")
+  wait(500ms)
+  expect text(tab, ".stored") == "3 units in the dam"
+}
+
+test "Space floods even when another button has the focus, and Enter works the flood button" {
+  tab = open_game()
+  tab.click("Play")
+  flood(tab, 2)
+  expect tab.is_visible("Pause") and text(tab, ".stored") == "6 units in the dam"
+  tab.press_in(flood_button, "enter")
+  wait(500ms)
+  expect text(tab, ".stored") == "5 units in the dam"
+}
+
+test "with a key and a finger both down, the gate shuts when the second lets go" {
+  tab = open_game()
+  tab.key_down("space")
+  tab.finger_down(flood_button, 20, 20)
+  expect text(tab, ".stored") == "7 units in the dam"
+  tab.key_up("space")
+  expect is_flooding(tab)
+  tab.finger_up()
+  expect not is_flooding(tab)
+}
+
+test "a flood stops if the touch is interrupted, or the tab is hidden" {
+  tab = open_game()
+  tab.finger_down(flood_button, 20, 20)
+  tab.cancel_touch()
+  expect not is_flooding(tab)
+  tab.key_down("space")
+  tab.hide()
+  tab.show()
+  wait(1s)
+  expect text(tab, ".stored") == "6 units in the dam" and tab.is_visible("Play")
+}
+
+test "a click that can't be held, as from a screen reader, opens the gate until the next one" {
+  tab = open_game()
+  tab.fire_event(flood_button, "click")
+  wait(620ms)
+  tab.fire_event(flood_button, "click")
+  wait(500ms)
+  expect text(tab, ".stored") == "5 units in the dam"
+}
+
+test "Fast hurries the years, but not a flood" {
+  tab = open_game()
+  tab.click("Fast")
+  wait(one_year + 200ms)
+  expect text(tab, ".year") == "1906"
+  flood(tab, 4)
+  expect text(tab, ".stored") == "8 units in the dam"
+}
+
+test "the map has Ambria's amber on one bank, and Rosmark's rose on the other" {
+  tab = open_game()
+  (left, right) = (tab.color_at(css(".map"), 100, 150), tab.color_at(css(".map"), 100, 380))
   expect left.g - left.b > 30 and right.g - right.b < 20
 }

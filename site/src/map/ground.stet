@@ -2,17 +2,41 @@
 // beds.
 import browser
 import random
+import ../rules/game { Game }
 import ../rules/meander { height, width }
 import ../rules/point { Point }
 import ../rules/valley { Valley }
-import ./sheet { Sheet, ink, paper }
+import ./sheet { Fit, Sheet, ink, paper }
 
 const grid_size = 100
 
 // No trees grow where the countries' names are written.
 const name_margin = 210.0
 
-pub fn draw_ground(map: Sheet, valley: Valley) {
+// The ground is slow to draw, so it's kept on a canvas of its own, and gains one old bed a year.
+pub type Backdrop { sheet: Sheet, years_drawn: Size? = none }
+
+pub fn Backdrop.new(fit: Fit) -> Backdrop {
+  Backdrop { sheet: Sheet(document.create_element("canvas"), fit) }
+}
+
+// Covers the map with the ground as it was after this many years.
+pub fn Backdrop.lay_on(edit self, map: Sheet, game: Game, years: Size) {
+  var drawn = @years_drawn else years + 1
+  if drawn > years {
+    draw_ground(@sheet, game.valley)
+    drawn = 0
+  }
+
+  for survey in game.surveys[drawn..years] { draw_old_bed(@sheet, survey.channel) }
+  @years_drawn = years
+  map.pen.save()
+  map.pen.reset_transform()
+  map.pen.draw_image(@sheet.pen.canvas, 0, 0)
+  map.pen.restore()
+}
+
+fn draw_ground(map: Sheet, valley: Valley) {
   // The scenery is seeded by the river, so that a valley looks the same on every visit.
   var rng = random.new(valley.river.channel.size)
   draw_paper(map, edit rng)
@@ -22,7 +46,7 @@ pub fn draw_ground(map: Sheet, valley: Valley) {
 }
 
 // Where the river has run, it leaves bare sand and a low ridge.
-pub fn draw_old_bed(map: Sheet, channel: [Point]) {
+fn draw_old_bed(map: Sheet, channel: [Point]) {
   map.trace(channel)
   map.stroke("rgb(248 242 225 / 0.5)", 11.0)
   map.stroke("rgb(120 92 60 / 0.2)", 0.8)

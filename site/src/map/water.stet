@@ -13,13 +13,14 @@ const river_width = 12.0
 // A lake takes this many years to silt up into a marsh.
 const silting_years = 45.0
 
-pub fn draw_river(map: Sheet, channel: [Point]) {
+pub fn draw_river(map: Sheet, channel: [Point], seconds: F64) {
   map.trace(channel)
   map.stroke(bank_blue, river_width + 2.4)
   map.stroke(river_blue, river_width)
 
   // This is the surveyors' sign for a border. The lakes don't get it.
   map.pen.set_line_dash([7.0, 4.0, 0.5, 4.0])
+  map.pen.line_dash_offset = -14.0 * seconds
   map.stroke("rgb(255 255 255 / 0.8)", 1.3)
   map.pen.set_line_dash(List<F64>())
 }

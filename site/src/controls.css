@@ -1,0 +1,47 @@
+.controls { display: flex; align-items: end; gap: 14px }
+
+.gauge { flex: 1; min-width: 0 }
+.gauge p { display: flex; justify-content: space-between; margin: 0 0 6px; font-size: 0.9rem }
+.gauge ol { display: flex; gap: 3px; margin: 0; padding: 0; list-style: none }
+
+.gauge li {
+  position: relative;
+  display: grid;
+  flex: 1;
+  place-items: center;
+  height: 34px;
+  margin: 0;
+  border-radius: 4px;
+  font-weight: 600;
+  font-variant-numeric: tabular-nums;
+  transition: background-color 0.12s;
+}
+
+.unit-dry { background: #ffffff12; color: #8fa3ab }
+.unit-full { background: #2f7ba3; color: white }
+.unit-poured { background: #eaf8ff; color: #123b52; box-shadow: 0 0 10px #bfe9ff99 }
+
+.flood {
+  gap: 12px;
+  height: 60px;
+  padding: 0 26px;
+  border: 0;
+  border-radius: 10px;
+  background: #8fd3f2;
+  box-shadow: 0 4px 0 #3b86ab;
+  color: #0d2c3d;
+  font-size: 1.15rem;
+  font-weight: 700;
+  text-align: start;
+  touch-action: none;
+  user-select: none;
+  -webkit-user-select: none;
+  -webkit-touch-callout: none;
+}
+
+.flood small { display: block; color: inherit; font-size: 0.75rem; font-weight: 400 }
+.flood.dry { background: #8ba0aa; box-shadow: 0 4px 0 #566a74 }
+.flood[aria-pressed="true"] { translate: 0 4px; background: #eaf8ff; box-shadow: 0 0 22px #8fd3f2 }
+
+.pace { display: grid; gap: 4px; width: 92px }
+.pace button { justify-content: start; min-height: 28px; height: 28px; padding: 0 10px }

@@ -1,0 +1,85 @@
+// The keeper's controls: the gauge, the one big button, and the clock.
+import icons { Icon }
+import ./rules/dam { Dam, capacity }
+import ./session
+
+pub view Controls() {
+  <section class="controls" aria-label="The dam">
+    <Gauge/>
+    <FloodButton/>
+    <div class="pace">
+      <button on.click={session.toggle_running()}>
+        if session.is_running {
+          <Icon name={icons.pause}/>"Pause"
+        } else {
+          <Icon name={icons.play}/>"Play"
+        }
+      </button>
+      <button aria-pressed={session.is_fast} on.click={session.toggle_fast()}>
+        <Icon name={icons.fast_forward}/>"Fast"
+      </button>
+    </div>
+  </section>
+}
+
+view FloodButton() {
+  // This tells the click that ends a real press from one that comes by itself.
+  var was_pressed = false
+
+  <button
+    class="flood"
+    aria-label="Hold to flood"
+    aria-pressed={session.game.dam.is_open}
+    class.dry={session.game.dam.stored == 0}
+    on.pointerdown={
+      if event.button != 0 { return }
+      @was_pressed = true
+      session.hold(:pointer(event.id))
+    }
+    // With this handler, the button still hears a pointer that's let go outside it.
+    on.pointermove={}
+    on.pointerup={session.let_go(:pointer(event.id))}
+    on.pointercancel={session.let_go(:pointer(event.id))}
+    on.contextmenu.prevent={}
+    on.keydown={if event.key == "Enter" { hold_key(event) }}
+    on.click={
+      if event.click_count == 0 or not @was_pressed { toggle_latch() }
+      @was_pressed = false
+    }
+  >
+    <Icon name={icons.waves}/>
+    <span>"Hold to flood"<small class="wide-only">"or hold Space"</small></span>
+  </button>
+}
+
+pub fn hold_key(event: KeyEvent) {
+  event.prevent_default()
+  if not event.repeat { session.hold(:key(event.key)) }
+}
+
+// A screen reader or a voice command can click but not hold, so one click opens and the next shuts.
+fn toggle_latch() {
+  if session.game.dam.is_open { session.let_go(:latch) } else { session.hold(:latch) }
+}
+
+// The nth cell is the nth unit of a flood, so during one the cells are used up from the left.
+type Cell = poured | full | dry
+
+fn cell(dam: Dam, unit: Int) -> Cell {
+  if dam.is_open and unit <= dam.spent { return :poured }
+  if unit <= (if dam.is_open { dam.allowance } else { dam.stored }) { :full } else { :dry }
+}
+
+view Gauge() {
+  live dam = session.game.dam
+
+  <div class="gauge">
+    <p>
+      <strong class="stored">"{@dam.stored.with_noun("unit", "units")} in the dam"</strong>
+      <span class="muted">"+{session.game.valley.melt} each spring"</span>
+    </p>
+    <ol aria-hidden="true">
+      for unit in 1..=capacity { <li class="unit-{cell(@dam, unit).name}">"{unit}"</li> }
+    </ol>
+  </div>
+}

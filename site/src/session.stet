@@ -1,0 +1,88 @@
+// The game that's being played, its clock, and whatever is holding the gate open.
+import ./rules/charts { Chart }
+import ./rules/game { Game, years }
+import ./rules/valley { Valley }
+
+pub const first_year = 1901
+const tick_ms = 60.0
+const fast_pace = 5.0
+
+// A slow frame counts for no more than this, so that a stall doesn't pour water out unseen.
+const longest_frame_ms = 250.0
+
+pub var game = Game(Chart.first_thaw.valley())
+pub var is_running = false
+pub var is_fast = false
+
+// How much of the next tick has gone by, which lets the map move smoothly between ticks.
+pub var part_tick = 0.0
+
+// The gate stays open until the last of these lets go.
+pub type Hand = key(Text) | pointer(Int) | latch
+var hands = Set<Hand>()
+
+pub live year = first_year + min(@game.surveys.size, years - 1)
+pub live is_over = @game.is_over()
+pub live has_begun = @game.tick > 0 or @game.dam.released > 0
+
+pub fn begin(take valley: Valley) {
+  pause()
+  @game = Game(valley)
+  @is_fast = false
+  @part_tick = 0.0
+}
+
+pub fn hold(take hand: Hand) {
+  if @game.is_over() { return }
+  @is_running = true
+  if not @game.dam.is_open { @hands = Set<Hand>() }
+  @hands.add(hand)
+  @game.open_gate()
+}
+
+pub fn let_go(hand: Hand) {
+  if @hands.swap_remove(hand) and @hands.is_empty() { @game.shut_gate() }
+}
+
+pub fn pause() {
+  @is_running = false
+  @hands = Set<Hand>()
+  @game.shut_gate()
+}
+
+pub fn toggle_running() {
+  if @is_running { pause() } else { @is_running = not @game.is_over() }
+}
+
+pub fn toggle_fast() {
+  @is_fast = not @is_fast
+  if @is_fast { @is_running = not @game.is_over() }
+}
+
+task keep_time {
+  run while @is_running
+
+  var last_frame = await Window.next_frame()
+  while not @game.is_over() {
+    now = await Window.next_frame()
+
+    // Time never hurries while the gate is open, or nobody could let go at the right unit.
+    pace = if @is_fast and not @game.dam.is_open { fast_pace } else { 1.0 }
+    @part_tick += pace * min(now - last_frame, longest_frame_ms) / tick_ms
+    last_frame = now
+    while @part_tick >= 1.0 {
+      @game.advance()
+      @part_tick -= 1.0
+    }
+  }
+
+  pause()
+}
+
+// A key that's let go in another window is never reported, and nobody is watching the river.
+task pause_when_away {
+  loop {
+    await Window.wait_for(["blur", "visibilitychange"])
+    pause()
+  }
+}
