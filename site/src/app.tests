@@ -1,5 +1,5 @@
 import test_tabs { css, wait }
-import ./keeper { flood, flood_button, gauge, is_flooding, one_year, open_game, text }
+import ./keeper { flood, flood_button, gauge, is_flooding, one_year, open_game, paint_at, text }
 
 with test_tabs
 
@@ -98,8 +98,22 @@ test "Fast hurries the years, but not a flood" {
   expect text(tab, ".stored") == "8 units in the dam"
 }
 
-test "the map has Ambria's amber on one bank, and Rosmark's rose on the other" {
+test "a flood that pays for a neck turns the land behind it over to the other country" {
   tab = open_game()
-  (left, right) = (tab.color_at(css(".map"), 100, 150), tab.color_at(css(".map"), 100, 380))
-  expect left.g - left.b > 30 and right.g - right.b < 20
+  expect paint_at(tab, 100, 200) == :amber and paint_at(tab, 100, 500) == :rose
+  expect paint_at(tab, 486, 410) == :amber and paint_at(tab, 434, 305) == :green
+  flood(tab, 6)
+  wait(4s)
+  expect paint_at(tab, 486, 410) == :rose and paint_at(tab, 434, 305) != :green
+  expect paint_at(tab, 100, 200) == :amber and paint_at(tab, 100, 500) == :rose
+}
+
+test "a flood that's too small spills over the banks, and leaves the border where it was" {
+  tab = open_game()
+  expect paint_at(tab, 120, 328) == :amber
+  flood(tab, 3)
+  wait(100ms)
+  expect paint_at(tab, 120, 328) == :water
+  wait(4s)
+  expect paint_at(tab, 120, 328) == :amber and paint_at(tab, 486, 410) == :amber
 }

@@ -1,5 +1,5 @@
 // Steps and questions that the page tests share.
-import test_tabs { BrowserTab, css, open_tab, wait }
+import test_tabs { BrowserTab, TestColor, css, open_tab, wait }
 
 pub const flood_button = "Hold to flood"
 pub const one_year = 2400ms
@@ -30,4 +30,21 @@ pub fn gauge(tab: BrowserTab) -> Text {
   "v".repeat(tab.count(css(".unit-poured")))
     + "#".repeat(tab.count(css(".unit-full")))
     + ".".repeat(tab.count(css(".unit-dry")))
+}
+
+// What a canvas shows at a place on the map, which is 1200 across.
+pub type Paint = amber | rose | water | green | red | other
+
+pub fn paint_at(tab: BrowserTab, x: F64, y: F64, canvas: Str = ".map") -> Paint {
+  scale = tab.bounding_box(css(canvas)).width / 1200.0
+  paint(tab.color_at(css(canvas), x * scale, y * scale))
+}
+
+pub fn paint(color: TestColor) -> Paint {
+  (r, g, b) = (color.r, color.g, color.b)
+  if b > r + 20 and b > 150 { return :water }
+  if g > r + 40 { return :green }
+  if r > g + 100 and g > b { return :red }
+  if r > b + 30 and g > b + 25 { return :amber }
+  if r > g + 12 { :rose } else { :other }
 }

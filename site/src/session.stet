@@ -1,6 +1,7 @@
 // The game that's being played, its clock, and whatever is holding the gate open.
 import ./rules/charts { Chart }
 import ./rules/game { Game, years }
+import ./rules/outlook
 import ./rules/valley { Valley }
 
 pub const first_year = 1901
@@ -22,6 +23,7 @@ pub type Hand = key(Text) | pointer(Int) | latch
 var hands = Set<Hand>()
 
 pub live year = first_year + min(@game.surveys.size, years - 1)
+pub live stakes = outlook.stakes(@game)
 pub live is_over = @game.is_over()
 pub live has_begun = @game.tick > 0 or @game.dam.released > 0
 

@@ -6,9 +6,9 @@ import ../rules/point { Point }
 import ../rules/river { Lake }
 import ./sheet { Sheet, ink }
 
-pub const river_blue = "#5aa5c8"
-pub const bank_blue = "#27597a"
-const river_width = 12.0
+const river_blue = "#5aa5c8"
+const bank_blue = "#27597a"
+pub const river_width = 12.0
 
 // A lake takes this many years to silt up into a marsh.
 const silting_years = 45.0

@@ -33,9 +33,9 @@ fn villages(chart: Chart) -> List<Village> {
   match chart {
     :first_thaw => [
       village("Bittern", 353, 177, :ambria),
-      village("Mallow", 453, 480, :rosmark),
+      village("Mallow", 455, 466, :rosmark),
       village("Osier", 622, 427, :rosmark),
-      village("Tansy", 1001, 244, :ambria),
+      village("Tansy", 1004, 258, :ambria),
     ]
     :creeping_bend => [
       village("Aldermoor", 252, 181, :rosmark),
