@@ -12,7 +12,7 @@ html, body { background: #14222a }
 
 /* The map is as wide as it can be while the controls below it still fit the window. */
 .desk {
-  --map-width: max(30rem, (100dvh - 235px) * 1200 / 680);
+  --map-width: max(30rem, (100dvh - 225px) * 1200 / 680);
   --side-width: 19rem;
   max-width: calc(var(--map-width) + var(--side-width) + 64px);
   margin: 0 auto;
@@ -26,6 +26,7 @@ html, body { background: #14222a }
 
 .desk > main { display: grid; grid-template-columns: minmax(0, 1fr) var(--side-width); gap: 24px; align-items: start }
 .table { display: grid; grid-template-columns: minmax(0, 1fr); gap: 10px }
+.desk aside { display: grid; gap: 14px }
 
 .frame { position: relative; padding: 7px; border-radius: 3px; background: var(--paper); box-shadow: 0 6px 24px #0008 }
 .map { display: block; width: 100%; aspect-ratio: 1200 / 680; outline: 1px solid var(--ink) }

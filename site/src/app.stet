@@ -1,4 +1,5 @@
 import ./controls
+import ./ledger
 import ./map/painter
 import ./session
 
@@ -23,6 +24,10 @@ view Page() {
         </div>
         <controls.Controls/>
       </div>
+      <aside>
+        <ledger.Ledger countries={session.game.countries}/>
+        <ledger.Chronicle/>
+      </aside>
     </main>
   </div>
 }

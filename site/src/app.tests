@@ -117,3 +117,30 @@ test "a flood that's too small spills over the banks, and leaves the border wher
   wait(4s)
   expect paint_at(tab, 120, 328) == :amber and paint_at(tab, 486, 410) == :amber
 }
+
+test "the ledger, the gauge and the advice follow the villages home" {
+  tab = open_game()
+  expect tab.texts(css(".ledger li")) == [
+    "Bittern wants Ambria Home",
+    "Mallow wants Rosmark Stranded freed at 6",
+    "Osier wants Rosmark Stranded freed at 6",
+    "Tansy wants Ambria Stranded",
+  ]
+  expect text(tab, ".tally") == "1 of 4 villages at home"
+  expect text(tab, ".advice") == "Hold for 6 units to bring Mallow and Osier home."
+  expect text(tab, ".gauge li:nth-child(6) .mark") == "+2" and tab.count(css(".mark")) == 1
+
+  // The flood comes in the second year, so the first map has Mallow in the wrong country.
+  tab.click("Play")
+  wait(one_year + 100ms)
+  flood(tab, 6)
+  wait(2 * one_year)
+  expect text(tab, ".standing") == "Home | Home | Home | Stranded"
+  expect text(tab, ".tally") == "3 of 4 villages at home"
+  expect text(tab, ".chronicle p")
+    .ends_with("1902: The river cut off a loop. | 1902: Osier came home to Rosmark.")
+  mallow = ".ledger li:nth-child(2) .ribbon"
+  expect tab.name_of(css(mallow)) == "At home on 2 of 3 maps"
+  expect tab.count(css("{mallow} .rosmark")) == 2
+    and tab.attribute(css("{mallow} .ambria"), "x") == "0"
+}

@@ -1,7 +1,17 @@
-.controls { display: flex; align-items: end; gap: 14px }
+.controls { display: grid; grid-template-columns: 1fr auto auto; align-items: start; gap: 18px 14px }
 
-.gauge { flex: 1; min-width: 0 }
-.gauge p { display: flex; justify-content: space-between; margin: 0 0 6px; font-size: 0.9rem }
+.advice {
+  grid-column: 1 / -1;
+  display: grid;
+  align-items: center;
+  min-height: 2.4em;
+  margin: 0;
+  color: var(--paper);
+  font: 1.12rem/1.2 var(--font-heading);
+}
+
+.gauge { min-width: 0 }
+.gauge p { display: flex; justify-content: space-between; margin: 6px 0 0; font-size: 0.9rem }
 .gauge ol { display: flex; gap: 3px; margin: 0; padding: 0; list-style: none }
 
 .gauge li {
@@ -20,6 +30,20 @@
 .unit-dry { background: #ffffff12; color: #8fa3ab }
 .unit-full { background: #2f7ba3; color: white }
 .unit-poured { background: #eaf8ff; color: #123b52; box-shadow: 0 0 10px #bfe9ff99 }
+
+.mark {
+  position: absolute;
+  bottom: calc(100% + 2px);
+  padding: 0 6px;
+  border-radius: 8px;
+  background: #6f6557;
+  color: white;
+  font-size: 0.75rem;
+  line-height: 16px;
+}
+
+.mark.gain { background: #1c7a48 }
+.mark.loss { background: #c4301c }
 
 .flood {
   gap: 12px;

@@ -1,10 +1,12 @@
 // The keeper's controls: the gauge, the one big button, and the clock.
 import icons { Icon }
+import ./words
 import ./rules/dam { Dam, capacity }
 import ./session
 
 pub view Controls() {
   <section class="controls" aria-label="The dam">
+    <p class="advice">{words.advice(session.game, session.forecasts)}</p>
     <Gauge/>
     <FloodButton/>
     <div class="pace">
@@ -74,12 +76,26 @@ view Gauge() {
   live dam = session.game.dam
 
   <div class="gauge">
+    <ol aria-hidden="true">
+      for unit in 1..=capacity {
+        <li class="unit-{cell(@dam, unit).name}">
+          "{unit}"
+          if session.forecasts.first_where(it => it.units == unit) is some(forecast) {
+            <Mark gain={forecast.gain()}/>
+          }
+        </li>
+      }
+    </ol>
     <p>
       <strong class="stored">"{@dam.stored.with_noun("unit", "units")} in the dam"</strong>
       <span class="muted">"+{session.game.valley.melt} each spring"</span>
     </p>
-    <ol aria-hidden="true">
-      for unit in 1..=capacity { <li class="unit-{cell(@dam, unit).name}">"{unit}"</li> }
-    </ol>
   </div>
+}
+
+// How many more villages would be at home after a flood of this size.
+view Mark(gain: Int) {
+  <b class="mark" class.gain={gain > 0} class.loss={gain < 0}>
+    if gain > 0 { "+{gain}" } else if gain < 0 { "−{-gain}" } else { "±0" }
+  </b>
 }

@@ -1,10 +1,11 @@
 // The game that's being played, its clock, and whatever is holding the gate open.
 import ./rules/charts { Chart }
+import ./rules/forecast
 import ./rules/game { Game, years }
 import ./rules/outlook
 import ./rules/valley { Valley }
+import ./words { first_year }
 
-pub const first_year = 1901
 const tick_ms = 60.0
 const fast_pace = 5.0
 
@@ -24,6 +25,7 @@ var hands = Set<Hand>()
 
 pub live year = first_year + min(@game.surveys.size, years - 1)
 pub live stakes = outlook.stakes(@game)
+pub live forecasts = forecast.forecasts(@game)
 pub live is_over = @game.is_over()
 pub live has_begun = @game.tick > 0 or @game.dam.released > 0
 

@@ -1,0 +1,68 @@
+// The sentences that the page says about a game.
+import ./rules/forecast { Forecast }
+import ./rules/game { Change, Event, Game, ticks_per_year }
+import ./rules/valley { Valley }
+
+pub const first_year = 1901
+
+pub fn advice(game: Game, all: [Forecast]) -> Text {
+  if game.count_home() == game.valley.villages.size {
+    return "Everyone is home. Let the years run, but watch the banks, for the river never quite stops."
+  }
+
+  best = forecast.best(all)
+    else return "No cut would help yet. Small floods grow the bends and narrow the necks."
+      + warning(game.valley, all, Forecast { units: 0, freed: [], stranded: [] })
+
+  if game.surges.any(surge => surge.height >= best.units) {
+    return "That should do it. The flood is on its way."
+  }
+
+  water = if game.dam.is_open { game.dam.allowance } else { game.dam.stored }
+  cost = if best.stranded.is_empty() {
+    ""
+  } else {
+    ", at the cost of {names(game.valley, best.stranded)}"
+  }
+
+  "{if water < best.units { "Save up" } else { "Hold for" }} {best.units.with_noun("unit", "units")}"
+    + " to bring {names(game.valley, best.freed)} home{cost}."
+    + warning(game.valley, all, best)
+}
+
+// Names the next size of flood that would strand someone whom the advised one wouldn't.
+fn warning(valley: Valley, all: [Forecast], advised: Forecast) -> Text {
+  for larger in all {
+    victims = larger.stranded.filter(village => not advised.stranded.has(village))
+    if larger.units > advised.units and not victims.is_empty() {
+      return " A flood of {larger.units} would strand {names(valley, victims)}."
+    }
+  }
+
+  ""
+}
+
+fn names(valley: Valley, villages: [Size]) -> Text {
+  all = villages.map(i => valley.villages[i].name)
+  if all.size < 2 {
+    all.join("")
+  } else {
+    "{all[..all.size - 1].join(", ")} and {all[all.size - 1]}"
+  }
+}
+
+// The smallest flood that would move a village, if there is one.
+pub fn prospect(all: [Forecast], village: Size) -> Text? {
+  first = try all.first_where(it => it.moves(village))
+  "{if first.freed.has(village) { "freed" } else { "lost" }} at {first.units}"
+}
+
+pub fn headline(valley: Valley, event: Event) -> Text {
+  "{first_year + event.tick / ticks_per_year}: {happening(valley, event.change)}"
+}
+
+fn happening(valley: Valley, change: Change) -> Text {
+  :moved(i, country) = change else return "The river cut off a loop."
+  village = valley.villages[i]
+  "{village.name} {if country == village.wish { "came home to" } else { "was stranded in" }} {country.title}."
+}

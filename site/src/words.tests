@@ -1,0 +1,46 @@
+import ./rules/flood { ticks_per_unit }
+import ./rules/samples { at, two_loops }
+import ./rules/valley { Village }
+
+fn advice_on(game: Game) -> Text { advice(game, forecast.forecasts(game)) }
+
+test "the advice names the best flood, and the size at which one does harm" {
+  expect advice_on(Game(two_loops()))
+    == "Hold for 4 units to bring Upton home. A flood of 8 would strand Downton."
+  expect advice_on(Game(Valley { ..two_loops(), water: 3 })).starts_with("Save up 4 units to")
+}
+
+test "the advice owns up to whoever the best flood would strand" {
+  var valley = two_loops()
+  valley.villages[1].wish = :ambria
+  valley.villages.push(Village { name: "Midway", place: at(820, 220), wish: :ambria })
+  valley.villages.push(Village { name: "Nextdoor", place: at(330, 220), wish: :rosmark })
+  expect advice_on(Game(valley))
+    == "Hold for 8 units to bring Upton, Downton and Midway home, at the cost of Nextdoor."
+}
+
+test "the advice changes once enough water is on its way, and not before" {
+  var game = Game(Valley { ..two_loops(), water: 4 })
+  game.open_gate()
+  for _ in 0..2 * ticks_per_unit { game.advance() }
+  expect advice_on(game).starts_with("Hold for 4 units")
+  for _ in 0..ticks_per_unit { game.advance() }
+  expect advice_on(game) == "That should do it. The flood is on its way."
+}
+
+test "with no cut to make, the advice is to grow the bends" {
+  var valley = two_loops()
+  valley.villages[0].place = at(550, 500)
+  expect advice_on(Game(valley))
+    == "No cut would help yet. Small floods grow the bends and narrow the necks. A flood of 8 would strand Downton."
+}
+
+test "a village's news and prospects say which way it goes" {
+  valley = two_loops()
+  all = forecast.forecasts(Game(valley))
+  expect prospect(all, 0) == "freed at 4" and prospect(all, 1) == "lost at 8"
+  expect headline(valley, Event { tick: 39, change: :moved(0, :ambria) })
+    == "1901: Upton came home to Ambria."
+  expect headline(valley, Event { tick: 40, change: :moved(1, :ambria) })
+    == "1902: Downton was stranded in Ambria."
+}
