@@ -26,6 +26,7 @@ html, body { background: #14222a }
 
 .desk > main { display: grid; grid-template-columns: minmax(0, 1fr) var(--side-width); gap: 24px; align-items: start }
 .table { display: grid; grid-template-columns: minmax(0, 1fr); gap: 10px }
+.desk h2 { font-family: var(--font-heading) }
 .desk aside { display: grid; gap: 14px }
 
 .frame { position: relative; padding: 7px; border-radius: 3px; background: var(--paper); box-shadow: 0 6px 24px #0008 }
@@ -43,3 +44,7 @@ html, body { background: #14222a }
   font: 1.6rem/1.3 var(--font-heading);
   font-variant-numeric: lining-nums tabular-nums;
 }
+
+.verdict { display: grid; gap: 8px; padding: 14px 16px; border-radius: 3px; background: var(--paper); color: var(--ink) }
+.verdict h2 { margin: 0; color: inherit; font-size: 1.5rem; font-weight: 400 }
+.verdict p { margin: 0; font: 1rem/1.35 var(--font-heading) }

@@ -48,3 +48,10 @@ pub fn paint(color: TestColor) -> Paint {
   if r > b + 30 and g > b + 25 { return :amber }
   if r > g + 12 { :rose } else { :other }
 }
+
+// Hurries through whatever is left of the fifty years.
+pub fn finish(tab: BrowserTab) {
+  tab.set_frame_rate(5)
+  tab.click("Fast")
+  wait(25s)
+}

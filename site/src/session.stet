@@ -1,10 +1,9 @@
 // The game that's being played, its clock, and whatever is holding the gate open.
 import ./rules/charts { Chart }
 import ./rules/forecast
-import ./rules/game { Game, years }
+import ./rules/game { Game }
 import ./rules/outlook
 import ./rules/valley { Valley }
-import ./words { first_year }
 
 const tick_ms = 60.0
 const fast_pace = 5.0
@@ -23,7 +22,6 @@ pub var part_tick = 0.0
 pub type Hand = key(Text) | pointer(Int) | latch
 var hands = Set<Hand>()
 
-pub live year = first_year + min(@game.surveys.size, years - 1)
 pub live stakes = outlook.stakes(@game)
 pub live forecasts = forecast.forecasts(@game)
 pub live is_over = @game.is_over()

@@ -66,3 +66,14 @@ fn happening(valley: Valley, change: Change) -> Text {
   village = valley.villages[i]
   "{village.name} {if country == village.wish { "came home to" } else { "was stranded in" }} {country.title}."
 }
+
+pub fn verdict(game: Game) -> Text {
+  (home, all) = (game.count_home(), game.valley.villages.size)
+  if home == all { "Every wish granted" } else { "{home} of {all} wishes granted" }
+}
+
+pub fn summary(game: Game) -> Text {
+  cuts = game.river.lakes.count(lake => lake.year >= 0)
+  "In fifty years you released {game.dam.released.with_noun("unit", "units")} of water,"
+    + " and the river cut off {cuts.with_noun("loop", "loops")}."
+}

@@ -1,9 +1,11 @@
 // Puts the layers of the map together, on every frame.
 import browser
+import ../atlas
 import ../rules/game { Change, Game, ticks_per_year }
 import ../session
 import ./floods
 import ./ground
+import ./history
 import ./land
 import ./necks
 import ./sheet { Fit, Sheet, deep }
@@ -14,20 +16,38 @@ import ./water
 const news_ticks = 28.0
 
 pub view Map() {
-  <canvas class="map" role="img" aria-label="The valley" on.mount={await paint(element)}></canvas>
+  <canvas
+    id="map"
+    class="map"
+    role="img"
+    aria-label="A map of the valley"
+    on.mount={await paint(element)}
+  ></canvas>
 }
 
 fn paint(canvas: HTMLCanvasElement) {
-  loop {
-    // The sheets last until the canvas changes size.
-    fit = Fit.of_canvas(canvas)
-    map = Sheet(canvas, fit)
-    var backdrop = ground.Backdrop(fit)
-    while Fit.of_canvas(canvas) == fit {
-      seconds = await Window.next_frame() / 1000.0
+  loop { await paint_until_resized(canvas) }
+}
+
+fn paint_until_resized(canvas: HTMLCanvasElement) {
+  fit = Fit.of_canvas(canvas)
+  map = Sheet(canvas, fit)
+  var backdrop = ground.Backdrop(fit), seconds = 0.0
+
+  // The maps in the atlas are still, so each is drawn just once.
+  var drawn_page: (Size, Bool)? = none
+  while Fit.of_canvas(canvas) == fit {
+    if not session.is_over {
       backdrop.lay_on(map, session.game, session.game.surveys.size)
       draw_present(map, session.game, seconds)
+    } else if drawn_page != (atlas.page, atlas.shows_courses) {
+      drawn_page = (atlas.page, atlas.shows_courses)
+      backdrop.lay_on(map, session.game, atlas.page)
+      history.draw_year(map, session.game, atlas.page, atlas.shows_courses)
     }
+
+    now = await Window.next_frame()
+    if not Window.matches_media("(prefers-reduced-motion: reduce)") { seconds = now / 1000.0 }
   }
 }
 

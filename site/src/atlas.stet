@@ -1,0 +1,104 @@
+// The fifty maps of a finished game, and the controls for leafing through them.
+import browser
+import icons { Icon }
+import ./map/history { Decade }
+import ./rules/game { years }
+import ./session
+import ./words { first_year }
+
+// The map that's open, counting from 0.
+pub var page: Size = years - 1
+pub var shows_courses = true
+
+// Each finished game's atlas opens at its last map.
+task reopen {
+  restart on session.is_over
+
+  replay.stop()
+  @page = years - 1
+  @shows_courses = true
+}
+
+action replay() {
+  restart if running
+
+  for year in 0..years {
+    @page = year
+    await sleep(140ms)
+  }
+}
+
+fn turn_to(year: Int) {
+  replay.stop()
+  @page = year.clamp(0, years - 1)
+}
+
+action save_picture() {
+  skip if running
+
+  canvas = document.element("canvas#map")
+  picture = await canvas.blob("image/png") else return
+  Files.download(File([picture], "wandering-border-{first_year + @page}.png"))
+}
+
+pub view Reader() {
+  <section class="reader" aria-label="The open map">
+    <button on.click={if replay.running { replay.stop() } else { replay() }}>
+      if replay.running {
+        <Icon name={icons.pause}/>"Stop"
+      } else {
+        <Icon name={icons.play}/>"Replay"
+      }
+    </button>
+    <input
+      type="range"
+      aria-label="Year"
+      min={first_year}
+      max={first_year + years - 1}
+      value={first_year + @page}
+      on.input={turn_to(value - first_year)}
+    />
+    <button on.click={save_picture()}><Icon name={icons.download}/>"Save picture"</button>
+    <div class="key">
+      <label>
+        <input type="checkbox" role="switch" checked={edit @shows_courses}/>"Old courses"
+      </label>
+      if @shows_courses {
+        for decade in Decade.all {
+          <span><i style.background-color={decade.color}></i>{decade.label}</span>
+        }
+      }
+    </div>
+  </section>
+}
+
+pub view Shelf() {
+  <section class="shelf" aria-labelledby="shelf-title">
+    <h2 id="shelf-title">
+      "Fifty years of maps" <small>"A solid dot has its wish, and a ring is stranded."</small>
+    </h2>
+    <ol>
+      for year in 0..session.game.surveys.size { <li><Thumbnail year={year}/></li> }
+    </ol>
+  </section>
+}
+
+view Thumbnail(year: Size) {
+  live valley = session.game.valley
+  live home = @valley.count_home(session.game.surveys[year].countries)
+
+  <button
+    class="plain"
+    class.perfect={@home == @valley.villages.size}
+    aria-label="{first_year + year}, {@home} at home"
+    aria-current={@page == year}
+    on.click={
+      turn_to(year)
+      Window.scroll_into_view("map")
+    }
+  >
+    <canvas on.mount={history.draw_thumbnail(element, session.game, year)}></canvas>
+    <span>"{first_year + year}"</span>
+    <span>"{@home}/{@valley.villages.size}"</span>
+  </button>
+}

@@ -1,0 +1,66 @@
+import test_tabs { BrowserTab, css, wait }
+import ./keeper { finish, flood, one_year, open_game, paint_at, text }
+
+with test_tabs
+
+// Mallow and Osier are freed in 1902, and Tansy never is.
+fn finished_game() -> BrowserTab {
+  tab = open_game()
+  tab.click("Play")
+  wait(one_year + 100ms)
+  flood(tab, 6)
+  finish(tab)
+  tab
+}
+
+test "the game ends with a verdict, and fifty maps that show who had their wish" {
+  tab = finished_game()
+  expect text(tab, ".year") == "1950" and not tab.is_visible("Hold to flood")
+  expect text(tab, ".verdict h2") == "3 of 4 wishes granted"
+  expect text(tab, ".verdict p")
+    == "In fifty years you released 6 units of water, and the river cut off 2 loops."
+  expect tab.texts(css(".shelf span:first-of-type")) == List.filled_by(50, i => "{1901 + i}")
+  expect tab.texts(css(".shelf span:last-of-type"))
+    == List.filled_by(50, i => "{if i == 0 { 1 } else { 3 }}/4")
+
+  (first, second) = (".shelf li:nth-child(1) canvas", ".shelf li:nth-child(2) canvas")
+  expect paint_at(tab, 480, 400, canvas: first) == :amber
+  expect paint_at(tab, 480, 400, canvas: second) == :rose
+  expect paint_at(tab, 455, 466, canvas: first) == :other
+  expect paint_at(tab, 455, 466, canvas: second) == :rose
+}
+
+test "opening a map shows that year's border, lakes and villages" {
+  tab = finished_game()
+  tab.click("Old courses")
+  tab.click("1901, 1 at home")
+  wait(400ms)
+  expect text(tab, ".year") == "1901" and tab.value("Year") == "1901"
+  expect text(tab, ".standing") == "Home | Stranded | Stranded | Stranded"
+  expect paint_at(tab, 486, 410) == :amber
+
+  tab.type("Year", "1902")
+  wait(400ms)
+  expect text(tab, ".tally") == "3 of 4 villages at home"
+  expect paint_at(tab, 486, 410) == :rose and paint_at(tab, 524, 420) == :water
+  expect text(tab, ".verdict h2") == "3 of 4 wishes granted"
+
+  tab.click("Save picture")
+  wait(1s)
+  expect tab.downloads().map(file => file.name) == ["wandering-border-1902.png"]
+  expect tab.downloads()[0].body.contains("PNG")
+}
+
+test "a replay runs from the first map to the last, unless a map is opened" {
+  tab = finished_game()
+  tab.click("Replay")
+  expect text(tab, ".year") == "1901"
+  wait(1450ms)
+  expect text(tab, ".year") == "1911"
+  tab.type("Year", "1930")
+  wait(1s)
+  expect text(tab, ".year") == "1930"
+  tab.click("Replay")
+  wait(8s)
+  expect text(tab, ".year") == "1950" and tab.is_visible("Replay")
+}
