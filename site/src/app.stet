@@ -1,24 +1,47 @@
+import icons { Icon }
+import widgets/dialog
+import widgets/tooltips
 import ./atlas
 import ./controls
 import ./ledger
 import ./map/painter
 import ./session
+import ./travel
 import ./words
+
+live is_playable = not session.is_over and not travel.is_surveying
 
 view Page() {
   // Space always works the gate, even if the last thing clicked was another button.
   <div
     class="desk dark"
-    on.keydown={if event.key == " " and not session.is_over { controls.hold_key(event) }}
+    on.keydown={if event.key == " " and @is_playable { controls.hold_key(event) }}
     on.keyup={
-      if event.key == " " and not session.is_over { event.prevent_default() }
+      if event.key == " " and @is_playable { event.prevent_default() }
       session.let_go(:key(event.key))
     }
   >
     <header>
       <h1>"The Wandering Border"</h1>
+      <travel.Signpost/>
+      <div class="tools">
+        <button
+          class="ghost icon"
+          aria-label="Start again"
+          data-tip="Start again"
+          on.click={travel.go_to(travel.here)}
+        >
+          <Icon name={icons.rotate_ccw}/>
+        </button>
+      </div>
     </header>
-    <Valley/>
+    if travel.is_surveying {
+      <main><p class="surveying" role="status">"Surveying {travel.here.title()}…"</p></main>
+    } else {
+      <Valley key={session.round}/>
+    }
+    <dialog.ConfirmDialog/>
+    <tooltips.Tooltips/>
   </div>
 }
 
@@ -36,7 +59,7 @@ view Valley() {
       if session.is_over { <atlas.Reader/> } else { <controls.Controls/> }
     </div>
     <aside>
-      if session.is_over { <Verdict/> }
+      if session.is_over { <Verdict/> } else { <travel.Briefing/> }
       <ledger.Ledger countries={@countries}/>
       if not session.is_over { <ledger.Chronicle/> }
     </aside>
@@ -45,8 +68,9 @@ view Valley() {
 }
 
 view Verdict() {
-  <section class="verdict" role="status">
+  <section class="verdict light" role="status">
     <h2>{words.verdict(session.game)}</h2>
     <p>{words.summary(session.game)}</p>
+    <travel.Onward/>
   </section>
 }

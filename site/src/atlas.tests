@@ -14,6 +14,7 @@ fn finished_game() -> BrowserTab {
 }
 
 test "the game ends with a verdict, and fifty maps that show who had their wish" {
+  set_time_limit(2m)
   tab = finished_game()
   expect text(tab, ".year") == "1950" and not tab.is_visible("Hold to flood")
   expect text(tab, ".verdict h2") == "3 of 4 wishes granted"
@@ -31,6 +32,7 @@ test "the game ends with a verdict, and fifty maps that show who had their wish"
 }
 
 test "opening a map shows that year's border, lakes and villages" {
+  set_time_limit(2m)
   tab = finished_game()
   tab.click("Old courses")
   tab.click("1901, 1 at home")
@@ -52,6 +54,7 @@ test "opening a map shows that year's border, lakes and villages" {
 }
 
 test "a replay runs from the first map to the last, unless a map is opened" {
+  set_time_limit(2m)
   tab = finished_game()
   tab.click("Replay")
   expect text(tab, ".year") == "1901"

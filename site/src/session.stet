@@ -12,6 +12,9 @@ const fast_pace = 5.0
 const longest_frame_ms = 250.0
 
 pub var game = Game(Chart.first_thaw.valley())
+
+// This counts the games, so that the map can tell a new one from the last.
+pub var round = 0
 pub var is_running = false
 pub var is_fast = false
 
@@ -30,6 +33,7 @@ pub live has_begun = @game.tick > 0 or @game.dam.released > 0
 pub fn begin(take valley: Valley) {
   pause()
   @game = Game(valley)
+  @round += 1
   @is_fast = false
   @part_tick = 0.0
 }
