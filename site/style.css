@@ -51,3 +51,33 @@ html, body { background: #14222a }
 
 .tools { display: flex; gap: 2px; margin-inline-start: 10px }
 .surveying { grid-column: 1 / -1; margin: 35dvh 0; color: var(--paper); font: italic 1.5rem var(--font-heading); text-align: center }
+
+@media (max-width: 900px) {
+  .desk { max-width: none; padding: 0 10px 16px }
+  .desk > main { grid-template-columns: minmax(0, 1fr); gap: 18px }
+  .desk > header h1 { font-size: 1.25rem }
+  .year { top: 9px; right: 9px; padding: 0 8px; font-size: 1.1rem }
+  .frame { padding: 4px }
+}
+
+/* On a tall screen the map stands upright, and the river runs down toward the button. */
+@media (max-width: 640px) and (orientation: portrait) {
+  .desk > header { flex-wrap: wrap; gap: 0; height: auto; padding: 4px 0 8px }
+  .desk > header nav { order: 1; width: 100%; justify-content: space-between }
+  .frame { width: min(100%, max(15rem, (100svh - 280px) * 680 / 1200)); margin: 0 auto }
+  .map { aspect-ratio: 680 / 1200 }
+  .year { top: auto; bottom: 9px }
+
+  /* The verdict goes straight under the map, where the keeper was looking. */
+  .desk > main { gap: 10px }
+  .table, .desk aside { display: contents }
+  .frame, .verdict { order: -1 }
+}
+
+/* On a phone that's on its side, the controls go beside the map. */
+@media (max-height: 500px) and (orientation: landscape) {
+  .desk { max-width: none }
+  .desk > header { height: 46px }
+  .desk > main { grid-template-columns: minmax(0, 1fr) }
+  .table { grid-template-columns: min(62%, (100svh - 60px) * 1200 / 680) minmax(0, 1fr); align-items: center; gap: 14px }
+}

@@ -1,38 +1,70 @@
 import icons { Icon }
+import page
 import widgets/dialog
+import widgets/shortcuts { Command }
 import widgets/tooltips
 import ./atlas
 import ./controls
+import ./help
 import ./ledger
 import ./map/painter
 import ./session
 import ./travel
 import ./words
 
+type Shortcut = pause | hurry | restart | help
+
+const commands: List<Command<Shortcut>> = [
+  Command { id: :pause, label: "Play or pause", keys: "p" },
+  Command { id: :hurry, label: "Hurry the years", keys: "f" },
+  Command { id: :restart, label: "Start again", keys: "r" },
+  Command { id: :help, label: "How to play", keys: "?" },
+]
+
+var listener = shortcuts.Listener()
+var shows_help = false
 live is_playable = not session.is_over and not travel.is_surveying
 
-view Page() {
-  // Space always works the gate, even if the last thing clicked was another button.
-  <div
-    class="desk dark"
-    on.keydown={if event.key == " " and @is_playable { controls.hold_key(event) }}
-    on.keyup={
-      if event.key == " " and @is_playable { event.prevent_default() }
-      session.let_go(:key(event.key))
+fn run(shortcut: Shortcut) {
+  match shortcut {
+    :pause => session.toggle_running()
+    :hurry => session.toggle_fast()
+    :restart => travel.go_to(travel.here)
+    :help => {
+      session.pause()
+      @shows_help = true
     }
-  >
+  }
+}
+
+// Space always works the gate, even if the last thing clicked was another button.
+fn press(event: KeyEvent) {
+  if event.key == " " and (@is_playable or event.repeat) {
+    controls.hold_key(event)
+  } else if not event.repeat and @listener.press(event, commands) is some(shortcut) {
+    run(shortcut)
+  }
+}
+
+// Some browsers click the focused button when Space comes up, which only a dialog should get.
+fn release(event: KeyEvent) {
+  if event.key == " " and @is_playable and not page.exists("dialog[open]") {
+    event.prevent_default()
+  }
+
+  session.let_go(:key(event.key))
+}
+
+view Page() {
+  <div class="desk dark" on.keydown={press(event)} on.keyup={release(event)}>
     <header>
       <h1>"The Wandering Border"</h1>
       <travel.Signpost/>
       <div class="tools">
-        <button
-          class="ghost icon"
-          aria-label="Start again"
-          data-tip="Start again"
-          on.click={travel.go_to(travel.here)}
-        >
-          <Icon name={icons.rotate_ccw}/>
-        </button>
+        <Tool label="Start again" on.click={run(:restart)}><Icon name={icons.rotate_ccw}/></Tool>
+        <Tool label="How to play" on.click={run(:help)}>
+          <Icon name={icons.circle_question_mark}/>
+        </Tool>
       </div>
     </header>
     if travel.is_surveying {
@@ -40,9 +72,18 @@ view Page() {
     } else {
       <Valley key={session.round}/>
     }
+    if @shows_help {
+      <help.Help commands={commands} on.close={@shows_help = false}/>
+    }
     <dialog.ConfirmDialog/>
     <tooltips.Tooltips/>
   </div>
+}
+
+view Tool(label: Str, children: view(), on.click) {
+  <button class="ghost icon" aria-label={label} data-tip={label} on.click={on.click()}>
+    children()
+  </button>
 }
 
 view Valley() {
@@ -55,6 +96,7 @@ view Valley() {
       <div class="frame">
         <painter.Map/>
         <p class="year" role="timer">"{words.first_year + @year}"</p>
+        if travel.here == :charted(:first_thaw) and not session.has_begun { <help.Premise/> }
       </div>
       if session.is_over { <atlas.Reader/> } else { <controls.Controls/> }
     </div>

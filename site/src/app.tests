@@ -1,5 +1,7 @@
 import test_tabs { css, wait }
-import ./keeper { flood, flood_button, gauge, is_flooding, one_year, open_game, paint_at, text }
+import ./keeper {
+  flood, flood_button, gauge, is_flooding, one_year, open_game, paint, paint_at, text,
+}
 
 with test_tabs
 
@@ -143,4 +145,32 @@ test "the ledger, the gauge and the advice follow the villages home" {
   expect tab.name_of(css(mallow)) == "At home on 2 of 3 maps"
   expect tab.count(css("{mallow} .rosmark")) == 2
     and tab.attribute(css("{mallow} .ambria"), "x") == "0"
+}
+
+test "the help stops the clock, and keeps Space for its own button" {
+  tab = open_game()
+  expect tab.is_visible(css(".premise"))
+  tab.press("p")
+  wait(one_year + 200ms)
+  tab.press("?")
+  wait(2 * one_year)
+  tab.press_in("Back to the dam", "space")
+  expect not tab.is_visible(css("dialog")) and not tab.is_visible(css(".premise"))
+  expect text(tab, ".year") == "1902" and text(tab, ".stored") == "11 units in the dam"
+}
+
+test "on a phone the river runs down the screen, with the button in sight" {
+  tab = open_game()
+  tab.resize(390, 760, pixel_ratio: 3.0)
+  wait(200ms)
+  (map, button) = (tab.bounding_box(css(".map")), tab.bounding_box(flood_button))
+  expect not tab.overflows_horizontally(css("html")) and button.y + button.height <= 760.0
+  expect paint(tab.color_at(css(".map"), 0.7 * map.width, 0.12 * map.height)) == :amber
+  expect paint(tab.color_at(css(".map"), 0.3 * map.width, 0.12 * map.height)) == :rose
+  expect paint(tab.color_at(css(".map"), 0.5 * map.width, 0.02 * map.height)) == :water
+}
+
+test "nothing that's pressed at random breaks the page" {
+  set_time_limit(5m)
+  open_game().run_random_steps(40)
 }

@@ -31,3 +31,8 @@
   .shelf h2 small { display: block; margin: 0 }
   .shelf button { font-size: 0.68rem }
 }
+
+@media (max-width: 640px), (max-height: 500px) {
+  .reader { grid-template-columns: 1fr 1fr }
+  .reader > input { grid-area: 1 / 1 / 2 / 3 }
+}

@@ -69,3 +69,15 @@
 
 .pace { display: grid; gap: 4px; width: 92px }
 .pace button { justify-content: start; min-height: 28px; height: 28px; padding: 0 10px }
+
+@media (max-width: 640px), (max-height: 500px) {
+  .controls { grid-template-columns: 1fr auto; gap: 6px 10px }
+  .advice { margin-bottom: 12px; font-size: 0.92rem }
+  .gauge { grid-column: 1 / -1 }
+  .gauge ol { gap: 2px }
+  .gauge li { height: 26px; font-size: 0.8rem }
+  .gauge p { margin-top: 2px; font-size: 0.8rem }
+  .flood { padding: 0 10px }
+  .flood small { display: none }
+  .mark { padding: 0 4px }
+}

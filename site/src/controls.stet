@@ -50,7 +50,7 @@ view FloodButton() {
     }
   >
     <Icon name={icons.waves}/>
-    <span>"Hold to flood"<small class="wide-only">"or hold Space"</small></span>
+    <span>"Hold to flood"<small>"or hold Space"</small></span>
   </button>
 }
 

@@ -1,7 +1,7 @@
 // The two countries, tinted by hand as in an old atlas.
 import browser
 import ../rules/border { Country }
-import ../rules/meander { height, width }
+import ../rules/meander { height }
 import ../rules/point { Point }
 import ./sheet { Sheet, deep, wash }
 
@@ -29,17 +29,13 @@ pub fn draw_countries(map: Sheet, channel: [Point]) {
   }
 }
 
-// The names go beside the dam, where the river never comes.
+// The names go in the corners by the dam, out of the river's way.
 fn name_country(map: Sheet, country: Country) {
-  from_edge = if map.fit.is_upright { 165.0 } else { 110.0 }
-  place = Point {
-    x: if map.fit.is_upright { 0.04 * width } else { 0.09 * width },
-    y: if country == :ambria { from_edge } else { height - from_edge },
-  }
-
-  map.symbol(place, () => {
+  (x, from_edge, size) = if map.fit.is_upright { (48.0, 165.0, 19) } else { (24.0, 86.0, 24) }
+  y = if country == :ambria { from_edge } else { height - from_edge }
+  map.symbol(Point { x, y }, () => {
+    map.pen.text_align = if map.fit.is_upright { :center } else { :left }
     map.pen.letter_spacing = if map.fit.is_upright { "2px" } else { "6px" }
-    size = if map.fit.is_upright { 17 } else { 24 }
     map.write(country.title.upper_ascii(), 0, 0, "{size}px", deep(country))
   })
 }

@@ -61,7 +61,7 @@ pub fn Sheet.new(canvas: HTMLCanvasElement, fit: Fit) -> Sheet {
 // Draws a symbol around the origin, the right way up. It's enlarged on a small map, to stay
 // legible.
 pub fn Sheet.symbol(self, place: Point, draw: fn()) {
-  size = max(1.0, 0.8 / @fit.scale)
+  size = max(1.0, 0.66 / @fit.scale)
   @pen.save()
   @pen.translate(place.x, place.y)
   if @fit.is_upright { @pen.rotate(-pi / 2.0) }

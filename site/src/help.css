@@ -1,0 +1,34 @@
+.premise {
+  position: absolute;
+  inset: auto 18px 18px;
+  width: fit-content;
+  max-width: 34rem;
+  margin: 0 auto;
+  padding: 7px 18px;
+  border: 3px double var(--ink);
+  background: var(--paper);
+  color: var(--ink);
+  font: 1rem/1.3 var(--font-heading);
+  text-align: center;
+  text-wrap: balance;
+}
+
+.help { width: 36rem }
+.help h2 { font-size: 1.5rem; font-weight: 400; outline: none }
+.help ul { display: grid; gap: 12px; margin: 0 0 16px; padding: 0; list-style: none }
+.help li { display: grid; grid-template-columns: 32px 1fr; gap: 14px; margin: 0 }
+.help p { margin: 0 }
+
+.sign { display: grid; place-items: center; height: 32px; border-radius: 50%; color: white }
+.water { background: #2f7ba3 }
+.bank { background: var(--paper); color: #60381c }
+.helps { background: #1c7a48 }
+.harms { border-radius: 0; background: #c4301c; clip-path: polygon(50% 0, 100% 50%, 50% 100%, 0 50%) }
+
+@media (max-width: 900px) {
+  .premise { inset: auto 10px 10px; padding: 4px 8px; font-size: 0.8rem }
+}
+
+@media (max-width: 640px) and (orientation: portrait) {
+  .premise { inset: 8% 8px auto; padding: 2px 4px; font-size: 0.75rem; line-height: 1.2 }
+}

@@ -1,0 +1,49 @@
+// The rules, as they're told to the player.
+import widgets/dialog
+import widgets/shortcuts
+
+// This lies on the first valley's map until the years begin.
+pub view Premise() {
+  <p class="premise">
+    "Two countries have agreed that the river is their border, wherever it goes. "
+    "You keep the dam, and have fifty years to bring every village home."
+  </p>
+}
+
+pub view Help<T: Copy + Equal + Owned>(commands: [shortcuts.Command<T>], on.close) {
+  <dialog.Dialog class="help" aria-labelledby="help-title" on.close={on.close()}>
+    <h2 id="help-title" tabindex="-1" autofocus>"How to keep the dam"</h2>
+    <ul>
+      <li>
+        <b class="sign water">"≈"</b>
+        <p>
+          <strong>"Hold the button, or Space, to flood."</strong>
+          " A flood rises a unit at a time until you let go. It can spend only what the dam held when it began, and each spring's thaw is kept for the next one."
+        </p>
+      </li>
+      <li>
+        <b class="sign bank">"///"</b>
+        <p>
+          <strong>"Every unit wears the outer banks away."</strong>
+          " Bends grow toward the brown marks. A village that the river passes changes country."
+        </p>
+      </li>
+      <li>
+        <b class="sign helps">"6"</b>
+        <p>
+          <strong>"A number is the flood that would cut a neck."</strong>
+          " The whole loop changes country, and its water becomes a lake, which is no border. Green necks would bring a village home."
+        </p>
+      </li>
+      <li>
+        <b class="sign harms">"9"</b>
+        <p>
+          <strong>"A flood doesn't choose."</strong>
+          " It cuts any neck that it can pay for. Red ones would strand a village, and purple ones would trade one for another. Necks narrow as the water passes, so leave a margin."
+        </p>
+      </li>
+    </ul>
+    <shortcuts.Sheet commands={commands}/>
+    <footer><button class="primary" on.click={on.close()}>"Back to the dam"</button></footer>
+  </dialog.Dialog>
+}
