@@ -9,15 +9,17 @@ import ./help
 import ./ledger
 import ./map/painter
 import ./session
+import ./sound
 import ./travel
 import ./words
 
-type Shortcut = pause | hurry | restart | help
+type Shortcut = pause | hurry | restart | mute | help
 
 const commands: List<Command<Shortcut>> = [
   Command { id: :pause, label: "Play or pause", keys: "p" },
   Command { id: :hurry, label: "Hurry the years", keys: "f" },
   Command { id: :restart, label: "Start again", keys: "r" },
+  Command { id: :mute, label: "Sound on or off", keys: "m" },
   Command { id: :help, label: "How to play", keys: "?" },
 ]
 
@@ -30,6 +32,7 @@ fn run(shortcut: Shortcut) {
     :pause => session.toggle_running()
     :hurry => session.toggle_fast()
     :restart => travel.go_to(travel.here)
+    :mute => sound.toggle()
     :help => {
       session.pause()
       @shows_help = true
@@ -39,6 +42,7 @@ fn run(shortcut: Shortcut) {
 
 // Space always works the gate, even if the last thing clicked was another button.
 fn press(event: KeyEvent) {
+  sound.wake()
   if event.key == " " and (@is_playable or event.repeat) {
     controls.hold_key(event)
   } else if not event.repeat and @listener.press(event, commands) is some(shortcut) {
@@ -56,12 +60,24 @@ fn release(event: KeyEvent) {
 }
 
 view Page() {
-  <div class="desk dark" on.keydown={press(event)} on.keyup={release(event)}>
+  <div
+    class="desk dark"
+    on.keydown={press(event)}
+    on.keyup={release(event)}
+    on.pointerdown={sound.wake()}
+    on.click={sound.wake()}
+  >
     <header>
       <h1>"The Wandering Border"</h1>
       <travel.Signpost/>
       <div class="tools">
         <Tool label="Start again" on.click={run(:restart)}><Icon name={icons.rotate_ccw}/></Tool>
+        <Tool
+          label={if sound.is_muted { "Turn sound on" } else { "Turn sound off" }}
+          on.click={run(:mute)}
+        >
+          <Icon name={if sound.is_muted { icons.volume_x } else { icons.volume_2 }}/>
+        </Tool>
         <Tool label="How to play" on.click={run(:help)}>
           <Icon name={icons.circle_question_mark}/>
         </Tool>

@@ -174,3 +174,15 @@ test "nothing that's pressed at random breaks the page" {
   set_time_limit(5m)
   open_game().run_random_steps(40)
 }
+
+test "the sound can be turned off in the middle of a flood, and stays off" {
+  tab = open_game()
+  flood(tab, 6)
+  tab.click("Turn sound off")
+  wait(one_year)
+  expect text(tab, ".tally") == "3 of 4 villages at home"
+  tab.reload()
+  expect tab.is_visible("Turn sound on")
+  tab.press("m")
+  expect tab.is_visible("Turn sound off")
+}
