@@ -186,3 +186,17 @@ test "the sound can be turned off in the middle of a flood, and stays off" {
   tab.press("m")
   expect tab.is_visible("Turn sound off")
 }
+
+test "a neck that would strand a village is marked in red, and does what it warned of" {
+  set_time_limit(2m)
+  tab = open_game("/?valley=173")
+  expect text(tab, ".advice")
+    == "Another neck would give way before Heronby's. Small floods may change that. A flood of 5 would strand Islip."
+  expect text(tab, ".gauge li:nth-child(5) .mark.loss") == "−1"
+    and text(tab, ".prospect") == "lost at 5"
+  expect paint_at(tab, 418, 400) == :red
+  flood(tab, 8)
+  wait(one_year)
+  expect text(tab, ".tally") == "1 of 6 villages at home"
+  expect text(tab, ".chronicle p").contains("1901: Islip was stranded in Ambria.")
+}

@@ -39,7 +39,7 @@ pub view Help<T: Copy + Equal + Owned>(commands: [shortcuts.Command<T>], on.clos
         <b class="sign harms">"9"</b>
         <p>
           <strong>"A flood doesn't choose."</strong>
-          " It cuts any neck that it can pay for. Red ones would strand a village, and purple ones would trade one for another. Necks narrow as the water passes, so leave a margin."
+          " It cuts any neck that it can pay for. Red ones would strand a village, and purple ones would trade one for another. Loops that share a bank can't both be cut, and necks narrow as the water passes, so leave a margin."
         </p>
       </li>
     </ul>

@@ -1,6 +1,7 @@
 // The sentences that the page says about a game.
 import ./rules/forecast { Forecast }
 import ./rules/game { Change, Event, Game, ticks_per_year }
+import ./rules/outlook
 import ./rules/valley { Valley }
 
 pub const first_year = 1901
@@ -10,9 +11,8 @@ pub fn advice(game: Game, all: [Forecast]) -> Text {
     return "Everyone is home. Let the years run, but watch the banks, for the river never quite stops."
   }
 
-  best = forecast.best(all)
-    else return "No cut would help yet. Small floods grow the bends and narrow the necks."
-      + warning(game.valley, all, Forecast { units: 0, freed: [], stranded: [] })
+  best = forecast.best(all) else return why_wait(game, all)
+    + warning(game.valley, all, Forecast { units: 0, freed: [], stranded: [] })
 
   if game.surges.any(surge => surge.height >= best.units) {
     return "That should do it. The flood is on its way."
@@ -28,6 +28,15 @@ pub fn advice(game: Game, all: [Forecast]) -> Text {
   "{if water < best.units { "Save up" } else { "Hold for" }} {best.units.with_noun("unit", "units")}"
     + " to bring {names(game.valley, best.freed)} home{cost}."
     + warning(game.valley, all, best)
+}
+
+// A green neck may be on the map even though no flood can use it, which needs explaining.
+fn why_wait(game: Game, all: [Forecast]) -> Text {
+  behind_necks = outlook.stakes(game).flat_map(stake => stake.stranded)
+  blocked = behind_necks.first_where(village => not all.any(it => it.moves(village)))
+    else return "No cut would help yet. Small floods grow the bends and narrow the necks."
+
+  "Another neck would give way before {game.valley.villages[blocked].name}'s. Small floods may change that."
 }
 
 // Names the next size of flood that would strand someone whom the advised one wouldn't.

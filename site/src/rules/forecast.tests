@@ -1,4 +1,7 @@
+import ./charts { Chart }
+import ./plan { Flood }
 import ./samples { two_loops }
+import ./valley { Valley }
 
 test "a flood of 4 would free Upton, and one of 8 would strand Downton too" {
   all = forecasts(Game(two_loops()))
@@ -23,4 +26,14 @@ test "of two necks that share a bank, only the first to be topped is broken" {
   expect necks_broken([dear, downstream], 12) == [downstream]
   expect necks_broken([close_second, downstream], 3) == [downstream]
   expect necks_broken([close_second, downstream], 4) == [close_second]
+}
+
+test "the best first flood in a charted valley does what was forecast" (chart: Chart) {
+  valley = Valley { ..chart.valley(), water: 12 }
+  start = Game(valley)
+  advised = best(forecasts(start)) else panic("every chart opens with a cut to make")
+
+  // The water has passed by the third map.
+  after = plan.play(valley, [Flood { tick: 0, units: advised.units }]).surveys[2].countries
+  for i, country in after { expect (country != start.countries[i]) == advised.moves(i) }
 }
