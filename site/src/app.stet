@@ -65,7 +65,7 @@ view Page() {
     on.keydown={press(event)}
     on.keyup={release(event)}
     on.pointerdown={sound.wake()}
-    on.click={sound.wake()}
+    on.pointerup={sound.wake()}
   >
     <header>
       <h1>"The Wandering Border"</h1>

@@ -200,3 +200,11 @@ test "a neck that would strand a village is marked in red, and does what it warn
   expect text(tab, ".tally") == "1 of 6 villages at home"
   expect text(tab, ".chronicle p").contains("1901: Islip was stranded in Ambria.")
 }
+
+test "the reservoir shrinks as it's spent, and a stranded village has a patch of its wish" {
+  tab = open_game()
+  expect paint_at(tab, 30, 370) == :water
+  expect paint_at(tab, 1004 - 14, 258 - 12) == :amber and paint_at(tab, 455 - 14, 466 - 12) == :rose
+  flood(tab, 8)
+  expect paint_at(tab, 30, 370) != :water
+}

@@ -1,4 +1,4 @@
-import test_tabs { BrowserTab, css, wait }
+import test_tabs { BrowserTab, TestColor, css, wait }
 import ./keeper { finish, flood, one_year, open_game, paint_at, text }
 
 with test_tabs
@@ -34,6 +34,12 @@ test "the game ends with a verdict, and fifty maps that show who had their wish"
 test "opening a map shows that year's border, lakes and villages" {
   set_time_limit(2m)
   tab = finished_game()
+
+  // Mallow's loop was part of the river only in the first decade, whose color is purple.
+  scale = tab.bounding_box(css(".map")).width / 1200.0
+  expect tab.color_at(css(".map"), 518.0 * scale, 420.0 * scale)
+    == TestColor { r: 0x95, g: 0x83, b: 0xb8, a: 255 }
+
   tab.click("Old courses")
   tab.click("1901, 1 at home")
   wait(400ms)
@@ -44,7 +50,7 @@ test "opening a map shows that year's border, lakes and villages" {
   tab.type("Year", "1902")
   wait(400ms)
   expect text(tab, ".tally") == "3 of 4 villages at home"
-  expect paint_at(tab, 486, 410) == :rose and paint_at(tab, 524, 420) == :water
+  expect paint_at(tab, 486, 410) == :rose and paint_at(tab, 518, 420) == :water
   expect text(tab, ".verdict h2") == "3 of 4 wishes granted"
 
   tab.click("Save picture")
