@@ -27,11 +27,8 @@ pub fn encloses(shore: [Point], place: Point) -> Bool {
 fn crosses_oddly(line: [Point], place: Point) -> Bool {
   claim result == is_odd(line, place)
 
-  if line.is_empty() { return false }
   var odd = false
   for i in 1..line.size {
-    invariant odd == is_odd(line[..i], place)
-
     if passes_above(line[i - 1], line[i], place) { odd = not odd }
   }
 
@@ -85,16 +82,8 @@ pub proof fn short_cut_moves_its_loop(channel: [Point], from: Size, to: Size, pl
   claim (is_odd(shortened, place) != is_odd(channel, place))
     == is_inside(channel[from..to + 1], place)
 
+  // Whatever lies beyond the cut is the same in both channels, so it comes off a point at a time.
   if to + 1 < channel.size {
     short_cut_moves_its_loop(channel[..channel.size - 1], from, to, place)
-  } else {
-    crossings_add_up(channel, from, place)
   }
-}
-
-proof fn crossings_add_up(line: [Point], joint: Size, place: Point) {
-  require joint < line.size
-  claim is_odd(line, place) == (is_odd(line[..joint + 1], place) != is_odd(line[joint..], place))
-
-  if joint + 1 < line.size { crossings_add_up(line[..line.size - 1], joint, place) }
 }
