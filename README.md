@@ -35,7 +35,7 @@ These are proved, for every input:
 - **A cut moves all the land in its loop to the other country, and no other land.** Finding the
   necks is only tested.
 - **There's one map for each year that has ended, and at most fifty.** Each has the river as it was
-  then, and the passing years never alter it.
+  then, and the passing years never alter it. Which lakes it shows is only tested.
 
 These are only tested:
 
@@ -47,7 +47,9 @@ These are only tested:
   playing random floods first and choosing the wishes to match, so some are far harder than others.
 - The advice, the gauge, the list of villages, the atlas and the colors on the map. The advice
   assumes that the banks hold still, so a large flood sometimes does more or less than it says.
-- The controls, including gestures that are interrupted. Nothing tests how the sound sounds.
+- The controls, including gestures that are interrupted.
+
+Nothing tests the sound, or reads back the words and digits that are drawn on the canvas.
 
 ## Where the brief was silent
 

@@ -47,6 +47,11 @@ test "a key that's held past the last unit doesn't spend the next thaw" {
   tab.key_repeat("space")
   wait(500ms)
   expect text(tab, ".stored") == "3 units in the dam"
+
+  // Nor does it hold the gate open for a later click.
+  tab.click(flood_button)
+  wait(600ms)
+  expect text(tab, ".stored") == "2 units in the dam"
 }
 
 test "Space floods even when another button has the focus, and Enter works the flood button" {

@@ -47,6 +47,9 @@ test "opening a map shows that year's border, lakes and villages" {
   expect text(tab, ".standing") == "Home | Stranded | Stranded | Stranded"
   expect paint_at(tab, 486, 410) == :amber
 
+  // Mallow was stranded then, so it has a patch of rose in the amber.
+  expect paint_at(tab, 441, 454) == :rose
+
   tab.type("Year", "1902")
   wait(400ms)
   expect text(tab, ".tally") == "3 of 4 villages at home"

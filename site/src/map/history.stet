@@ -23,9 +23,7 @@ pub fn draw_year(map: Sheet, game: Game, year: Size, shows_courses: Bool) {
   if shows_courses {
     draw_courses(map, game, year)
   } else {
-    for lake in game.river.lakes {
-      if lake.year <= year { water.draw_lake(map, lake, F64(year + 1)) }
-    }
+    for lake in game.river.lakes_by(year) { water.draw_lake(map, lake, F64(year + 1)) }
   }
 
   water.draw_river(map, survey.channel, 0.0)

@@ -61,3 +61,11 @@ test "the game ends with fifty maps, and the gate stays shut" {
   expect game.is_over() and game.surveys.size == 50
   expect game.dam.released == 1 and not game.dam.is_open
 }
+
+test "a lake is on the map of the year that it was cut off, and on none before" {
+  var game = Game(two_loops())
+  game.run(ticks_per_year)
+  game.flood(5)
+  expect game.surveys[0].countries[0] == :rosmark and game.river.lakes_by(0).is_empty()
+  expect game.surveys[1].countries[0] == :ambria and game.river.lakes_by(1).size == 1
+}

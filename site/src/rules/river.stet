@@ -16,6 +16,9 @@ pub proof fn lakes_are_not_border(river: River, lakes: List<Lake>, place: Point)
   claim River { ..river, lakes }.country_at(place) == river.country_at(place)
 }
 
+// The lakes that were there by the end of a year.
+pub fn River.lakes_by(self, year: Int) -> List<Lake> { @lakes.filter(lake => lake.year <= year) }
+
 pub fn River.loop_behind(self, neck: Neck) -> [Point] { @channel[neck.from..neck.to + 1] }
 
 pub fn River.erode(edit self, powers: [F64]) { @channel = meander.eroded(@channel, powers) }
