@@ -28,8 +28,8 @@ These are proved, for every input:
   stored, released or spilled.
 - **A village's country depends only on the main channel,** during the game and on every map. It's
   decided by whether a walk to the top of the map crosses the channel an odd number of times. Land
-  that's beyond the whole river on the left is always Ambria's, and on the right Rosmark's. The
-  arithmetic for a single slanting crossing is only tested.
+  that's beyond the whole river on the left is always Ambria's, and on the right Rosmark's. Whether
+  a single stretch of river crosses the walk is only tested.
 - **Lakes aren't border.** A cut takes the loop out of the channel and keeps it as a lake, and no
   lake affects anyone's country.
 - **A cut moves all the land in its loop to the other country, and no other land.** Finding the
