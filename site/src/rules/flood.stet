@@ -19,6 +19,13 @@ pub data Surge { height: Units, front: Int = 0 }
 
 pub fn Surge.covers(self, point: Int) -> Bool { @front - surge_length <= point < @front }
 
+pub spec fn heights(surges: [Surge]) -> [Units] { surges.map(surge => surge.height) }
+
+// The surges that will still be in a channel of this many points, a tick from now.
+pub spec fn staying(surges: [Surge], points: Int) -> [Surge] {
+  surges.filter(surge => surge.front + surge_speed - surge_length < points)
+}
+
 // How high the water stands at a point of the channel.
 pub fn height_at(surges: [Surge], point: Int) -> Units {
   claim result == 0 or surges.any(surge => surge.covers(point) and surge.height == result)
@@ -35,6 +42,11 @@ pub fn height_at(surges: [Surge], point: Int) -> Units {
 pub fn powers(surges: [Surge], points: Size) -> List<F64> {
   claim result.size == points
 
+  // The wear goes by how many units are passing, whatever their heights.
+  claim every i, power in result {
+    identical(power, calm_power + surge_power * F64(surges.count(it => it.covers(i))))
+  }
+
   List.filled_by(points, i => calm_power + surge_power * F64(surges.count(it => it.covers(i))))
 }
 
@@ -48,15 +60,17 @@ pub fn first_breach(surges: [Surge], necks: [Neck]) -> Neck? {
 }
 
 pub fn roll_on(edit surges: List<Surge>, points: Size) {
-  claim surges.size <= old surges.size
+  spec kept = staying(old surges, points)
+  claim heights(surges) == heights(kept)
+  claim surges.map(surge => surge.front) == kept.map(surge => surge.front + surge_speed)
 
+  surges.retain(surge => surge.front + surge_speed - surge_length < points)
   for edit surge in surges { surge.front += surge_speed }
-  surges.retain(surge => surge.front - surge_length < points)
 }
 
 // A cut renumbers the channel, so this keeps each surge where it was on the map.
 pub fn follow_cut(edit surges: List<Surge>, neck: Neck) {
-  claim surges.size == old surges.size
+  claim heights(surges) == heights(old surges)
 
   for edit surge in surges {
     if surge.front > neck.from {

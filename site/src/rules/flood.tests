@@ -8,6 +8,12 @@ test "surges that overlap both wear the banks" {
   expect (worn[10], worn[20], worn[40]) == (0.25, 6.75, 13.25)
 }
 
+test "a surge moves on each tick, and is gone once its tail has left the channel" {
+  var surges: List<Surge> = [124, 123, 0].map(front => Surge { height: 1, front })
+  roll_on(edit surges, 100)
+  expect surges.map(surge => surge.front) == [131, 8]
+}
+
 test "a cut leaves each surge where it was, or at the neck if it was in the loop" {
   var surges: List<Surge> = [20, 60, 100].map(front => Surge { height: 1, front })
   follow_cut(edit surges, Neck { from: 30, to: 80, gap: 20.0 })

@@ -39,6 +39,7 @@ pub type Game {
   // The dam gets one thaw a year, and no other water.
   claim @dam.received == @valley.water + @valley.melt * min(@surveys.size, years - 1)
   claim every neck in @necks { neck.to < @river.channel.size }
+  claim if @tick == last_tick { not @dam.is_open }
 
 pub fn Game.new(take valley: Valley) -> Game {
   Game {
@@ -61,6 +62,7 @@ pub fn Game.open_gate(edit self) {
   }
 
   claim if can_flood { @surges == old @surges + [Surge { height: 1 }] }
+  claim if can_flood { @dam.is_open and @dam.spent == 1 and @last_release == @tick }
   claim if not can_flood { identical(self, old self) }
 
   if not @is_over() and @dam.open() { @pour() }
@@ -68,17 +70,37 @@ pub fn Game.open_gate(edit self) {
 
 pub fn Game.shut_gate(edit self) {
   claim not @dam.is_open and @dam.stored == old @dam.stored
+  claim identical(self, Game { ..old self, dam: @dam })
 
   @dam.shut()
 }
 
 pub fn Game.advance(edit self) {
+  spec is_flood_on = old @dam.is_open and old @tick + 1 < last_tick
+  spec is_unit_due = old @tick + 1 - old @last_release >= ticks_per_unit
+  spec pours = is_flood_on and is_unit_due and old @dam.spent < old @dam.allowance
+
   claim if (old self).is_over() { identical(self, old self) } else { @tick == old @tick + 1 }
 
   // Water only leaves through an open gate, a unit at a time, and every new surge is paid for.
   claim @dam.released - old @dam.released <= if old @dam.is_open { 1 } else { 0 }
 
   claim @surges.size - old @surges.size <= @dam.released - old @dam.released
+
+  // A held gate lets each unit through when it's due. Time never begins a flood or adds to what one
+  // may spend, and ends it only when that has gone or the game is over.
+  claim @dam.released == old @dam.released + if pours { 1 } else { 0 }
+  claim @dam.spent == old @dam.spent + if pours { 1 } else { 0 }
+  claim @last_release == if pours { @tick } else { old @last_release }
+  claim @dam.allowance == old @dam.allowance
+  claim @dam.is_open == (pours or (is_flood_on and not is_unit_due))
+
+  // The nth unit of a flood makes one surge of height n, which keeps that height until it has gone.
+  claim if not (old self).is_over() {
+    flood.heights(@surges)
+      == flood.heights(flood.staying(old @surges, old @river.channel.size))
+        + if pours { [@dam.spent] } else { [] }
+  }
 
   // A map that has been drawn never changes, and a new one shows the river as it is.
   claim identical(@surveys[..old @surveys.size], (old @surveys)[..])

@@ -25,6 +25,20 @@ test "a flood breaks the necks that it can pay for, and no others" {
   }
 }
 
+test "a flood rises a unit at a time, and the next one starts again from 1" {
+  var game = Game(two_loops()), heights = List<Int>()
+  for _ in 0..2 {
+    game.open_gate()
+    while game.dam.is_open {
+      heights.extend(game.surges.filter(it => it.front == 0).map(it => Int(it.height)))
+      game.advance()
+    }
+  }
+
+  // The second flood has only the thaw that came during the first.
+  expect heights == [1, 2, 3, 4, 5, 6, 7, 8, 9, 10, 11, 12, 1, 2, 3]
+}
+
 test "a cut is reported, along with the village that it moves" {
   var game = Game(two_loops())
   game.flood(5)
