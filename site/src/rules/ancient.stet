@@ -16,6 +16,8 @@ const ancient_flood = 3
 
 // A valley that has no villages yet.
 pub fn empty_valley(seed: Int) -> Valley {
+  claim result.villages.is_empty() and result.has_only_ancient_lakes()
+
   var river = River { channel: ripple(seed) }, old_courses = List<List<Point>>()
   for age in 0..ages {
     if age % ages_per_old_course == 0 and age > ages / 3 { old_courses.push(river.channel) }

@@ -36,6 +36,8 @@ pub fn Destination.brief(self) -> Str {
 }
 
 pub fn Destination.valley(self) -> Valley {
+  claim result.has_only_ancient_lakes()
+
   match self {
     :charted(chart) => chart.valley()
     :uncharted(number) => settling.settle(number).valley

@@ -39,9 +39,29 @@ pub type Game {
   // The dam gets one thaw a year, and no other water.
   claim @dam.received == @valley.water + @valley.melt * min(@surveys.size, years - 1)
   claim every neck in @necks { neck.to < @river.channel.size }
-  claim if @tick == last_tick { not @dam.is_open }
+  // The game ends with the gate shut, and is scored on its last map.
+  claim if @tick == last_tick {
+    not @dam.is_open and @countries == @surveys[years - 1].countries
+  }
+  // Nothing adds, removes or moves a village, or changes its wish.
+  claim every method { identical(@valley, old @valley) }
+  // A lake stays for good, just as it was cut off, and so does a map that has been drawn.
+  claim every method { begins_with(@river.lakes, old @river.lakes) }
+  claim every method { begins_with(@surveys, old @surveys) }
+  // A lake is dated by the year in which it was cut off, unless the valley came with it.
+  claim if @valley.has_only_ancient_lakes() { @river.lakes.all(lake => lake.year <= @surveys.size) }
+  claim every method {
+    every lake in @river.lakes[old @river.lakes.size..] { lake.year == old @surveys.size }
+  }
+
+spec fn begins_with<T>(list: [T], start: [T]) -> Bool {
+  start.size <= list.size and identical(list[..start.size], start)
+}
 
 pub fn Game.new(take valley: Valley) -> Game {
+  claim identical(result.valley, valley) and identical(result.river, valley.river)
+  claim result.tick == 0 and result.surges.is_empty() and result.dam == Dam(valley.water)
+
   Game {
     river: valley.river,
     countries: valley.countries(valley.river.channel),
@@ -52,7 +72,12 @@ pub fn Game.new(take valley: Valley) -> Game {
 }
 
 pub fn Game.is_over(self) -> Bool { @tick == last_tick }
-pub fn Game.count_home(self) -> Size { @valley.count_home(@countries) }
+
+pub fn Game.count_home(self) -> Size {
+  claim if @is_over() { result == @valley.count_home(@surveys[years - 1].countries) }
+
+  @valley.count_home(@countries)
+}
 
 // The first unit goes at once, so that even the briefest press is a flood.
 pub fn Game.open_gate(edit self) {
@@ -106,6 +131,15 @@ pub fn Game.advance(edit self) {
   claim identical(@surveys[..old @surveys.size], (old @surveys)[..])
   claim every survey in @surveys[old @surveys.size..] { identical(survey.channel, @river.channel) }
 
+  // The same goes for the lakes that the maps show.
+  claim every year in 0..old @surveys.size {
+    identical(@river.lakes_by(year), (old @river).lakes_by(year))
+  }
+
+  claim if @surveys.size > old @surveys.size and @valley.has_only_ancient_lakes() {
+    identical(@river.lakes_by(old @surveys.size), @river.lakes)
+  }
+
   if @is_over() { return }
   @move_river()
   @turn_clock()
@@ -119,6 +153,8 @@ fn Game.pour(edit self) {
 }
 
 fn Game.move_river(edit self) {
+  require not @is_over()
+
   flood.roll_on(edit @surges, @river.channel.size)
   @river.erode(flood.powers(@surges, @river.channel.size))
   @necks = neck.find_all(@river.channel)

@@ -1,4 +1,5 @@
-import ./samples { two_loops }
+import ./river { Lake }
+import ./samples { at, two_loops }
 
 fn Game.run(edit self, ticks: Int) {
   for _ in 0..ticks { @advance() }
@@ -82,4 +83,14 @@ test "a lake is on the map of the year that it was cut off, and on none before" 
   game.flood(5)
   expect game.surveys[0].countries[0] == :rosmark and game.river.lakes_by(0).is_empty()
   expect game.surveys[1].countries[0] == :ambria and game.river.lakes_by(1).size == 1
+}
+
+test "fifty years of floods leave the villages and every old lake as they were" {
+  var valley = two_loops()
+  valley.river.lakes = List.filled_by(40, i => Lake { shore: [at(F64(i), 50)], year: i - 40 })
+  var game = Game(valley)
+  game.flood(12)
+  game.run(last_tick)
+  expect game.valley == valley
+  expect game.river.lakes.size == 42 and game.river.lakes[..40] == valley.river.lakes[..]
 }

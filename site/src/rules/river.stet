@@ -21,7 +21,11 @@ pub fn River.lakes_by(self, year: Int) -> List<Lake> { @lakes.filter(lake => lak
 
 pub fn River.loop_behind(self, neck: Neck) -> [Point] { @channel[neck.from..neck.to + 1] }
 
-pub fn River.erode(edit self, powers: [F64]) { @channel = meander.eroded(@channel, powers) }
+pub fn River.erode(edit self, powers: [F64]) {
+  claim identical(@lakes, old @lakes)
+
+  @channel = meander.eroded(@channel, powers)
+}
 
 // Breaks through a neck. The loop behind it leaves the channel, and becomes a lake.
 pub fn River.cut(edit self, neck: Neck, year: Int) {
@@ -30,7 +34,7 @@ pub fn River.cut(edit self, neck: Neck, year: Int) {
   claim identical(@channel[..], (old @channel)[..neck.from + 1] + (old @channel)[neck.to..])
   claim @lakes.size == old @lakes.size + 1
     and identical(@lakes[..@lakes.size - 1], (old @lakes)[..])
-  claim identical(@lakes[@lakes.size - 1].shore[..], shore)
+  claim identical(@lakes[@lakes.size - 1].shore[..], shore) and @lakes[@lakes.size - 1].year == year
 
   // All the land in the loop changes country at once, and no other land does.
   claim every place: Point {

@@ -16,6 +16,9 @@ pub data Valley {
   melt: Units = 3,
 }
 
+// A lake that's there from the start dates from before the first year.
+pub spec fn Valley.has_only_ancient_lakes(self) -> Bool { @river.lakes.all(lake => lake.year < 0) }
+
 // The country that each village is in, when the river runs in this channel.
 pub fn Valley.countries(self, channel: [Point]) -> List<Country> {
   claim result.size == @villages.size
