@@ -17,7 +17,13 @@ const surge_power = 6.5
 // on. `front` is the first point of the channel that the surge hasn't reached.
 pub data Surge { height: Units, front: Int = 0 }
 
-pub fn Surge.covers(self, point: Int) -> Bool { @front - surge_length <= point < @front }
+pub fn Surge.covers(self, point: Size) -> Bool {
+  // It's at each point for just as long as the gate takes to let a unit through.
+  claim result
+    == any age in 0..ticks_per_unit { 0 < @front - age * surge_speed - point <= surge_speed }
+
+  point < @front <= point + surge_length
+}
 
 pub spec fn heights(surges: [Surge]) -> [Units] { surges.map(surge => surge.height) }
 
@@ -27,7 +33,7 @@ pub spec fn staying(surges: [Surge], points: Int) -> [Surge] {
 }
 
 // How high the water stands at a point of the channel.
-pub fn height_at(surges: [Surge], point: Int) -> Units {
+pub fn height_at(surges: [Surge], point: Size) -> Units {
   claim result == 0 or surges.any(surge => surge.covers(point) and surge.height == result)
   claim every surge in surges { not surge.covers(point) or surge.height <= result }
 
@@ -70,7 +76,18 @@ pub fn roll_on(edit surges: List<Surge>, points: Size) {
 
 // A cut renumbers the channel, so this keeps each surge where it was on the map.
 pub fn follow_cut(edit surges: List<Surge>, neck: Neck) {
+  spec removed = neck.to - neck.from - 1
   claim heights(surges) == heights(old surges)
+  claim every i, was in old surges {
+    surges[i].front
+      == if was.front <= neck.from {
+        was.front
+      } else if was.front <= neck.to {
+        neck.from + 1
+      } else {
+        was.front - removed
+      }
+  }
 
   for edit surge in surges {
     if surge.front > neck.from {

@@ -38,6 +38,8 @@ pub type Game {
   claim 0 <= @tick <= last_tick and @surveys.size == @tick / ticks_per_year
   // The dam gets one thaw a year, and no other water.
   claim @dam.received == @valley.water + @valley.melt * min(@surveys.size, years - 1)
+  // The necks that the player is shown are those of the river as it is now.
+  claim identical(@necks, neck.find_all(@river.channel))
   claim every neck in @necks { neck.to < @river.channel.size }
   // The game ends with the gate shut, and is scored on its last map.
   claim if @tick == last_tick {
@@ -71,7 +73,11 @@ pub fn Game.new(take valley: Valley) -> Game {
   }
 }
 
-pub fn Game.is_over(self) -> Bool { @tick == last_tick }
+pub fn Game.is_over(self) -> Bool {
+  claim result == (@surveys.size == 50)
+
+  @tick == last_tick
+}
 
 pub fn Game.count_home(self) -> Size {
   claim if @is_over() { result == @valley.count_home(@surveys[years - 1].countries) }
@@ -127,6 +133,15 @@ pub fn Game.advance(edit self) {
         + if pours { [@dam.spent] } else { [] }
   }
 
+  // A flood cuts every neck that it's high enough for as it passes, and none that it isn't.
+  claim if not (old self).is_over() {
+    every neck in @necks { neck.price() > flood.height_at(@surges, neck.from) }
+  }
+
+  claim every lake in @river.lakes[old @river.lakes.size..] {
+    lake.was_paid_for(flood.heights(old @surges))
+  }
+
   // A map that has been drawn never changes, and a new one shows the river as it is.
   claim identical(@surveys[..old @surveys.size], (old @surveys)[..])
   claim every survey in @surveys[old @surveys.size..] { identical(survey.channel, @river.channel) }
@@ -155,14 +170,10 @@ fn Game.pour(edit self) {
 fn Game.move_river(edit self) {
   require not @is_over()
 
-  flood.roll_on(edit @surges, @river.channel.size)
-  @river.erode(flood.powers(@surges, @river.channel.size))
-  @necks = neck.find_all(@river.channel)
-  while flood.first_breach(@surges, @necks) is some(breach) {
-    @events.push(Event { tick: @tick, change: :cut(@river.lakes.size) })
-    @river.cut(breach, @surveys.size)
-    flood.follow_cut(edit @surges, breach)
-    @necks = neck.find_all(@river.channel)
+  first_new_lake = @river.lakes.size
+  @necks = @river.flow(edit @surges, @surveys.size)
+  for lake in first_new_lake..@river.lakes.size {
+    @events.push(Event { tick: @tick, change: :cut(lake) })
   }
 
   countries = @valley.countries(@river.channel)

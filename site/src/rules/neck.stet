@@ -16,14 +16,32 @@ const fewest_loop_points = 12
 // The place where two points of the channel, `from` and `to`, come closest to each other.
 pub data Neck { from: Size, to: Size, gap: F64 } where from < to
 
+// Whether a flood of this many units carries the water over this much land.
+pub spec fn spans(units: Int, gap: F64) -> Bool { gap <= touching_gap + gap_per_unit * F64(units) }
+
 // How many units one flood has to spend to break through.
 pub fn Neck.price(self) -> Int {
+  // It's the smallest flood that carries the water across, give or take a rounding.
+  claim if 0.0 <= @gap <= widest_gap {
+    result <= dam.capacity
+      and spans(result, @gap - 1e-9)
+      and (result == 0 or not spans(result - 1, @gap + 1e-9))
+  }
+
   ((@gap - touching_gap) / gap_per_unit).ceil().to_int_clamped(0, 99)
+}
+
+// A neck has a whole loop behind it, and its gap is the real distance between its banks.
+pub spec fn Neck.is_in(self, channel: [Point]) -> Bool {
+  @from + fewest_loop_points <= @to < channel.size
+    and identical(@gap, channel[@from].distance_to(channel[@to]))
+    and @gap <= widest_gap
 }
 
 // Every neck that a full dam could break, from upstream to downstream.
 pub fn find_all(channel: [Point]) -> List<Neck> {
   claim every neck in result { neck.to < channel.size }
+  claim every neck in result { neck.is_in(channel) }
 
   var necks = List<Neck>()
   for from in 1..channel.size {

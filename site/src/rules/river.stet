@@ -1,11 +1,21 @@
 // The main channel, and the lakes that it has left behind.
 import ./border { Country }
+import ./dam { Units }
+import ./flood { Surge }
 import ./meander
 import ./neck { Neck }
 import ./point { Point }
 
 // An abandoned loop. `year` is how many years had passed when it was cut off.
 pub data Lake { shore: List<Point>, year: Int }
+
+// A lake's two ends are the banks of the neck that was cut.
+pub spec fn Lake.was_paid_for(self, heights: [Units]) -> Bool {
+  if @shore.size < 2 { return false }
+  gap = @shore[0].distance_to(@shore[@shore.size - 1])
+  price = Neck { from: 0, to: 1, gap }.price()
+  price == 0 or heights.any(height => height >= price)
+}
 
 pub data River { channel: List<Point>, lakes: List<Lake> = [] }
 
@@ -22,9 +32,45 @@ pub fn River.lakes_by(self, year: Int) -> List<Lake> { @lakes.filter(lake => lak
 pub fn River.loop_behind(self, neck: Neck) -> [Point] { @channel[neck.from..neck.to + 1] }
 
 pub fn River.erode(edit self, powers: [F64]) {
+  claim identical(@channel, meander.eroded(old @channel, powers))
   claim identical(@lakes, old @lakes)
 
   @channel = meander.eroded(@channel, powers)
+}
+
+// One tick of the river's life. The surges roll on, the banks wear, and every neck that the water
+// tops is cut. Returns the necks that are left.
+pub fn River.flow(edit self, edit surges: List<Surge>, year: Int) -> List<Neck> {
+  spec flowing = flood.staying(old surges, old @channel.size)
+  claim flood.heights(surges) == flood.heights(flowing)
+  claim identical(result, neck.find_all(@channel))
+
+  // Apart from cuts, the channel changes only by one tick of wear from those surges.
+  claim if @lakes.size == old @lakes.size {
+    identical(@channel, meander.eroded(old @channel, flood.powers(surges, old @channel.size)))
+  }
+
+  // No neck is left standing where the water is high enough to break it.
+  claim every neck in result { neck.price() > flood.height_at(surges, neck.from) }
+
+  // No loop is cut off unless its banks touch, or one surge alone is high enough to cross its neck.
+  claim @lakes.size >= old @lakes.size
+  claim every lake in @lakes[old @lakes.size..] { lake.was_paid_for(flood.heights(flowing)) }
+  claim terminates
+
+  flood.roll_on(edit surges, @channel.size)
+  @erode(flood.powers(surges, @channel.size))
+  var necks = neck.find_all(@channel)
+  while flood.first_breach(surges, necks) is some(breach) {
+    invariant every neck in necks { neck.is_in(@channel) }
+    decreases @channel.size
+
+    @cut(breach, year)
+    flood.follow_cut(edit surges, breach)
+    necks = neck.find_all(@channel)
+  }
+
+  necks
 }
 
 // Breaks through a neck. The loop behind it leaves the channel, and becomes a lake.
