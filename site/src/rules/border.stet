@@ -35,8 +35,24 @@ fn crosses_oddly(line: [Point], place: Point) -> Bool {
   odd
 }
 
+// The river is twelve thousand times as wide as this.
+const hair = 0.001
+
 // A stretch owns only one of its ends, so a walk through a joint between two counts just once.
 fn passes_above(from: Point, to: Point, place: Point) -> Bool {
+  spec spans_walk = from.x <= place.x < to.x or to.x <= place.x < from.x
+  spec are_near_map = from.is_near_map() and to.is_near_map() and place.is_near_map()
+  claim if not spans_walk and are_near_map { not result }
+  claim if spans_walk and from.y < place.y and to.y < place.y { result }
+  claim if from.y >= place.y and to.y >= place.y { not result }
+
+  // Otherwise it goes by where the stretch meets the line of the walk. Rounding can only matter to
+  // a place that's within a hair of the stretch.
+  claim if spans_walk and are_near_map and (to.x - from.x).abs() >= hair {
+    meeting = from.y + (to.y - from.y) * (place.x - from.x) / (to.x - from.x)
+    result == (meeting < place.y) or (meeting - place.y).abs() <= hair
+  }
+
   if (from.x <= place.x) == (to.x <= place.x) { return false }
   if from.y < place.y and to.y < place.y { return true }
   if from.y >= place.y and to.y >= place.y { return false }

@@ -32,3 +32,25 @@ test "a loop encloses what's between its shore and its neck" {
   expect not encloses(channel[1..6], at(100, 101))
   expect not encloses(channel[1..6], at(70, 90))
 }
+
+// The same question in whole numbers, where nothing is rounded. A place that's right on a stretch
+// counts as above it.
+fn is_overhead(from: (Int, Int), to: (Int, Int), place: (Int, Int)) -> Bool {
+  (left, right) = (min(from, to), max(from, to))
+  run = right.0 - left.0
+  left.0 <= place.0 < right.0
+    and left.1 * run + (right.1 - left.1) * (place.0 - left.0) < place.1 * run
+}
+
+fn on_map(spot: (Int, Int)) -> Point { at(F64(spot.0), F64(spot.1)) }
+
+test "every stretch on a small grid is judged exactly, whichever way it runs" {
+  spots = List.filled_by(25, i => (i % 5, i / 5))
+  for from in spots {
+    for to in spots {
+      for place in spots {
+        expect passes_above(on_map(from), on_map(to), on_map(place)) == is_overhead(from, to, place)
+      }
+    }
+  }
+}
