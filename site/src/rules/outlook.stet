@@ -11,7 +11,13 @@ pub data Stake { price: Int, shore: List<Point>, stranded: List<Size>, at_home: 
 // What cutting a neck would do for the villages behind it.
 pub type Effect = helps | harms | mixed | nothing
 
-pub fn Stake.effect(self) -> Effect { effect_of(not @stranded.is_empty(), not @at_home.is_empty()) }
+pub fn Stake.effect(self) -> Effect {
+  // A neck that's shown as harmless strands nobody, and one that's shown as helpful frees someone.
+  claim (result is :helps | :nothing) == @at_home.is_empty()
+  claim (result is :helps | :mixed) == not @stranded.is_empty()
+
+  effect_of(not @stranded.is_empty(), not @at_home.is_empty())
+}
 
 table effect_of(frees_some: Bool, strands_some: Bool) -> Effect {
   true  | false => :helps
@@ -20,9 +26,32 @@ table effect_of(frees_some: Bool, strands_some: Bool) -> Effect {
   false | false => :nothing
 }
 
-pub fn stakes(game: Game) -> List<Stake> { game.necks.map(neck => stake_at(game, neck)) }
+pub fn stakes(game: Game) -> List<Stake> {
+  claim result.size == game.necks.size
+  claim every i, neck in game.necks { result[i].describes(game, neck) }
+
+  game.necks.map(neck => stake_at(game, neck))
+}
+
+// A stake has its neck's own price and loop, and names just the villages that the cut would move.
+// River.cut claims that those are the ones inside the loop.
+spec fn Stake.describes(self, game: Game, neck: Neck) -> Bool {
+  require neck.to < game.river.channel.size
+
+  @price == neck.price()
+    and identical(@shore[..], game.river.channel[neck.from..neck.to + 1])
+    and every i, village in game.valley.villages {
+      would_move = border.is_inside(@shore, village.place)
+      is_home = game.river.country_at(village.place) == village.wish
+      @stranded.has(i) == (would_move and not is_home)
+        and @at_home.has(i) == (would_move and is_home)
+    }
+}
 
 fn stake_at(game: Game, neck: Neck) -> Stake {
+  require neck.to < game.river.channel.size
+  claim result.describes(game, neck)
+
   shore = game.river.loop_behind(neck)
   var stake = Stake { price: neck.price(), shore, stranded: [], at_home: [] }
   for i, village in game.valley.villages {
