@@ -8,10 +8,13 @@ import ./controls
 import ./help
 import ./ledger
 import ./map/painter
+import ./map/sheet { CanvasLettering, Lettering }
 import ./session
 import ./sound
 import ./travel
 import ./words
+
+with Lettering = CanvasLettering {}
 
 type Shortcut = pause | hurry | restart | mute | help
 

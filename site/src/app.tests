@@ -213,3 +213,11 @@ test "the reservoir shrinks as it's spent, and a stranded village has a patch of
   flood(tab, 8)
   expect paint_at(tab, 30, 370) != :water
 }
+
+// map/painter.tests reads what's written, but with a pen that leaves no mark.
+test "a price is inked in white on its green badge, at the middle of the neck" {
+  tab = open_game()
+  scale = tab.bounding_box(css(".map")).width / 1200.0
+  row = List.filled_by(15, i => tab.color_at(css(".map"), (436.5 + F64(i)) * scale, 304.3 * scale))
+  expect row.any(color => color.r > 140) and row.any(color => paint(color) == :green)
+}

@@ -3,7 +3,7 @@ import browser
 import ../rules/meander { height, width }
 import ../rules/outlook { Effect, Stake }
 import ../rules/point { Point }
-import ./sheet { Sheet, paper }
+import ./sheet { Lettering, Sheet, paper }
 
 table color(effect: Effect) -> Str {
   :helps   => "#1c7a48"
@@ -37,6 +37,9 @@ pub fn draw_loop(map: Sheet, stake: Stake) {
 }
 
 pub fn draw_price(map: Sheet, stake: Stake) {
+  claim before Lettering.write(_, text) { text == "{stake.price}" }
+  claim if stake.effect() != :nothing { Lettering.write.calls.size == 1 }
+
   (effect, middle) = (stake.effect(), middle_of_neck(stake.shore))
   if effect == :nothing and middle.x > width { return }
   map.trace([stake.shore[0], stake.shore[stake.shore.size - 1]])
@@ -50,7 +53,7 @@ pub fn draw_price(map: Sheet, stake: Stake) {
     map.stroke(if is_quiet { color(effect) } else { "white" }, if is_quiet { 1.0 } else { 2.0 })
     map.pen.font = "bold {if is_quiet { 12 } else { 16 }}px system-ui, sans-serif"
     map.pen.fill_style = if is_quiet { color(effect) } else { "white" }
-    map.pen.fill_text("{stake.price}", 0, 1)
+    Lettering.write(map.pen, "{stake.price}", 0, 1)
   })
 }
 

@@ -115,5 +115,18 @@ pub fn Sheet.stroke(self, color: Str, thickness: F64) {
 pub fn Sheet.write(self, text: Str, x: F64, y: F64, font: Str, color: Str) {
   @pen.font = "{font} {serif}"
   @pen.fill_style = color
-  @pen.fill_text(text, x, y)
+  Lettering.write(@pen, text, x, y)
+}
+
+// Every word and digit on the map goes through here, so that claims and tests can read them.
+pub port Lettering {
+  write(pen: CanvasRenderingContext2D, text: Str, x: F64, y: F64)
+}
+
+pub data CanvasLettering {}
+
+pub CanvasLettering is Lettering {
+  fn write(self, pen: CanvasRenderingContext2D, text: Str, x: F64, y: F64) {
+    pen.fill_text(text, x, y)
+  }
 }
