@@ -1,4 +1,5 @@
 import ./game { Game }
+import ./inspection { play_inspected }
 import ./plan { Flood, play }
 
 // One way to win each valley, as the tick and the size of each flood.
@@ -26,9 +27,10 @@ fn solution(chart: Chart) -> List<(Int, Int)> {
 }
 
 test "every charted valley can be won" (chart: Chart) {
+  set_time_limit(2m)
   valley = chart.valley()
   floods = solution(chart).map(((tick, units)) => Flood { tick, units })
-  expect play(valley, floods).count_home() == valley.villages.size
+  expect play_inspected(valley, floods).count_home() == valley.villages.size
 }
 
 test "nobody gets home in a charted valley without a flood" (chart: Chart) {

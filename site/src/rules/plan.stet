@@ -8,13 +8,14 @@ pub data Flood { tick: Int, units: Int }
 // Plays the floods out to the end of the game. Each stops early if the dam runs dry.
 pub fn play(valley: Valley, floods: [Flood]) -> Game {
   var played = Game(valley)
-  while not played.is_over() {
-    if floods.any(it => it.tick == played.tick) { played.open_gate() }
-    if not floods.any(it => it.is_held_at(played.tick)) { played.shut_gate() }
-    played.advance()
-  }
-
+  while not played.is_over() { play_tick(edit played, floods) }
   played
+}
+
+pub fn play_tick(edit played: Game, floods: [Flood]) {
+  if floods.any(it => it.tick == played.tick) { played.open_gate() }
+  if not floods.any(it => it.is_held_at(played.tick)) { played.shut_gate() }
+  played.advance()
 }
 
 fn Flood.is_held_at(self, tick: Int) -> Bool {

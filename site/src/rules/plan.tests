@@ -1,11 +1,8 @@
-// These play whole games on made-up rivers, and look at every year's map.
+// These play whole games on made-up rivers, and look at the river after every tick.
 import ./ancient
-import ./border
 import ./game
-import ./meander { height, width }
-import ./neck
-import ./point { Point }
-import ./samples { at, two_loops }
+import ./inspection { play_inspected }
+import ./samples { two_loops }
 
 type Pause = Int where 0 <= it <= 200
 type Hold = Int where 1 <= it <= 14
@@ -22,48 +19,23 @@ fn repeated(rhythm: [(Pause, Hold)]) -> List<Flood> {
   floods
 }
 
-fn crosses_itself(channel: [Point]) -> Bool {
-  for i in 1..channel.size {
-    for j in i + 2..channel.size {
-      if neck.lines_cross(channel[i - 1], channel[i], channel[j - 1], channel[j]) { return true }
-    }
-  }
-
-  false
-}
-
-// Another way to tell the sides apart. Someone on the right bank who watches a boat go down the
-// whole river turns to the right overall, and someone on the left bank turns to the left.
-fn is_on_right_bank(channel: [Point], place: Point) -> Bool {
-  var turned = 0.0
-  for i in 1..channel.size {
-    (from, to) = (channel[i - 1] - place, channel[i] - place)
-    turned += from.cross(to).atan2(from.dot(to))
-  }
-
-  turned > 0.0
-}
-
-fn expect_sound(channel: [Point]) {
-  expect not crosses_itself(channel)
-  expect channel[0].x < 0.0 and channel[channel.size - 1].x > width
-  expect channel.all(point => 0.0 < point.y < height)
-  for i in 0..40 {
-    place = at(17.0 + 29.5 * F64(i), 100.0 + F64(i * 137 % 480))
-    expect (border.country_at(channel, place) == :rosmark) == is_on_right_bank(channel, place)
-  }
-}
-
 test "the river is one clear border, however it's flooded" (seed: u16, rhythm: [(Pause, Hold); 3]) {
   set_time_limit(5m)
-  for survey in play(ancient.empty_valley(seed), repeated(rhythm)).surveys {
-    expect_sound(survey.channel)
-  }
+  expect play_inspected(ancient.empty_valley(seed), repeated(rhythm)).is_over()
 }
 
 test "a bend that's squeezed against the end of the valley doesn't fold over itself" {
-  played = play(ancient.empty_valley(36070), repeated([(0, 5), (0, 1), (0, 1)]))
-  for survey in played.surveys { expect_sound(survey.channel) }
+  set_time_limit(2m)
+  floods = repeated([(0, 5), (0, 1), (0, 1)])
+  expect play_inspected(ancient.empty_valley(36070), floods).is_over()
+}
+
+// Surges that are this close together overlap, and wear the banks harder than any one flood can.
+test "a keeper who taps on every tick with a full dam can't tangle the river" {
+  set_time_limit(2m)
+  floods = List.filled_by(144, i => Flood { tick: i / 12 * 160 + i % 12, units: 1 })
+  valley = Valley { ..ancient.empty_valley(each(202, 711)), water: 12 }
+  expect play_inspected(valley, floods).dam.released == 144
 }
 
 test "a plan's floods spend what it says" {
