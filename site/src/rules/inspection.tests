@@ -3,6 +3,7 @@
 import ./border
 import ./game { Game }
 import ./meander { height, width }
+import ./neck { Neck }
 import ./plan { Flood }
 import ./point { Point }
 import ./samples { at }
@@ -16,9 +17,10 @@ pub fn play_inspected(valley: Valley, floods: [Flood]) -> Game {
     plan.play_tick(edit played, floods)
     expect_sound(played.river.channel)
 
-    // This is slower, so it's kept for the maps, and for the odd shape that a cut leaves.
+    // These are slower, so they're kept for the maps, and for the odd shape that a cut leaves.
     if played.tick % game.ticks_per_year == 0 or played.river.lakes.size > lakes {
       expect_sides_agree(played.river.channel)
+      expect_necks_found(played.river.channel, played.necks)
     }
   }
 
@@ -86,4 +88,37 @@ fn is_on_right_bank(channel: [Point], place: Point) -> Bool {
   }
 
   turned > 0.0
+}
+
+// Tries every pair of points, where the game skips ahead. Spots that are near each other count as
+// one neck, which is the narrowest of them.
+fn expect_necks_found(channel: [Point], necks: [Neck]) {
+  expect necks.all(neck => is_narrow_spot(channel, neck.from, neck.to))
+  for from in 1..channel.size {
+    for to in from + 12..channel.size - 1 {
+      if not is_narrow_spot(channel, from, to) { continue }
+      gap = channel[from].distance_to(channel[to])
+      expect necks.any(neck => {
+        (neck.from - from).abs() + (neck.to - to).abs() < 24 and neck.gap <= gap
+      })
+    }
+  }
+}
+
+// The banks are within reach of a full dam, come no closer nearby, and have only land between.
+fn is_narrow_spot(channel: [Point], from: Size, to: Size) -> Bool {
+  (a, b) = (channel[from], channel[to])
+  if (a.x - b.x).abs() > 66.0 or a.distance_to(b) > 66.0 { return false }
+  for near in channel[from - 1..=from + 1] {
+    if channel[to - 1..=to + 1].any(far => near.distance_to(far) < a.distance_to(b)) {
+      return false
+    }
+  }
+
+  for i in 1..channel.size {
+    is_bank = [i - 1, i].any(end => end == from or end == to)
+    if not is_bank and meet(a, b, channel[i - 1], channel[i]) { return false }
+  }
+
+  true
 }
