@@ -110,6 +110,8 @@ pub fn Game.advance(edit self) {
   spec is_flood_on = old @dam.is_open and old @tick + 1 < last_tick
   spec is_unit_due = old @tick + 1 - old @last_release >= ticks_per_unit
   spec pours = is_flood_on and is_unit_due and old @dam.spent < old @dam.allowance
+  spec is_spring = (old @tick + 1) % ticks_per_year == 0 and old @tick + 1 < last_tick
+  spec thaw = if is_spring { old @valley.melt } else { 0 }
 
   claim if (old self).is_over() { identical(self, old self) } else { @tick == old @tick + 1 }
 
@@ -124,6 +126,7 @@ pub fn Game.advance(edit self) {
   claim @dam.spent == old @dam.spent + if pours { 1 } else { 0 }
   claim @last_release == if pours { @tick } else { old @last_release }
   claim @dam.allowance == old @dam.allowance
+  claim @dam.stored == min(old @dam.stored + thaw, dam.capacity) - if pours { 1 } else { 0 }
   claim @dam.is_open == (pours or (is_flood_on and not is_unit_due))
 
   // The nth unit of a flood makes one surge of height n, which keeps that height until it has gone.
@@ -131,6 +134,13 @@ pub fn Game.advance(edit self) {
     flood.heights(@surges)
       == flood.heights(flood.staying(old @surges, old @river.channel.size))
         + if pours { [@dam.spent] } else { [] }
+  }
+
+  // Only the water moves the river.
+  claim if not (old self).is_over() {
+    (river, surges) = (old @river).flowed(old @surges, old @surveys.size)
+    identical(@river, river)
+      and identical(@surges[..], surges + if pours { [Surge { height: @dam.spent }] } else { [] })
   }
 
   // A flood cuts every neck that it's high enough for as it passes, and none that it isn't.
@@ -193,4 +203,13 @@ fn Game.turn_clock(edit self) {
   if @tick % ticks_per_year != 0 { return }
   @surveys.push(Survey { channel: @river.channel, countries: @countries })
   if @tick == last_tick { @dam.shut() } else { @dam.fill(@valley.melt) }
+}
+
+// Whether two games are the same in all that moves the water. Their villages may differ.
+pub spec fn Game.flows_like(self, other: Game) -> Bool {
+  identical(@river, other.river)
+    and identical(@surges, other.surges)
+    and (@dam.stored, @dam.is_open) == (other.dam.stored, other.dam.is_open)
+    and (@dam.allowance, @dam.spent) == (other.dam.allowance, other.dam.spent)
+    and (@tick, @last_release, @valley.melt) == (other.tick, other.last_release, other.valley.melt)
 }

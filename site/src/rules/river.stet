@@ -73,6 +73,13 @@ pub fn River.flow(edit self, edit surges: List<Surge>, year: Int) -> List<Neck> 
   necks
 }
 
+// What `flow` leaves, in a form that claims can use.
+pub spec fn River.flowed(self, surges: List<Surge>, year: Int) -> (River, List<Surge>) {
+  var river = self, rolled = surges
+  _ = river.flow(edit rolled, year)
+  (river, rolled)
+}
+
 // Breaks through a neck. The loop behind it leaves the channel, and becomes a lake.
 pub fn River.cut(edit self, neck: Neck, year: Int) {
   require neck.to < @channel.size

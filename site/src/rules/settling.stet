@@ -33,7 +33,17 @@ pub data Settled { valley: Valley, winning_floods: List<Flood> }
 // A place where a village could be. Better sites have more `merit`.
 data Site { village: Village, is_stranded: Bool, merit: F64, is_home_by_habit: List<Bool> }
 
+// Whether a village would have its wish at the end of this game.
+spec fn is_home(village: Village, played: Game) -> Bool {
+  village.wish == played.river.country_at(village.place)
+}
+
 pub fn settle(seed: Int) -> Settled {
+  // Every numbered river can be won.
+  claim if plan.play(result.valley, result.winning_floods) returns played {
+    played.count_home() == result.valley.villages.size
+  }
+
   var rng = random.new(seed)
   empty = ancient.empty_valley(seed)
   winning_floods = random_floods(edit rng)
@@ -42,6 +52,8 @@ pub fn settle(seed: Int) -> Settled {
 
   var sites = List<Site>()
   for _ in 0..sites_tried {
+    invariant every site in sites { is_home(site.village, careful) }
+
     place = Point {
       x: 200.0 + rng.float() * (width - 280.0),
       y: 90.0 + rng.float() * (height - 180.0),
@@ -52,6 +64,8 @@ pub fn settle(seed: Int) -> Settled {
 
   var villages = choose(sites)
   for i, name in rng.sample(names, villages.size).sorted() { villages[i].name = name }
+  prove every village in villages { is_home(village, careful) }
+  proof plan.villages_do_not_steer(empty, villages, winning_floods)
   Settled { valley: Valley { ..empty, villages }, winning_floods }
 }
 
@@ -75,6 +89,8 @@ fn steady_floods(units: Int, melt: Int) -> List<Flood> {
 // A good site is well clear of the water, and changes hands no more often than it must. Best of
 // all, its fate hangs on a neck.
 fn judge(place: Point, careful: Game, habitual: [Game]) -> Site? {
+  claim if result is some(site) { is_home(site.village, careful) }
+
   start = careful.valley.river
   clearance = min(distance(start.channel, place), distance(careful.river.channel, place))
   if clearance < least_clearance { return none }
@@ -120,9 +136,21 @@ fn count_moves(played: Game, place: Point) -> Int {
 // Picks sites one at a time, stranded ones first, and lists them from upstream. It favors a site
 // that's let down on the maps where a habit pleases everyone so far, so that thought is needed.
 fn choose(take sites: List<Site>) -> List<Village> {
+  claim every village in result {
+    any site in sites { identical(site.village, village) }
+  }
+
   var villages = List<Village>(), open_sites = sites
   var easy_wins = List.filled_by(habits.size * game.years, i => i)
   while villages.size < most_villages {
+    invariant every open in open_sites {
+      any site in old sites { identical(site, open) }
+    }
+
+    invariant every village in villages {
+      any site in old sites { identical(site.village, village) }
+    }
+
     wants_stranded = villages.size < fewest_stranded
     best = open_sites.max_by(site => {
       spoiled = F64(easy_wins.count(i => not site.is_home_by_habit[i])) / F64(easy_wins.size + 1)
