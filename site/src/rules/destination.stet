@@ -38,6 +38,9 @@ pub fn Destination.brief(self) -> Str {
 pub fn Destination.valley(self) -> Valley {
   claim result.has_only_ancient_lakes()
 
+  // The brief promises a way to win, and `settle` claims one.
+  claim if self is :uncharted(number) { identical(result, settling.settle(number).valley) }
+
   match self {
     :charted(chart) => chart.valley()
     :uncharted(number) => settling.settle(number).valley
