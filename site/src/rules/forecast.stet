@@ -60,5 +60,13 @@ fn is_abandoned(cuts: [Neck], point: Size) -> Bool { cuts.any(cut => cut.from < 
 
 // The smallest of the floods that would do the most good, if any would do good.
 pub fn best(all: [Forecast]) -> Forecast? {
+  claim (result is none) == all.all(forecast => forecast.gain() <= 0)
+  claim if result is some(chosen) {
+    all.has(chosen) and every other in all {
+      other.gain() < chosen.gain()
+        or (other.gain() == chosen.gain() and other.units >= chosen.units)
+    }
+  }
+
   all.filter(forecast => forecast.gain() > 0).min_by(forecast => (-forecast.gain(), forecast.units))
 }

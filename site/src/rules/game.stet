@@ -47,9 +47,11 @@ pub type Game {
   }
   // Nothing adds, removes or moves a village, or changes its wish.
   claim every method { identical(@valley, old @valley) }
-  // A lake stays for good, just as it was cut off, and so does a map that has been drawn.
+  // A lake stays for good, just as it was cut off, and so do the maps and the news.
   claim every method { begins_with(@river.lakes, old @river.lakes) }
-  claim every method { begins_with(@surveys, old @surveys) }
+  claim every method {
+    begins_with(@surveys, old @surveys) and begins_with(@events, old @events)
+  }
   // A lake is dated by the year in which it was cut off, unless the valley came with it.
   claim if @valley.has_only_ancient_lakes() { @river.lakes.all(lake => lake.year <= @surveys.size) }
   claim every method {
@@ -180,14 +182,29 @@ fn Game.pour(edit self) {
 fn Game.move_river(edit self) {
   require not @is_over()
 
+  // The news tells of every village that changes country, and of no other.
+  claim every i, country in @countries {
+    (country != (old @countries)[i])
+      == @events[old @events.size..].has(Event { tick: @tick, change: :moved(i, country) })
+  }
+
   first_new_lake = @river.lakes.size
   @necks = @river.flow(edit @surges, @surveys.size)
   for lake in first_new_lake..@river.lakes.size {
+    invariant begins_with(@events, old @events)
+    invariant every event in @events[old @events.size..] { event.change is :cut(_) }
+
     @events.push(Event { tick: @tick, change: :cut(lake) })
   }
 
   countries = @valley.countries(@river.channel)
   for i, country in countries {
+    invariant begins_with(@events, old @events)
+    invariant every village, now in countries {
+      (village < i and now != @countries[village])
+        == @events[old @events.size..].has(Event { tick: @tick, change: :moved(village, now) })
+    }
+
     if country != @countries[i] {
       @events.push(Event { tick: @tick, change: :moved(i, country) })
     }
