@@ -105,6 +105,37 @@ test "Fast hurries the years, but not a flood" {
   expect text(tab, ".stored") == "8 units in the dam"
 }
 
+test "F hurries, R starts again, and so does a reload" {
+  tab = open_game()
+  tab.press("f")
+  wait(one_year + 200ms)
+  expect text(tab, ".year") == "1906"
+  tab.press("r")
+  tab.click("Give it up")
+  wait(one_year)
+  expect text(tab, ".year") == "1901" and text(tab, ".stored") == "8 units in the dam"
+
+  // The new game runs at the usual pace.
+  flood(tab, 6)
+  wait(one_year)
+  expect text(tab, ".year") == "1902" and text(tab, ".tally") == "3 of 4 villages at home"
+  tab.reload()
+  wait(one_year)
+  expect text(tab, ".year") == "1901" and text(tab, ".tally") == "1 of 4 villages at home"
+}
+
+test "a stalled frame doesn't pour out water that the keeper couldn't see going" {
+  tab = open_game()
+  tab.set_frame_rate(1)
+  tab.key_down("space")
+
+  // One unit goes at the press, one at the frame a second later, and one at the frame that ends the
+  // wait. By the clock, seven would have gone.
+  wait(1500ms)
+  tab.key_up("space")
+  expect text(tab, ".stored") == "5 units in the dam"
+}
+
 test "a flood that pays for a neck turns the land behind it over to the other country" {
   tab = open_game()
   expect paint_at(tab, 100, 200) == :amber and paint_at(tab, 100, 500) == :rose

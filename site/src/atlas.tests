@@ -47,6 +47,9 @@ test "opening a map shows that year's border, lakes and villages" {
   expect text(tab, ".standing") == "Home | Stranded | Stranded | Stranded"
   expect paint_at(tab, 486, 410) == :amber
 
+  // Only the last map counts, whichever is open.
+  expect text(tab, ".verdict h2") == "3 of 4 wishes granted"
+
   // Mallow was stranded then, so it has a patch of rose in the amber.
   expect paint_at(tab, 441, 454) == :rose
 
