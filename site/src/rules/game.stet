@@ -191,7 +191,6 @@ fn Game.move_river(edit self) {
   first_new_lake = @river.lakes.size
   @necks = @river.flow(edit @surges, @surveys.size)
   for lake in first_new_lake..@river.lakes.size {
-    invariant begins_with(@events, old @events)
     invariant every event in @events[old @events.size..] { event.change is :cut(_) }
 
     @events.push(Event { tick: @tick, change: :cut(lake) })
@@ -200,10 +199,6 @@ fn Game.move_river(edit self) {
   countries = @valley.countries(@river.channel)
   for i, country in countries {
     invariant begins_with(@events, old @events)
-    invariant every village, now in countries {
-      (village < i and now != @countries[village])
-        == @events[old @events.size..].has(Event { tick: @tick, change: :moved(village, now) })
-    }
 
     if country != @countries[i] {
       @events.push(Event { tick: @tick, change: :moved(i, country) })

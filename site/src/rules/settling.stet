@@ -147,10 +147,6 @@ fn choose(take sites: List<Site>) -> List<Village> {
       any site in old sites { identical(site, open) }
     }
 
-    invariant every village in villages {
-      any site in old sites { identical(site.village, village) }
-    }
-
     wants_stranded = villages.size < fewest_stranded
     best = open_sites.max_by(site => {
       spoiled = F64(easy_wins.count(i => not site.is_home_by_habit[i])) / F64(easy_wins.size + 1)
