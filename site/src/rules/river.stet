@@ -56,6 +56,13 @@ pub fn River.flow(edit self, edit surges: List<Surge>, year: Int) -> List<Neck> 
   // No loop is cut off unless its banks touch, or one surge alone is high enough to cross its neck.
   claim @lakes.size >= old @lakes.size
   claim every lake in @lakes[old @lakes.size..] { lake.was_paid_for(flood.heights(flowing)) }
+
+  // That surge has to be at the neck.
+  claim before River.cut(_, breach) {
+    last flood.first_breach(passing) returned _
+      and breach.price() <= flood.height_at(passing, breach.from)
+  }
+
   claim terminates
 
   flood.roll_on(edit surges, @channel.size)
