@@ -24,32 +24,52 @@ It's written in Stet, whose pages are experimental. It has only been tried in Ch
 These are proved, for every input:
 
 - **Water comes in whole units, and a flood never spends more than the dam held when it began.**
-  Water leaves only through an open gate, the dam gains only its yearly thaw, and every unit is
-  stored, released or spilled.
+  Water leaves only through an open gate, and a held gate lets each unit through when it's due. The
+  dam gains only its yearly thaw, and every unit is stored, released or spilled.
+- **A flood is exactly as high as the water that it has spent.** Its nth unit makes one surge of
+  height n, which keeps that height until it leaves the river.
+- **A flood cuts the necks that it can pay for, and small floods don't add up to a large one.** No
+  neck is left where the water is as high as its price. No loop is cut off unless its banks touch,
+  or one surge at its neck is that high by itself. Prices are those of the tick when the water
+  passes. Finding the necks is only tested.
+- **A neck's price is the smallest flood that spans its gap,** and is the only text on its badge. A
+  neck counts as helpful or harmful by just the villages that its cut would move. That the page
+  draws each badge, in the right place and color, is only tested.
 - **A village's country depends only on the main channel,** during the game and on every map. It's
-  decided by whether a walk to the top of the map crosses the channel an odd number of times. Land
-  that's beyond the whole river on the left is always Ambria's, and on the right Rosmark's. Whether
-  a single stretch of river crosses the walk is only tested.
-- **Lakes aren't border.** A cut takes the loop out of the channel and keeps it as a lake, and no
-  lake affects anyone's country.
-- **A cut moves all the land in its loop to the other country, and no other land.** Finding the
-  necks is only tested.
-- **There's one map for each year that has ended, and at most fifty.** Each has the river as it was
-  then, and the passing years never alter it. Which lakes it shows is only tested.
+  decided by whether a walk to the top of the map crosses the channel an odd number of times.
+  Whether one stretch crosses the walk is proved on and near the map, for any place that isn't
+  within a millionth of the map's width of that stretch. Land that's beyond the whole river on the
+  left is always Ambria's, and on the right Rosmark's, so long as the river runs the length of the
+  valley. That it does is only tested.
+- **Lakes aren't border, and they stay.** A cut takes the loop out of the channel and keeps it as a
+  lake. Nothing removes or alters a lake, and no lake affects anyone's country.
+- **A cut moves all the land in its loop to the other country, and no other land.**
+- **Nothing in a game adds, removes or moves a village, or changes its wish.** Each change of
+  country is recorded in the news.
+- **There's one map for each year that has ended, and at most fifty.** Each has the river and the
+  lakes as they were then, and the passing years never alter it. The score is that of the last map.
+- **Every numbered river can be won.** It's made by playing random floods first and choosing the
+  wishes to match, so some are far harder than others. That it has villages, and that some of them
+  need help, is only tested.
+
+The proofs cover the calls that return, so they don't rule out a panic: some indexes and sums are
+checked at run time. Apart from the text on a badge, they say nothing about what's drawn, or about
+the controls that work the gate.
 
 These are only tested:
 
 - Bends move toward their outer banks, and faster in a flood.
-- A flood cuts the necks that it can pay for, and small floods don't add up to a large one.
-- The river never crosses itself or leaves the valley. That's tried on generated games, where each
-  side is also checked by a second method.
-- Each charted valley can be won, and so can a sample of ten numbered rivers. Those are made by
-  playing random floods first and choosing the wishes to match, so some are far harder than others.
-- The advice, the gauge, the list of villages, the atlas and the colors on the map. The advice
-  assumes that the banks hold still, so a large flood sometimes does more or less than it says.
+- The river never crosses itself or leaves the valley. That's tried after every tick of generated
+  games. Each year and after each cut, the sides and the necks are also found by a second method.
+- Each charted valley can be won.
+- A numbered river has three to six villages, and isn't won by doing nothing. `stet test` tries ten,
+  and slow/every_river.stet tries all 999. Its first lines say how to run it.
+- The advice, the gauge, the list of villages, the atlas, and the words and colors on the map. The
+  advice and the numbers on the necks assume that the banks hold still, so a large flood sometimes
+  does more or less than they say.
 - The controls, including gestures that are interrupted.
 
-Nothing tests the sound, or reads back the words and digits that are drawn on the canvas.
+Nothing tests the sound.
 
 ## Where the brief was silent
 
@@ -66,7 +86,7 @@ Nothing tests the sound, or reads back the words and digits that are drawn on th
 ## The code
 
 - `site/src/rules/` has the rules, with no vars or views. Start with `border`, `dam` and `game`.
-- `site/src/map/` draws on the canvas.
+- `site/src/map/` draws on the canvas. Its text goes through the port `Lettering`, which tests read.
 - `site/src/` has the state (`session`, `travel`), the views, the sentences (`words`) and the sound.
 
 The page uses Stet's look, icons, dialog, tooltips and shortcuts. It leaves these parts out:
