@@ -1,7 +1,8 @@
+import ./ancient
 import ./charts { Chart }
 import ./plan { Flood }
-import ./samples { two_loops }
-import ./valley { Valley }
+import ./samples { at, two_loops }
+import ./valley { Valley, Village }
 
 test "a flood of 4 would free Upton, and one of 8 would strand Downton too" {
   all = forecasts(Game(two_loops()))
@@ -36,4 +37,18 @@ test "the best first flood in a charted valley does what was forecast" (chart: C
   // The water has passed by the third map.
   after = plan.play(valley, [Flood { tick: 0, units: advised.units }]).surveys[2].countries
   for i, country in after { expect (country != start.countries[i]) == advised.moves(i) }
+}
+
+// This is River No. 77. Tansy's neck costs 9, and shares a bank with Sedgely's, which costs 11. The
+// eleventh unit gets there first, since it cuts two loops on the way and needn't go round them.
+test "a flood that takes a short cut can reach a dearer neck first" {
+  villages: List<Village> = [
+    Village { name: "Sedgely", place: at(761, 342), wish: :ambria },
+    Village { name: "Tansy", place: at(832, 459), wish: :rosmark },
+  ]
+  valley = Valley { ..ancient.empty_valley(77), villages, water: 12 }
+  expect Game(valley).countries == [:rosmark, :ambria]
+  expect plan.play(valley, [Flood { tick: 0, units: 11 }]).surveys[2].countries
+    == [:ambria, :ambria]
+  expect forecasts(Game(valley)).last_where(it => it.units <= 11)?.freed == [0]
 }
