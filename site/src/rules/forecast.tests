@@ -1,7 +1,8 @@
 import ./ancient
 import ./charts { Chart }
+import ./outlook
 import ./plan { Flood }
-import ./samples { at, two_loops }
+import ./samples { at, in_rock, two_loops }
 import ./valley { Valley, Village }
 
 test "a flood of 4 would free Upton, and one of 8 would strand Downton too" {
@@ -51,4 +52,39 @@ test "a flood that takes a short cut can reach a dearer neck first" {
   expect plan.play(valley, [Flood { tick: 0, units: 11 }]).surveys[2].countries
     == [:ambria, :ambria]
   expect forecasts(Game(valley)).last_where(it => it.units <= 11)?.freed == [0]
+}
+
+// A made-up river with a full dam, and a village in each of its loops.
+fn village_in_each_loop(seed: Int) -> Valley {
+  empty = ancient.empty_valley(seed)
+  villages = outlook.stakes(Game(empty)).map(stake => {
+    place = stake.shore[0].toward(stake.shore[stake.shore.size / 2], 0.7)
+    Village { name: "", place, wish: :ambria }
+  })
+
+  Valley { ..empty, villages, water: 12 }
+}
+
+// Plays a flood until its water has left the river.
+fn after_flood(start: Game, units: Int) -> Game {
+  floods = [Flood { tick: start.tick, units }]
+  var played = copy start
+  plan.play_tick(edit played, floods)
+  while not played.surges.is_empty() { plan.play_tick(edit played, floods) }
+  played
+}
+
+test "where the banks hold still, a flood of any size does just what was forecast" (seed: u16) {
+  set_time_limit(5m)
+  start = Game(in_rock(village_in_each_loop(seed)))
+  all = forecasts(start)
+  for units in 1..=capacity {
+    expected = all.last_where(it => it.units <= units)
+      else Forecast { units, freed: [], stranded: [] }
+    for i, country in after_flood(start, units).countries {
+      has_moved = country != start.countries[i]
+      expect expected.freed.has(i) == (has_moved and country == :ambria)
+      expect expected.stranded.has(i) == (has_moved and country == :rosmark)
+    }
+  }
 }

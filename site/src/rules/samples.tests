@@ -49,3 +49,13 @@ pub fn two_loops() -> Valley {
     water: 12,
   }
 }
+
+// The same valley, moved into the hard ground beyond the map, where no bank wears at all.
+pub fn in_rock(valley: Valley) -> Valley {
+  away = at(2000, 0)
+  Valley {
+    ..valley,
+    river: River { channel: valley.river.channel.map(point => point + away) },
+    villages: valley.villages.map(it => Village { ..it, place: it.place + away }),
+  }
+}
