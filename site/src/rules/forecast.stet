@@ -1,10 +1,11 @@
 // What a flood of each size would do, if the banks stayed as they are. They do wear a little while
 // it runs, so a large flood can break a neck that cost one more.
-import ./dam { capacity }
-import ./flood { surge_length }
+import ./dam { Units, capacity }
+import ./flood { Surge, surge_length }
 import ./game { Game }
-import ./neck { Neck }
-import ./point { Point }
+import ./meander
+import ./neck
+import ./river { River }
 
 // The villages that a flood of this many units would bring home, and those that it would strand.
 pub data Forecast { units: Int, freed: List<Size>, stranded: List<Size> }
@@ -14,10 +15,16 @@ pub fn Forecast.moves(self, village: Size) -> Bool { @freed.has(village) or @str
 
 // Only the sizes at which the outcome changes are listed, smallest first.
 pub fn forecasts(game: Game) -> List<Forecast> {
+  // The units above the highest that cut anything make no difference, so those sizes are skipped.
+  var tried = List<Forecast>(), units = capacity
+  while units > 0 {
+    next = outcome(game, whole_flood(units))
+    units = next.units - 1
+    tried.push(next)
+  }
+
   var found = List<Forecast>(), last = Forecast { units: 0, freed: [], stranded: [] }
-  for units in 1..=capacity {
-    if not game.necks.any(neck => neck.price() == units) { continue }
-    next = forecast_for(game, units)
+  for next in reverse tried {
     if next.freed != last.freed or next.stranded != last.stranded { found.push(next) }
     last = next
   }
@@ -25,15 +32,39 @@ pub fn forecasts(game: Game) -> List<Forecast> {
   found
 }
 
-fn forecast_for(game: Game, units: Int) -> Forecast {
-  cuts = necks_broken(game.necks, units)
-  var channel = List<Point>()
-  for i, point in game.river.channel {
-    if not is_abandoned(cuts, i) { channel.push(point) }
+// The surges of a flood that begins now. Those that are still to come wait in line behind the dam.
+fn whole_flood(units: Units) -> List<Surge> {
+  List.filled_by(units, i => Surge { height: i + 1, front: -i * surge_length })
+}
+
+// Runs water down the river as River.flow does, but with no wear. It has to be followed tick by
+// tick, since a cut gives the water behind it a head start, and can make or do away with other
+// necks. The forecast's `units` is the highest water that cut anything.
+fn outcome(game: Game, take surges: List<Surge>) -> Forecast {
+  var river = River { channel: game.river.channel }, necks = game.necks, highest = 0
+  var may_be_uneven = true
+  while not surges.is_empty() {
+    flood.roll_on(edit surges, river.channel.size)
+
+    // A short cut takes a few ticks to fill with points. The necks can't change at any other time.
+    if may_be_uneven {
+      even = meander.respaced(river.channel)
+      may_be_uneven = even != river.channel
+      river.channel = even
+      if may_be_uneven { necks = neck.find_all(river.channel) }
+    }
+
+    while flood.first_breach(surges, necks) is some(breach) {
+      highest = max(highest, flood.height_at(surges, breach.from))
+      river.cut(breach, game.surveys.size)
+      flood.follow_cut(edit surges, breach)
+      necks = neck.find_all(river.channel)
+      may_be_uneven = true
+    }
   }
 
-  var forecast = Forecast { units, freed: [], stranded: [] }
-  for i, country in game.valley.countries(channel) {
+  var forecast = Forecast { units: highest, freed: [], stranded: [] }
+  for i, country in game.valley.countries(river.channel) {
     if country == game.countries[i] { continue }
     if country == game.valley.villages[i].wish {
       forecast.freed.push(i)
@@ -44,19 +75,6 @@ fn forecast_for(game: Game, units: Int) -> Forecast {
 
   forecast
 }
-
-// Neighboring loops share a bank, so whichever neck the water tops first does away with the other.
-fn necks_broken(necks: [Neck], units: Int) -> List<Neck> {
-  var cuts = List<Neck>()
-  for neck in necks.sorted_by(it => it.price() * surge_length + it.from) {
-    is_gone = is_abandoned(cuts, neck.from) or is_abandoned(cuts, neck.to)
-    if neck.price() <= units and not is_gone { cuts.push(neck) }
-  }
-
-  cuts
-}
-
-fn is_abandoned(cuts: [Neck], point: Size) -> Bool { cuts.any(cut => cut.from < point < cut.to) }
 
 // The smallest of the floods that would do the most good, if any would do good.
 pub fn best(all: [Forecast]) -> Forecast? {

@@ -20,16 +20,6 @@ test "no flood is best when none does any good" {
   expect best(forecasts(Game(valley))) is none
 }
 
-// The gaps of 30, 34 and 46 cost 3, 4 and 7.
-test "of two necks that share a bank, only the first to be topped is broken" {
-  downstream = Neck { from: 90, to: 170, gap: 30.0 }
-  (close_second, dear) =
-    (Neck { from: 40, to: 120, gap: 34.0 }, Neck { from: 40, to: 120, gap: 46.0 })
-  expect necks_broken([dear, downstream], 12) == [downstream]
-  expect necks_broken([close_second, downstream], 3) == [downstream]
-  expect necks_broken([close_second, downstream], 4) == [close_second]
-}
-
 test "the best first flood in a charted valley does what was forecast" (chart: Chart) {
   valley = Valley { ..chart.valley(), water: 12 }
   start = Game(valley)
