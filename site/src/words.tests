@@ -1,5 +1,7 @@
+import ./rules/ancient
 import ./rules/flood { ticks_per_unit }
-import ./rules/samples { at, two_loops }
+import ./rules/game { last_tick }
+import ./rules/samples { at, in_rock, two_loops }
 import ./rules/valley { Village }
 
 fn advice_on(game: Game) -> Text { advice(game, forecast.forecasts(game)) }
@@ -26,6 +28,28 @@ test "the advice changes once enough water is on its way, and not before" {
   expect advice_on(game).starts_with("Hold for 4 units")
   for _ in 0..ticks_per_unit { game.advance() }
   expect advice_on(game) == "That should do it. The flood is on its way."
+}
+
+test "a flood that's too late to reach its neck isn't said to be on its way" {
+  var game = Game(in_rock(two_loops()))
+  while game.tick < last_tick - 15 { game.advance() }
+  game.open_gate()
+  while game.dam.spent < 4 { game.advance() }
+  expect not advice_on(game).starts_with("That should do it.")
+  while not game.is_over() { game.advance() }
+  expect game.countries[0] == :rosmark
+}
+
+// This is River No. 77, where a flood of 11 cuts the next loop instead of Tansy's.
+test "a flood that's too large for its neck isn't said to be enough" {
+  tansy = Village { name: "Tansy", place: at(832, 459), wish: :rosmark }
+  var game = Game(Valley { ..ancient.empty_valley(77), villages: [tansy], water: 11 })
+  expect advice_on(game) == "Hold for 9 units to bring Tansy home."
+  game.open_gate()
+  while game.dam.is_open { game.advance() }
+  expect not advice_on(game).starts_with("That should do it.")
+  while not game.surges.is_empty() { game.advance() }
+  expect game.countries[0] == :ambria
 }
 
 test "with no cut to make, the advice is to grow the bends" {
