@@ -1,7 +1,9 @@
 import ./rules/ancient
+import ./rules/dam { Units }
 import ./rules/flood { ticks_per_unit }
 import ./rules/game { last_tick }
-import ./rules/samples { at, in_rock, two_loops }
+import ./rules/plan { Flood }
+import ./rules/samples { at, in_rock, two_loops, village_in_each_loop }
 import ./rules/valley { Village }
 
 fn advice_on(game: Game) -> Text { advice(game, forecast.forecasts(game)) }
@@ -50,6 +52,39 @@ test "a flood that's too large for its neck isn't said to be enough" {
   expect not advice_on(game).starts_with("That should do it.")
   while not game.surges.is_empty() { game.advance() }
   expect game.countries[0] == :ambria
+}
+
+// Once the gate is shut, the advice is to relax just when the villages that it named will get home.
+fn expect_promises_kept(start: Game, units: Int) {
+  floods = [Flood { tick: start.tick, units }]
+  var game = copy start, readings = List<(Bool, Forecast)>()
+  plan.play_tick(edit game, floods)
+  while not game.surges.is_empty() and not game.is_over() {
+    all = forecast.forecasts(game)
+    if not game.dam.is_open and forecast.best(all) is some(best) {
+      readings.push((advice(game, all).starts_with("That should do it."), best))
+    }
+
+    plan.play_tick(edit game, floods)
+  }
+
+  for (was_promised, best) in readings {
+    expect was_promised == best.freed.all(i => game.countries[i] == game.valley.villages[i].wish)
+  }
+}
+
+test "where the banks hold still, the advice knows what a flood will do" (seed: u16, units: Units) {
+  set_time_limit(5m)
+  expect_promises_kept(Game(in_rock(village_in_each_loop(seed))), units)
+}
+
+test "the advice knows what a flood will do, however late in the game it begins" {
+  var game = Game(in_rock(two_loops()))
+  while game.tick < last_tick - 30 { game.advance() }
+  while not game.is_over() {
+    expect_promises_kept(game, 4)
+    game.advance()
+  }
 }
 
 test "with no cut to make, the advice is to grow the bends" {

@@ -1,8 +1,7 @@
 import ./ancient
 import ./charts { Chart }
-import ./outlook
 import ./plan { Flood }
-import ./samples { at, in_rock, two_loops }
+import ./samples { at, in_rock, two_loops, village_in_each_loop }
 import ./valley { Valley, Village }
 
 test "a flood of 4 would free Upton, and one of 8 would strand Downton too" {
@@ -42,17 +41,6 @@ test "a flood that takes a short cut can reach a dearer neck first" {
   expect plan.play(valley, [Flood { tick: 0, units: 11 }]).surveys[2].countries
     == [:ambria, :ambria]
   expect forecasts(Game(valley)).last_where(it => it.units <= 11)?.freed == [0]
-}
-
-// A made-up river with a full dam, and a village in each of its loops.
-fn village_in_each_loop(seed: Int) -> Valley {
-  empty = ancient.empty_valley(seed)
-  villages = outlook.stakes(Game(empty)).map(stake => {
-    place = stake.shore[0].toward(stake.shore[stake.shore.size / 2], 0.7)
-    Village { name: "", place, wish: :ambria }
-  })
-
-  Valley { ..empty, villages, water: 12 }
 }
 
 // Plays a flood until its water has left the river.

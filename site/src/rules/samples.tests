@@ -1,5 +1,8 @@
-// Rivers that are simple enough to work out by hand, for the other tests to share.
+// Rivers for the other tests to share. Most are simple enough to work out by hand.
+import ./ancient
+import ./game { Game }
 import ./meander { spacing }
+import ./outlook
 import ./point { Point }
 import ./river { River }
 import ./valley { Valley, Village }
@@ -48,6 +51,17 @@ pub fn two_loops() -> Valley {
     ],
     water: 12,
   }
+}
+
+// A made-up river with a full dam, and a village in each of its loops.
+pub fn village_in_each_loop(seed: Int) -> Valley {
+  empty = ancient.empty_valley(seed)
+  villages = outlook.stakes(Game(empty)).map(stake => {
+    place = stake.shore[0].toward(stake.shore[stake.shore.size / 2], 0.7)
+    Village { name: "", place, wish: :ambria }
+  })
+
+  Valley { ..empty, villages, water: 12 }
 }
 
 // The same valley, moved into the hard ground beyond the map, where no bank wears at all.
