@@ -14,7 +14,8 @@ pub fn advice(game: Game, all: [Forecast]) -> Text {
   best = forecast.best(all) else return why_wait(game, all)
     + warning(game.valley, all, Forecast { units: 0, freed: [], stranded: [] })
 
-  if game.surges.any(surge => surge.height >= best.units) {
+  coming_home = forecast.under_way(game).freed
+  if best.freed.all(village => coming_home.has(village)) {
     return "That should do it. The flood is on its way."
   }
 

@@ -2,7 +2,7 @@
 // it runs, so a large flood can break a neck that cost one more.
 import ./dam { Units, capacity }
 import ./flood { Surge, surge_length }
-import ./game { Game }
+import ./game { Game, last_tick }
 import ./meander
 import ./neck
 import ./river { River }
@@ -18,7 +18,7 @@ pub fn forecasts(game: Game) -> List<Forecast> {
   // The units above the highest that cut anything make no difference, so those sizes are skipped.
   var tried = List<Forecast>(), units = capacity
   while units > 0 {
-    next = outcome(game, whole_flood(units))
+    next = outcome(game, whole_flood(units), last_tick)
     units = next.units - 1
     tried.push(next)
   }
@@ -32,6 +32,9 @@ pub fn forecasts(game: Game) -> List<Forecast> {
   found
 }
 
+// What the water that has already left the dam will do, in the time that's left.
+pub fn under_way(game: Game) -> Forecast { outcome(game, game.surges, last_tick - game.tick) }
+
 // The surges of a flood that begins now. Those that are still to come wait in line behind the dam.
 fn whole_flood(units: Units) -> List<Surge> {
   List.filled_by(units, i => Surge { height: i + 1, front: -i * surge_length })
@@ -40,10 +43,11 @@ fn whole_flood(units: Units) -> List<Surge> {
 // Runs water down the river as River.flow does, but with no wear. It has to be followed tick by
 // tick, since a cut gives the water behind it a head start, and can make or do away with other
 // necks. The forecast's `units` is the highest water that cut anything.
-fn outcome(game: Game, take surges: List<Surge>) -> Forecast {
+fn outcome(game: Game, take surges: List<Surge>, most_ticks: Int) -> Forecast {
   var river = River { channel: game.river.channel }, necks = game.necks, highest = 0
   var may_be_uneven = true
-  while not surges.is_empty() {
+  for _ in 0..most_ticks {
+    if surges.is_empty() { break }
     flood.roll_on(edit surges, river.channel.size)
 
     // A short cut takes a few ticks to fill with points. The necks can't change at any other time.
