@@ -1,5 +1,5 @@
 import test_tabs { BrowserTab, TestColor, css, wait }
-import ./keeper { finish, flood, one_year, open_game, paint_at, text }
+import ./keeper { finish, flood, flood_button, one_year, open_game, paint_at, reach_end, text }
 
 with test_tabs
 
@@ -78,4 +78,24 @@ test "a replay runs from the first map to the last, unless a map is opened" {
   tab.click("Replay")
   wait(8s)
   expect text(tab, ".year") == "1950" and tab.is_visible("Replay")
+}
+
+test "Space, just after the last year, doesn't press the button that chose the valley" {
+  set_time_limit(2m)
+  tab = open_game()
+  tab.click("2, The Creeping Bend")
+  reach_end(tab)
+  tab.press("space")
+  expect text(tab, ".year") == "1950" and tab.count(css(".shelf li")) == 50
+}
+
+test "on a phone, a tap for the flood button just after the last year doesn't start a new game" {
+  set_time_limit(2m)
+  tab = open_game()
+  tab.resize(390, 760)
+  button = tab.bounding_box(flood_button)
+  reach_end(tab)
+  tab.finger_down(css("html"), button.x + 60.0, button.y + 20.0)
+  tab.finger_up()
+  expect text(tab, ".year") == "1950" and tab.count(css(".shelf li")) == 50
 }

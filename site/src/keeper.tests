@@ -1,5 +1,5 @@
 // Steps and questions that the page tests share.
-import test_tabs { BrowserTab, TestColor, css, open_tab, wait }
+import test_tabs { BrowserTab, TestColor, becomes_true, css, open_tab, wait }
 
 pub const flood_button = "Hold to flood"
 pub const one_year = 2400ms
@@ -54,4 +54,11 @@ pub fn finish(tab: BrowserTab) {
   tab.set_frame_rate(5)
   tab.click("Fast")
   wait(25s)
+}
+
+// Hurries by the keyboard, which leaves the focus alone, and stops as soon as the game has ended.
+pub fn reach_end(tab: BrowserTab) {
+  tab.set_frame_rate(5)
+  tab.press("f")
+  expect becomes_true(30s, () => tab.count(css(".verdict")) == 1)
 }
