@@ -99,3 +99,31 @@ test "on a phone, a tap for the flood button just after the last year doesn't st
   tab.finger_up()
   expect text(tab, ".year") == "1950" and tab.count(css(".shelf li")) == 50
 }
+
+// The keeper goes on for a second, with Space and with every part of where the flood button was.
+test "the atlas outlasts the keeper's last presses, on any screen and whatever had the focus" {
+  set_time_limit(5m)
+  (width, height, focused) = each(
+    (360, 700, "Hold to flood"),
+    (430, 900, "1, First Thaw"),
+    (800, 380, "New river"),
+    (1280, 800, "Start again"),
+  )
+
+  tab = open_game()
+  tab.resize(width, height)
+  tab.focus(focused)
+  button = tab.bounding_box(flood_button)
+  reach_end(tab)
+  tab.press("space")
+  for across in [0.1, 0.3, 0.5, 0.7, 0.9] {
+    for down in [0.1, 0.5, 0.9] {
+      (root, x, y) = (tab.bounding_box(css("html")), across * button.width, down * button.height)
+      tab.finger_down(css("html"), button.x + x - root.x, button.y + y - root.y)
+      tab.finger_up()
+      expect tab.count(css(".shelf li")) == 50
+    }
+
+    wait(200ms)
+  }
+}
