@@ -45,7 +45,7 @@ html, body { background: #14222a }
   font-variant-numeric: lining-nums tabular-nums;
 }
 
-.verdict { display: grid; gap: 8px; padding: 14px 16px; border-radius: 3px; background: var(--paper); color: var(--ink) }
+.verdict { display: grid; gap: 8px; padding: 14px 16px; border-radius: 3px; background: var(--paper); color: var(--ink); outline: none }
 .verdict h2 { margin: 0; color: inherit; font-size: 1.5rem; font-weight: 400 }
 .verdict p { margin: 0; font: 1rem/1.35 var(--font-heading) }
 

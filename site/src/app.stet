@@ -128,8 +128,9 @@ view Valley() {
   </main>
 }
 
+// This takes the focus, so that a late press of Space can't click the button that had it.
 view Verdict() {
-  <section class="verdict light" role="status">
+  <section class="verdict light" role="status" tabindex="-1" autofocus>
     <h2>{words.verdict(session.game)}</h2>
     <p>{words.summary(session.game)}</p>
     <travel.Onward/>

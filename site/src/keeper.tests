@@ -49,11 +49,11 @@ pub fn paint(color: TestColor) -> Paint {
   if r > g + 12 { :rose } else { :other }
 }
 
-// Hurries through whatever is left of the fifty years.
+// Hurries through whatever is left of the fifty years, and waits for the verdict's buttons.
 pub fn finish(tab: BrowserTab) {
   tab.set_frame_rate(5)
   tab.click("Fast")
-  wait(25s)
+  wait(26s)
 }
 
 // Hurries by the keyboard, which leaves the focus alone, and stops as soon as the game has ended.

@@ -104,12 +104,26 @@ pub view Briefing() {
 pub view Onward() {
   live has_won = session.game.count_home() == session.game.countries.size
 
+  // On a phone these appear where the flood button was, and the keeper may still be tapping it.
+  var is_too_soon = true
+
+  task get_ready {
+    await sleep(1500ms)
+    @is_too_soon = false
+  }
+
   <div class="row">
-    <button class.primary={not @has_won} on.click={go_to(@here)}>"Try again"</button>
+    <button class.primary={not @has_won} disabled={@is_too_soon} on.click={go_to(@here)}>
+      "Try again"
+    </button>
     if @here.next_chart() is some(next) {
-      <button class.primary={@has_won} on.click={go_to(:charted(next))}>"Next valley"</button>
+      <button class.primary={@has_won} disabled={@is_too_soon} on.click={go_to(:charted(next))}>
+        "Next valley"
+      </button>
     } else {
-      <button class.primary={@has_won} on.click={explore()}>"Another river"</button>
+      <button class.primary={@has_won} disabled={@is_too_soon} on.click={explore()}>
+        "Another river"
+      </button>
     }
   </div>
 }
