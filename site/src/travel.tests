@@ -74,3 +74,37 @@ test "a keeper who follows the advice wins the first valley" {
   tab.click("Next valley")
   expect text(tab, ".briefing h2") == "The Creeping Bend" and text(tab, ".best") == ""
 }
+
+test "Back, Forward and a reload ask before they lose a game that's under way" {
+  tab = open_game()
+  tab.click("2, The Creeping Bend")
+  tab.click("4, The Long Drought")
+  tab.back()
+  expect tab.browser_messages().is_empty()
+  flood(tab, 2)
+  wait(one_year)
+
+  tab.set_allowed(:dialogs, false)
+  tab.back()
+  tab.forward()
+  expect text(tab, ".briefing h2") == "The Creeping Bend" and text(tab, ".year") == "1902"
+  expect tab.address() == "/?valley=creeping_bend" and tab.browser_messages().size == 2
+
+  tab.set_allowed(:dialogs, true)
+  tab.back()
+  expect text(tab, ".briefing h2") == "First Thaw" and text(tab, ".year") == "1901"
+  flood(tab, 2)
+  tab.reload()
+  expect tab.browser_messages()[3..] == ["Leave site?"]
+}
+
+test "leaving by a button asks just once, and a finished game doesn't ask" {
+  set_time_limit(2m)
+  tab = open_game()
+  flood(tab, 2)
+  tab.click("2, The Creeping Bend")
+  tab.click("Give it up")
+  finish(tab)
+  tab.back()
+  expect text(tab, ".briefing h2") == "First Thaw" and tab.browser_messages().is_empty()
+}
