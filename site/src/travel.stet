@@ -43,17 +43,26 @@ task keep_record {
   })
 }
 
+live has_years_to_lose = session.has_begun and not session.is_over
+const years_lost = "The years that you've played will be lost."
+
+// This covers Back, Forward and a reload. The page's own buttons ask in `go_to`.
+task guard_game {
+  run while @has_years_to_lose
+
+  await router.ask_before_leaving("Leave this valley? {years_lost}")
+}
+
 // Going to the valley that's already open starts it again.
 pub action go_to(destination: Destination) {
   skip if running
 
-  if session.has_begun and not session.is_over {
+  if @has_years_to_lose {
     session.pause()
     question = if destination == @here { "Start this valley again?" } else { "Leave this valley?" }
-    detail = "The years that you've played will be lost."
-    if not await dialog.confirm(question, detail: detail, accept: "Give it up", decline: "Stay") {
-      return
-    }
+    agrees =
+      await dialog.confirm(question, detail: years_lost, accept: "Give it up", decline: "Stay")
+    if not agrees { return }
   }
 
   if destination == @here {
