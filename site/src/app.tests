@@ -96,6 +96,15 @@ test "a click that can't be held, as from a screen reader, opens the gate until 
   expect text(tab, ".stored") == "5 units in the dam"
 }
 
+test "a gate that a click has left open is shut by a tap" {
+  tab = open_game()
+  tab.fire_event(flood_button, "click")
+  wait(380ms)
+  tab.tap(flood_button)
+  wait(1500ms)
+  expect text(tab, ".stored") == "6 units in the dam"
+}
+
 test "Fast hurries the years, but not a flood" {
   tab = open_game()
   tab.click("Fast")
