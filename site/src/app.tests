@@ -1,4 +1,4 @@
-import test_tabs { css, wait }
+import test_tabs { BrowserTab, css, wait }
 import ./keeper {
   flood, flood_button, gauge, is_flooding, one_year, open_game, paint, paint_at, text,
 }
@@ -103,6 +103,28 @@ test "a gate that a click has left open is shut by a tap" {
   tab.tap(flood_button)
   wait(1500ms)
   expect text(tab, ".stored") == "6 units in the dam"
+}
+
+type Press = bare_click | mouse | finger | space | enter
+
+fn press_briefly(tab: BrowserTab, way: Press) {
+  match way {
+    :bare_click => tab.fire_event(flood_button, "click")
+    :mouse => tab.click(flood_button)
+    :finger => tab.tap(flood_button)
+    :space => tab.press("space")
+    :enter => tab.press_in(flood_button, "enter")
+  }
+}
+
+test "any press shuts an open gate, and only a bare click leaves one" (first: Press, next: Press) {
+  set_time_limit(2m)
+  tab = open_game()
+  for way in [first, next] {
+    was_flooding = is_flooding(tab)
+    press_briefly(tab, way)
+    expect is_flooding(tab) == (way == :bare_click and not was_flooding)
+  }
 }
 
 test "Fast hurries the years, but not a flood" {
