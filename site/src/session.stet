@@ -42,6 +42,9 @@ pub fn hold(take hand: Hand) {
   if @game.is_over() { return }
   @is_running = true
   if not @game.dam.is_open { @hands = Set<Hand>() }
+
+  // A latch never lets go by itself, so a real press takes over from it.
+  _ = @hands.swap_remove(:latch)
   @hands.add(hand)
   @game.open_gate()
 }
