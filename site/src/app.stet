@@ -10,11 +10,11 @@ import ./ledger
 import ./map/painter
 import ./map/sheet { CanvasLettering, Lettering }
 import ./session
-import ./sound
+import ./sound { Sounding, WebSounding }
 import ./travel
 import ./words
 
-with Lettering = CanvasLettering {}
+with Lettering = CanvasLettering {}, Sounding = WebSounding {}
 
 type Shortcut = pause | hurry | restart | mute | help
 

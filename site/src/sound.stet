@@ -9,7 +9,7 @@ live muted = storage.slot("muted", false)
 pub live is_muted = @muted.value
 pub fn toggle() { @muted.set(not @is_muted) }
 
-data Speaker { context: AudioContext, rush: GainNode }
+pub data Speaker { context: AudioContext, rush: GainNode }
 
 var speaker: Speaker? = none
 
@@ -44,18 +44,36 @@ fn start_rush(context: AudioContext) -> GainNode {
   volume
 }
 
+// Everything that's heard goes through here, so that tests can listen. Times are in seconds.
+pub port Sounding {
+  ring(speaker: Speaker, frequency: F64, loudness: F64, length: F64, delay: F64)
+  rush(speaker: Speaker, loudness: F64)
+}
+
+pub data WebSounding {}
+
+pub WebSounding is Sounding {
+  fn ring(self, speaker: Speaker, frequency: F64, loudness: F64, length: F64, delay: F64) {
+    context = speaker.context
+    start = context.current_time + delay
+    tone = OscillatorNode(context, frequency: frequency, type: :triangle)
+    volume = GainNode(context, gain: loudness)
+    volume.gain.set_value_at_time(loudness, start)
+    volume.gain.exponential_ramp_to_value_at_time(0.001, start + length)
+    tone.connect(volume)
+    volume.connect(context.destination)
+    tone.start(start)
+    tone.stop(start + length)
+  }
+
+  fn rush(self, speaker: Speaker, loudness: F64) {
+    speaker.rush.gain.set_target_at_time(loudness, speaker.context.current_time, 0.2)
+  }
+}
+
 fn ring(frequency: F64, loudness: F64, length: F64, delay: F64 = 0.0) {
   if @is_muted { return }
-  context = @speaker?.context else return
-  start = context.current_time + delay
-  tone = OscillatorNode(context, frequency: frequency, type: :triangle)
-  volume = GainNode(context, gain: loudness)
-  volume.gain.set_value_at_time(loudness, start)
-  volume.gain.exponential_ramp_to_value_at_time(0.001, start + length)
-  tone.connect(volume)
-  volume.connect(context.destination)
-  tone.start(start)
-  tone.stop(start + length)
+  Sounding.ring(@speaker else return, frequency, loudness, length, delay)
 }
 
 live highest_surge = session.game.surges.map(surge => Int(surge.height)).max() else 0
@@ -66,12 +84,7 @@ live event_count = session.game.events.size
 task follow_flood {
   restart on @rush_level
 
-  awake = @speaker else return
-  awake.rush.gain.set_target_at_time(
-    0.07 * F64(@rush_level).sqrt(),
-    awake.context.current_time,
-    0.2,
-  )
+  Sounding.rush(@speaker else return, 0.07 * F64(@rush_level).sqrt())
 }
 
 // The notes climb in whole tones, so a flood can be counted by ear.

@@ -1,0 +1,41 @@
+import test_tabs { wait }
+import ./keeper { flood, flood_button, one_year, open_game }
+
+data UnheardSounding {}
+
+UnheardSounding is Sounding {
+  fn ring(self, _speaker: Speaker, _frequency: F64, _loudness: F64, _length: F64, _delay: F64) {}
+  fn rush(self, _speaker: Speaker, _loudness: F64) {}
+}
+
+with test_tabs, Sounding = UnheardSounding {}
+
+// The pitch of every note so far, to the nearest hertz.
+fn notes() -> Text {
+  Sounding.ring.calls.map(call => call.args.frequency.to_fixed(0)).join(" ")
+}
+
+fn is_rushing() -> Bool { (Sounding.rush.calls.last()?.args.loudness else 0.0) > 0.0 }
+
+test "each unit sounds a higher note, a cut booms, and a village that comes home chimes" {
+  tab = open_game()
+  flood(tab, 6)
+  expect notes() == "220 247 277 311 349 392" and is_rushing()
+  wait(2 * one_year)
+  expect notes() == "220 247 277 311 349 392" + " 73 523 659 784".repeat(2) and not is_rushing()
+}
+
+test "a pause stops the rush of a flood, and turning the sound off stops everything" {
+  tab = open_game()
+  tab.click(flood_button)
+  expect notes() == "220" and is_rushing()
+  tab.press("p")
+  expect not is_rushing()
+  tab.press("p")
+  expect is_rushing()
+  tab.press("m")
+  flood(tab, 6)
+  expect not is_rushing()
+  wait(one_year)
+  expect notes() == "220"
+}
