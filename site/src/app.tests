@@ -117,8 +117,9 @@ fn press_briefly(tab: BrowserTab, way: Press) {
   }
 }
 
-test "any press shuts an open gate, and only a bare click leaves one" (first: Press, next: Press) {
+test "any press shuts an open gate, and only a bare click leaves one open" {
   set_time_limit(2m)
+  (first, next) = (Press.all[each(0..5)], Press.all[each(0..5)])
   tab = open_game()
   for way in [first, next] {
     was_flooding = is_flooding(tab)
