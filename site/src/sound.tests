@@ -39,3 +39,15 @@ test "a pause stops the rush of a flood, and turning the sound off stops everyth
   wait(one_year)
   expect notes() == "220"
 }
+
+test "sound that's turned on in the middle of a flood is heard at once" {
+  tab = open_game()
+  tab.press("m")
+  tab.reload()
+  tab.set_frame_rate(20)
+  flood(tab, 6)
+  tab.click("Turn sound on")
+  expect is_rushing()
+  wait(one_year)
+  expect notes().starts_with("73 523")
+}
