@@ -1,6 +1,6 @@
-import test_tabs { BrowserTab, css, wait }
+import test_tabs { css, wait }
 import ./keeper {
-  flood, flood_button, gauge, is_flooding, one_year, open_game, paint, paint_at, text,
+  Press, flood, flood_button, gauge, is_flooding, one_year, open_game, paint, paint_at, press_briefly, text,
 }
 
 with test_tabs
@@ -105,25 +105,13 @@ test "a gate that a click has left open is shut by a tap" {
   expect text(tab, ".stored") == "6 units in the dam"
 }
 
-type Press = bare_click | mouse | finger | space | enter
-
-fn press_briefly(tab: BrowserTab, way: Press) {
-  match way {
-    :bare_click => tab.fire_event(flood_button, "click")
-    :mouse => tab.click(flood_button)
-    :finger => tab.tap(flood_button)
-    :space => tab.press("space")
-    :enter => tab.press_in(flood_button, "enter")
-  }
-}
-
 test "any press shuts an open gate, and only a bare click leaves one open" {
   set_time_limit(2m)
   (first, next) = (Press.all[each(0..5)], Press.all[each(0..5)])
   tab = open_game()
   for way in [first, next] {
     was_flooding = is_flooding(tab)
-    press_briefly(tab, way)
+    press_briefly(tab, flood_button, way)
     expect is_flooding(tab) == (way == :bare_click and not was_flooding)
   }
 }

@@ -19,6 +19,19 @@ pub fn flood(tab: BrowserTab, units: Int) {
   tab.key_up("space")
 }
 
+// A bare click is one that no press leads up to, as from a screen reader or a voice command.
+pub type Press = bare_click | mouse | finger | enter | shortcut
+
+pub fn press_briefly(tab: BrowserTab, button: Str, way: Press, shortcut: Str = "space") {
+  match way {
+    :bare_click => tab.fire_event(button, "click")
+    :mouse => tab.click(button)
+    :finger => tab.tap(button)
+    :enter => tab.press_in(button, "enter")
+    :shortcut => tab.press(shortcut)
+  }
+}
+
 pub fn text(tab: BrowserTab, selector: Str) -> Text { tab.texts(css(selector)).join(" | ") }
 
 pub fn is_flooding(tab: BrowserTab) -> Bool {

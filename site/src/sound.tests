@@ -1,5 +1,5 @@
 import test_tabs { wait }
-import ./keeper { flood, flood_button, one_year, open_game }
+import ./keeper { Press, flood, flood_button, one_year, open_game, press_briefly }
 
 data UnheardSounding {}
 
@@ -50,4 +50,22 @@ test "sound that's turned on in the middle of a flood is heard at once" {
   expect is_rushing()
   wait(one_year)
   expect notes().starts_with("73 523")
+}
+
+test "the very first flood is heard, however it's begun" (way: Press) {
+  set_time_limit(2m)
+  tab = open_game()
+  press_briefly(tab, flood_button, way)
+  expect notes() == "220" and is_rushing()
+}
+
+test "a flood is heard as soon as the sound is on, however it's turned on" (way: Press) {
+  set_time_limit(2m)
+  tab = open_game()
+  tab.press("m")
+  tab.reload()
+  tab.press("space")
+  expect not is_rushing()
+  press_briefly(tab, "Turn sound on", way, shortcut: "m")
+  expect is_rushing()
 }
