@@ -69,6 +69,7 @@ view Page() {
     on.keyup={release(event)}
     on.pointerdown={sound.wake()}
     on.pointerup={sound.wake()}
+    on.click={sound.wake()}
   >
     <header>
       <h1>"The Wandering Border"</h1>

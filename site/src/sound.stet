@@ -7,7 +7,11 @@ import ./session
 
 live muted = storage.slot("muted", false)
 pub live is_muted = @muted.value
-pub fn toggle() { @muted.set(not @is_muted) }
+
+pub fn toggle() {
+  @muted.set(not @is_muted)
+  wake()
+}
 
 pub data Speaker { context: AudioContext, rush: GainNode }
 

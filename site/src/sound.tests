@@ -52,15 +52,17 @@ test "sound that's turned on in the middle of a flood is heard at once" {
   expect notes().starts_with("73 523")
 }
 
-test "the very first flood is heard, however it's begun" (way: Press) {
+test "the very first flood is heard, however it's begun" {
   set_time_limit(2m)
+  way = Press.all[each(0..5)]
   tab = open_game()
   press_briefly(tab, flood_button, way)
   expect notes() == "220" and is_rushing()
 }
 
-test "a flood is heard as soon as the sound is on, however it's turned on" (way: Press) {
+test "a flood is heard as soon as the sound is on, however it's turned on" {
   set_time_limit(2m)
+  way = Press.all[each(0..5)]
   tab = open_game()
   tab.press("m")
   tab.reload()
