@@ -80,6 +80,21 @@ test "a replay runs from the first map to the last, unless a map is opened" {
   expect text(tab, ".year") == "1950" and tab.is_visible("Replay")
 }
 
+test "a picture that's saved during a replay is of the year in its name" {
+  set_time_limit(2m)
+  tab = finished_game()
+  tab.click("Replay")
+  wait(1450ms)
+  for _ in 0..2 {
+    tab.click("Save picture")
+    wait(1s)
+  }
+
+  [during, after] = tab.downloads() else panic("two pictures were saved")
+  expect during.name == "wandering-border-1911.png" and after.name == during.name
+  expect during.body == after.body
+}
+
 test "Space, just after the last year, doesn't press the button that chose the valley" {
   set_time_limit(2m)
   tab = open_game()
