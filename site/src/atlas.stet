@@ -36,9 +36,13 @@ fn turn_to(year: Int) {
 action save_picture() {
   skip if running
 
+  // The map is painted a frame after a page is turned, and it may be turned again during the save.
+  replay.stop()
+  _ = await Window.next_frame()
+  name = "wandering-border-{first_year + @page}.png"
   canvas = document.element("canvas#map")
   picture = await canvas.blob("image/png") else return
-  Files.download(File([picture], "wandering-border-{first_year + @page}.png"))
+  Files.download(File([picture], name))
 }
 
 pub view Reader() {
