@@ -65,6 +65,7 @@ fn release(event: KeyEvent) {
 view Page() {
   <div
     class="desk dark"
+    role="presentation"
     on.keydown={press(event)}
     on.keyup={release(event)}
     on.pointerdown={sound.wake()}
