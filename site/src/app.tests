@@ -1,6 +1,7 @@
 import test_tabs { css, wait }
 import ./keeper {
-  Press, flood, flood_button, gauge, is_flooding, one_year, open_game, paint, paint_at, press_briefly, text,
+  Press, flood, flood_button, gauge, is_flooding, one_year, open_game, paint, paint_at,
+  press_briefly, text,
 }
 
 with test_tabs

@@ -74,6 +74,13 @@ pub fn roll_on(edit surges: List<Surge>, points: Size) {
   for edit surge in surges { surge.front += surge_speed }
 }
 
+// What `roll_on` leaves, in a form that claims can use.
+pub spec fn rolled_on(surges: List<Surge>, points: Size) -> List<Surge> {
+  var rolled = surges
+  roll_on(edit rolled, points)
+  rolled
+}
+
 // A cut renumbers the channel, so this keeps each surge where it was on the map.
 pub fn follow_cut(edit surges: List<Surge>, neck: Neck) {
   spec removed = neck.to - neck.from - 1

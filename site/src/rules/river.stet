@@ -17,6 +17,13 @@ pub spec fn Lake.was_paid_for(self, heights: [Units]) -> Bool {
   price == 0 or heights.any(height => height >= price)
 }
 
+// One loop can lie inside another, and land that's in both changes country twice.
+spec fn is_swapped_by(lakes: [Lake], place: Point) -> Bool {
+  if lakes.is_empty() { return false }
+  last = lakes.size - 1
+  is_swapped_by(lakes[..last], place) != border.is_inside(lakes[last].shore, place)
+}
+
 pub data River { channel: List<Point>, lakes: List<Lake> = [] }
 
 pub fn River.country_at(self, place: Point) -> Country { border.country_at(@channel, place) }
@@ -50,6 +57,14 @@ pub fn River.flow(edit self, edit surges: List<Surge>, year: Int) -> List<Neck> 
     identical(@channel, meander.eroded(old @channel, flood.powers(surges, old @channel.size)))
   }
 
+  // Apart from that wear, land changes country only by being in the loop of a new lake.
+  spec powers = flood.powers(flood.rolled_on(old surges, old @channel.size), old @channel.size)
+  spec worn = meander.eroded(old @channel, powers)
+  claim every place: Point {
+    (border.is_odd(@channel, place) != border.is_odd(worn, place))
+      == is_swapped_by(@lakes[old @lakes.size..], place)
+  }
+
   // No neck is left standing where the water is high enough to break it.
   claim every neck in result { neck.price() > flood.height_at(surges, neck.from) }
 
@@ -70,6 +85,12 @@ pub fn River.flow(edit self, edit surges: List<Surge>, year: Int) -> List<Neck> 
   var necks = neck.find_all(@channel)
   while flood.first_breach(surges, necks) is some(breach) {
     invariant every neck in necks { neck.is_in(@channel) }
+    invariant @lakes.size >= old @lakes.size
+    invariant every place: Point {
+      (border.is_odd(@channel, place) != border.is_odd(worn, place))
+        == is_swapped_by(@lakes[old @lakes.size..], place)
+    }
+
     decreases @channel.size
 
     @cut(breach, year)
