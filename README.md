@@ -19,6 +19,19 @@ There are five charted valleys, and 999 numbered rivers whose addresses you can 
 
 It's written in Stet, whose pages are experimental. It has only been tried in Chromium.
 
+## Questions for the owner
+
+- **Should the advice allow for the banks moving?** It and the numbers on the necks assume that they
+  hold still, but a flood wears them as it goes. In 10,000 floods that did just as the advice said,
+  4% didn't bring the village home, and in 2% a cut stranded a village that it hadn't named. The
+  help says to leave a margin, but a larger flood can miss too. Exact advice would mean playing the
+  game ahead for each size of flood, which is too slow to do on every tick. Or the rule could
+  change, so that a neck keeps its price while a flood passes.
+- **Should the atlas show the lakes at first?** It opens with Old courses on, which draws the river's
+  old beds in place of the lakes. The small maps show neither.
+- **Should a game outlast a reload?** Only best scores are kept. The page asks before it gives up a
+  game that's under way, but not before it gives up a finished game's atlas.
+
 ## The rules
 
 These are proved, for every input:
@@ -43,14 +56,15 @@ These are proved, for every input:
   valley. That it does is only tested.
 - **Lakes aren't border, and they stay.** A cut takes the loop out of the channel and keeps it as a
   lake. Nothing removes or alters a lake, and no lake affects anyone's country.
-- **A cut moves all the land in its loop to the other country, and no other land.**
+- **A cut moves all the land in its loop to the other country, and no other land.** Nothing else
+  moves the border, apart from each tick's wear on the banks.
 - **Nothing in a game adds, removes or moves a village, or changes its wish.** Each change of
   country is recorded in the news.
-- **There's one map for each year that has ended, and at most fifty.** Each has the river and the
+- **There's one map for each year that has ended, and at most fifty.** Each records the river and the
   lakes as they were then, and the passing years never alter it. The score is that of the last map.
-- **Every numbered river can be won.** It's made by playing random floods first and choosing the
-  wishes to match, so some are far harder than others. That it has villages, and that some of them
-  need help, is only tested.
+- **Every numbered river can be won,** by floods that are timed to the tick. It's made by playing
+  random floods first and choosing the wishes to match, so some are far harder than others. That it
+  has villages, and that some of them need help, is only tested.
 
 The proofs cover the calls that return, so they don't rule out a panic: some indexes and sums are
 checked at run time. Apart from the text on a badge, they say nothing about what's drawn, or about
@@ -64,12 +78,11 @@ These are only tested:
 - Each charted valley can be won.
 - A numbered river has three to six villages, and isn't won by doing nothing. `stet test` tries ten,
   and slow/every_river.stet tries all 999. Its first lines say how to run it.
-- The advice, the gauge, the list of villages, the atlas, and the words and colors on the map. The
-  advice and the numbers on the necks assume that the banks hold still, so a large flood sometimes
-  does more or less than they say.
-- The controls, including gestures that are interrupted.
-
-Nothing tests the sound.
+- Where the banks hold still, a flood of any size does just what was forecast, and the advice says
+  that it will do only when it will. That's tried on generated rivers, in ground that can't wear.
+- The gauge, the list of villages, the atlas, and the words and colors on the map.
+- The controls, including gestures that are interrupted, and presses that come just after the end.
+- Which notes are played, and when a flood is heard. No test listens to the sound itself.
 
 ## Where the brief was silent
 
@@ -79,15 +92,19 @@ Nothing tests the sound.
 - Banks that touch fall in without a flood, and the river creeps a little even when it's calm.
 - Villages never drown. One that the river passes simply changes sides.
 - Only the map of 1950 counts toward the score.
-- The years wait for the first press, and pause when the window is left. A reload starts the valley
-  again.
+- The years wait for the first press, and pause when the window is left.
+- A reload starts the valley again. During a game the browser asks first, as it does for Back.
 - During a game, Space floods whatever has the focus, so other buttons are pressed with Enter.
+- A click that can't be held, as from a screen reader, opens the gate until the next press.
+- At the end the verdict takes the focus, and its buttons wait a moment, so that a late press for a
+  flood doesn't start another game.
 
 ## The code
 
 - `site/src/rules/` has the rules, with no vars or views. Start with `border`, `dam` and `game`.
 - `site/src/map/` draws on the canvas. Its text goes through the port `Lettering`, which tests read.
-- `site/src/` has the state (`session`, `travel`), the views, the sentences (`words`) and the sound.
+- `site/src/` has the state (`session`, `travel`), the views, the sentences (`words`) and the sound,
+  which tests hear through the port `Sounding`.
 
 The page uses Stet's look, icons, dialog, tooltips and shortcuts. It leaves these parts out:
 
