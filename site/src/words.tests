@@ -1,4 +1,5 @@
 import ./rules/ancient
+import ./rules/charts { Chart }
 import ./rules/dam { Units }
 import ./rules/flood { ticks_per_unit }
 import ./rules/game { last_tick }
@@ -40,6 +41,14 @@ test "a flood that's too late to reach its neck isn't said to be on its way" {
   expect not advice_on(game).starts_with("That should do it.")
   while not game.is_over() { game.advance() }
   expect game.countries[0] == :rosmark
+}
+
+test "five ticks before the end, the advice is that it's too late" {
+  var game = Game(Chart.first_thaw.valley())
+  while game.tick < last_tick - 5 { game.advance() }
+  expect advice_on(game).contains("too late")
+  all = forecast.forecasts(game)
+  for village in 0..4 { expect prospect(all, village) is none }
 }
 
 // This is River No. 77, where a flood of 11 cuts the next loop instead of Tansy's.
