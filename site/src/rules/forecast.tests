@@ -43,12 +43,15 @@ test "a flood that takes a short cut can reach a dearer neck first" {
   expect forecasts(Game(valley)).last_where(it => it.units <= 11)?.freed == [0]
 }
 
-// Plays a flood until its water has left the river.
+// Plays a flood until its water has left the river, or the game is over.
 fn after_flood(start: Game, units: Int) -> Game {
   floods = [Flood { tick: start.tick, units }]
   var played = copy start
   plan.play_tick(edit played, floods)
-  while not played.surges.is_empty() { plan.play_tick(edit played, floods) }
+  while not played.surges.is_empty() and not played.is_over() {
+    plan.play_tick(edit played, floods)
+  }
+
   played
 }
 
@@ -64,5 +67,59 @@ test "where the banks hold still, a flood of any size does just what was forecas
       expect expected.freed.has(i) == (has_moved and country == :ambria)
       expect expected.stranded.has(i) == (has_moved and country == :rosmark)
     }
+  }
+}
+
+fn two_loops_with(ticks_left: Int, melt: Units = 3) -> Game {
+  var game = Game(in_rock(Valley { ..two_loops(), melt }))
+  while game.tick < last_tick - ticks_left { game.advance() }
+  game
+}
+
+fn expect_outcome(forecast: Forecast?, start: Game, end: Game) {
+  for i, country in end.countries {
+    expect (country != start.countries[i]) == (forecast?.moves(i) else false)
+  }
+}
+
+// Each size of flood is played as soon as the dam can pay for it, if it ever can.
+test "a forecast counts only on the water and the time that are left" {
+  set_time_limit(5m)
+  (melt, stored) = (each(0, 1, 3), each(0, 2, 6, 12))
+  var full = two_loops_with(ticks_left: 160, melt: melt)
+  while not full.is_over() {
+    // Single units cut nothing here.
+    var start = copy full
+    while start.dam.stored > stored {
+      start.open_gate()
+      start.shut_gate()
+    }
+
+    all = forecasts(start)
+    var saving = copy start
+    for units in 1..=capacity {
+      while saving.dam.stored < units and not saving.is_over() { saving.advance() }
+      expect_outcome(all.last_where(it => it.units <= units), start, after_flood(saving, units))
+    }
+
+    for _ in 0..13 { full.advance() }
+  }
+}
+
+test "on every late tick, a flood is forecast to do the same before the press and during it" {
+  set_time_limit(2m)
+  units = each(4, 8)
+  var start = two_loops_with(ticks_left: 70)
+  while not start.is_over() {
+    end = after_flood(start, units)
+    expect_outcome(forecasts(start).last_where(it => it.units <= units), start, end)
+    var held = copy start
+    held.open_gate()
+    while held.dam.is_open and held.dam.spent <= units {
+      expect_outcome(forecasts(held).last_where(it => it.units <= units), held, end)
+      held.advance()
+    }
+
+    start.advance()
   }
 }
