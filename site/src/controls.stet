@@ -80,7 +80,7 @@ view Gauge() {
       for unit in 1..=capacity {
         <li class="unit-{cell(@dam, unit).name}">
           "{unit}"
-          if session.forecasts.first_where(it => it.units == unit) is some(forecast) {
+          if session.forecasts.steps().first_where(it => it.units == unit) is some(forecast) {
             <Mark gain={forecast.gain()}/>
           }
         </li>

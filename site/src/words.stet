@@ -1,23 +1,19 @@
 // The sentences that the page says about a game.
-import ./rules/forecast { Forecast }
+import ./rules/forecast { Forecast, Forecasts }
 import ./rules/game { Change, Event, Game, ticks_per_year }
 import ./rules/outlook
 import ./rules/valley { Valley }
 
 pub const first_year = 1901
 
-pub fn advice(game: Game, all: [Forecast]) -> Text {
+pub fn advice(game: Game, all: Forecasts) -> Text {
   if game.count_home() == game.valley.villages.size {
     return "Everyone is home. Let the years run, but watch the banks, for the river never quite stops."
   }
 
-  best = forecast.best(all) else return why_wait(game, all)
-    + warning(game.valley, all, Forecast { units: 0, freed: [], stranded: [] })
-
-  coming_home = forecast.under_way(game).freed
-  if best.freed.all(village => coming_home.has(village)) {
-    return "That should do it. The flood is on its way."
-  }
+  if all.is_enough_under_way() { return "That should do it. The flood is on its way." }
+  best = forecast.best(all.by_size)
+    else return why_wait(game, all) + warning(game.valley, all, Forecast { units: 0 })
 
   water = if game.dam.is_open { game.dam.allowance } else { game.dam.stored }
   cost = if best.stranded.is_empty() {
@@ -32,17 +28,18 @@ pub fn advice(game: Game, all: [Forecast]) -> Text {
 }
 
 // A green neck may be on the map even though no flood can use it, which needs explaining.
-fn why_wait(game: Game, all: [Forecast]) -> Text {
+fn why_wait(game: Game, all: Forecasts) -> Text {
+  if all.is_too_late(game) { return "It's too late. No flood can help before 1950 ends." }
   behind_necks = outlook.stakes(game).flat_map(stake => stake.stranded)
-  blocked = behind_necks.first_where(village => not all.any(it => it.moves(village)))
+  blocked = behind_necks.first_where(village => not all.given_time.any(it => it.moves(village)))
     else return "No cut would help yet. Small floods grow the bends and narrow the necks."
 
   "Another neck would give way before {game.valley.villages[blocked].name}'s. Small floods may change that."
 }
 
 // Names the next size of flood that would strand someone whom the advised one wouldn't.
-fn warning(valley: Valley, all: [Forecast], advised: Forecast) -> Text {
-  for larger in all {
+fn warning(valley: Valley, all: Forecasts, advised: Forecast) -> Text {
+  for larger in all.by_size {
     victims = larger.stranded.filter(village => not advised.stranded.has(village))
     if larger.units > advised.units and not victims.is_empty() {
       return " A flood of {larger.units} would strand {names(valley, victims)}."
@@ -62,8 +59,8 @@ fn names(valley: Valley, villages: [Size]) -> Text {
 }
 
 // The smallest flood that would move a village, if there is one.
-pub fn prospect(all: [Forecast], village: Size) -> Text? {
-  first = try all.first_where(it => it.moves(village))
+pub fn prospect(all: Forecasts, village: Size) -> Text? {
+  first = try all.by_size.first_where(it => it.moves(village))
   "{if first.freed.has(village) { "freed" } else { "lost" }} at {first.units}"
 }
 

@@ -51,6 +51,36 @@ test "five ticks before the end, the advice is that it's too late" {
   for village in 0..4 { expect prospect(all, village) is none }
 }
 
+// Upton's neck costs 4, and the last thaw comes as 1950 begins.
+test "it's too late once the thaws that are left can't pay for the flood" {
+  set_time_limit(2m)
+  var game = Game(in_rock(Valley { ..two_loops(), water: 0, melt: 1 }))
+  while game.surveys.size < 47 { game.advance() }
+  for stored in reverse 1..=3 {
+    while game.dam.stored > stored {
+      game.open_gate()
+      game.shut_gate()
+    }
+
+    expect advice_on(game) == match stored {
+      1 => "It's too late. No flood can help before 1950 ends."
+      else => "Save up 4 units to bring Upton home."
+    }
+  }
+}
+
+test "a flood that will arrive is said to be on its way, though it's too late for another" {
+  var game = Game(in_rock(two_loops()))
+  while game.tick < last_tick - 22 { game.advance() }
+  game.open_gate()
+  while game.dam.spent < 4 { game.advance() }
+  game.shut_gate()
+  expect forecast.best(forecast.forecasts(game).by_size) is none
+  expect advice_on(game) == "That should do it. The flood is on its way."
+  while not game.is_over() { game.advance() }
+  expect game.countries[0] == :ambria
+}
+
 // This is River No. 77, where a flood of 11 cuts the next loop instead of Tansy's.
 test "a flood that's too large for its neck isn't said to be enough" {
   tansy = Village { name: "Tansy", place: at(832, 459), wish: :rosmark }
@@ -70,7 +100,7 @@ fn expect_promises_kept(start: Game, units: Int) {
   plan.play_tick(edit game, floods)
   while not game.surges.is_empty() and not game.is_over() {
     all = forecast.forecasts(game)
-    if not game.dam.is_open and forecast.best(all) is some(best) {
+    if not game.dam.is_open and forecast.best(all.by_size) is some(best) {
       readings.push((advice(game, all).starts_with("That should do it."), best))
     }
 

@@ -1,30 +1,38 @@
 // What a flood of each size would do, if the banks stayed as they are. They do wear a little while
 // it runs, so a large flood can break a neck that cost one more.
+import ./border { Country }
 import ./dam { Units, capacity }
-import ./flood { Surge, surge_length }
-import ./game { Game, last_tick }
+import ./flood { Surge, surge_length, ticks_per_unit }
+import ./game { Game, last_tick, ticks_per_year, years }
 import ./meander
 import ./neck
 import ./river { River }
 
-// The villages that a flood of this many units would bring home, and those that it would strand.
-pub data Forecast { units: Int, freed: List<Size>, stranded: List<Size> }
+// The villages that a flood of this many units would bring home, and those that it would strand. A
+// flood is cut short if 1950 would end before it had done all that it could.
+pub data Forecast {
+  units: Int,
+  freed: List<Size> = [],
+  stranded: List<Size> = [],
+  is_cut_short: Bool = false,
+}
 
 pub fn Forecast.gain(self) -> Int { @freed.size - @stranded.size }
 pub fn Forecast.moves(self, village: Size) -> Bool { @freed.has(village) or @stranded.has(village) }
 
-// Only the sizes at which the outcome changes are listed, smallest first.
-pub fn forecasts(game: Game) -> List<Forecast> {
-  // The units above the highest that cut anything make no difference, so those sizes are skipped.
-  var tried = List<Forecast>(), units = capacity
-  while units > 0 {
-    next = outcome(game, whole_flood(units), last_tick)
-    units = next.units - 1
-    tried.push(next)
-  }
+pub data Forecasts {
+  // What the water that has already left the dam will do.
+  under_way: Forecast,
+  // Each size from 1 up, begun as soon as the dam can pay for it.
+  by_size: List<Forecast>,
+  // The same sizes, if there were no end to the years.
+  given_time: List<Forecast>,
+}
 
-  var found = List<Forecast>(), last = Forecast { units: 0, freed: [], stranded: [] }
-  for next in reverse tried {
+// The sizes at which the outcome changes, smallest first.
+pub fn Forecasts.steps(self) -> List<Forecast> {
+  var found = List<Forecast>(), last = Forecast { units: 0 }
+  for next in @by_size {
     if next.freed != last.freed or next.stranded != last.stranded { found.push(next) }
     last = next
   }
@@ -32,22 +40,76 @@ pub fn forecasts(game: Game) -> List<Forecast> {
   found
 }
 
-// What the water that has already left the dam will do, in the time that's left.
-pub fn under_way(game: Game) -> Forecast { outcome(game, game.surges, last_tick - game.tick) }
+// Whether the keeper needn't release any more.
+pub fn Forecasts.is_enough_under_way(self) -> Bool {
+  advised = best(@by_size) else return @under_way.gain() > 0
+  advised.freed.all(village => @under_way.freed.has(village))
+}
+
+// Whether it's for want of time or water that no flood helps. The last year has no thaw to wait
+// for, and no time to grow a bend and then cut it.
+pub fn Forecasts.is_too_late(self, game: Game) -> Bool {
+  if best(@by_size) is not none { return false }
+  if game.surveys.size >= years - 1 { return true }
+  best(@given_time) is some(wanted) and @by_size[wanted.units - 1].is_cut_short
+}
+
+pub fn forecasts(game: Game) -> Forecasts {
+  var by_size = List<Forecast>(), given_time = List<Forecast>()
+  var run = follow(game, whole_flood(capacity))
+  for units in reverse 1..=capacity {
+    // The units above the highest that cut anything make no difference, so sizes can share a run.
+    if units < run.highest { run = follow(game, whole_flood(units)) }
+    by_size.push(run.outcome(game, units, last_tick - soonest_start(game, units)))
+    given_time.push(run.outcome(game, units, Int.max_value()))
+  }
+
+  Forecasts {
+    under_way: follow(game, game.surges).outcome(game, 0, last_tick - game.tick),
+    by_size: by_size.reversed(),
+    given_time: given_time.reversed(),
+  }
+}
+
+// The tick at which a flood of this size could begin, or did if it's being held. That's the end of
+// the game if the thaws will never pay for it.
+fn soonest_start(game: Game, units: Units) -> Int {
+  spec is_in_hand = game.dam.is_open and units <= game.dam.allowance
+  claim if not is_in_hand {
+    game.tick <= result <= last_tick and every tick in game.tick..last_tick {
+      thaws = tick / ticks_per_year - game.tick / ticks_per_year
+      (tick >= result) == (game.dam.stored + thaws * game.valley.melt >= units)
+    }
+  }
+
+  (stored, melt) = (game.dam.stored, game.valley.melt)
+  if game.dam.is_open and units <= game.dam.allowance {
+    return game.last_release - (game.dam.spent - 1) * ticks_per_unit
+  }
+
+  if units <= stored { return game.tick }
+  if melt == 0 { return last_tick }
+  min((game.surveys.size + Int(units - stored).ceil_div(melt)) * ticks_per_year, last_tick)
+}
 
 // The surges of a flood that begins now. Those that are still to come wait in line behind the dam.
 fn whole_flood(units: Units) -> List<Surge> {
   List.filled_by(units, i => Surge { height: i + 1, front: -i * surge_length })
 }
 
+// Where the villages are after each tick that changes the channel, and the highest water that cut
+// anything.
+data Run { changes: List<Change> = [], highest: Int = 0 }
+data Change { ticks: Int, countries: List<Country> }
+
 // Runs water down the river as River.flow does, but with no wear. It has to be followed tick by
 // tick, since a cut gives the water behind it a head start, and can make or do away with other
-// necks. The forecast's `units` is the highest water that cut anything.
-fn outcome(game: Game, take surges: List<Surge>, most_ticks: Int) -> Forecast {
-  var river = River { channel: game.river.channel }, necks = game.necks, highest = 0
-  var may_be_uneven = true
-  for _ in 0..most_ticks {
-    if surges.is_empty() { break }
+// necks.
+fn follow(game: Game, take surges: List<Surge>) -> Run {
+  var river = River { channel: game.river.channel }, necks = game.necks
+  var run = Run {}, ticks = 0, may_be_uneven = true
+  while not surges.is_empty() {
+    ticks += 1
     flood.roll_on(edit surges, river.channel.size)
 
     // A short cut takes a few ticks to fill with points. The necks can't change at any other time.
@@ -59,16 +121,25 @@ fn outcome(game: Game, take surges: List<Surge>, most_ticks: Int) -> Forecast {
     }
 
     while flood.first_breach(surges, necks) is some(breach) {
-      highest = max(highest, flood.height_at(surges, breach.from))
+      run.highest = max(run.highest, flood.height_at(surges, breach.from))
       river.cut(breach, game.surveys.size)
       flood.follow_cut(edit surges, breach)
       necks = neck.find_all(river.channel)
       may_be_uneven = true
     }
+
+    if may_be_uneven {
+      run.changes.push(Change { ticks, countries: game.valley.countries(river.channel) })
+    }
   }
 
-  var forecast = Forecast { units: highest, freed: [], stranded: [] }
-  for i, country in game.valley.countries(river.channel) {
+  run
+}
+
+fn Run.outcome(self, game: Game, units: Int, most_ticks: Int) -> Forecast {
+  countries = @changes.last_where(it => it.ticks <= most_ticks)?.countries else game.countries
+  var forecast = Forecast { units, is_cut_short: @changes.any(it => it.ticks > most_ticks) }
+  for i, country in countries {
     if country == game.countries[i] { continue }
     if country == game.valley.villages[i].wish {
       forecast.freed.push(i)

@@ -6,23 +6,23 @@ import ./valley { Valley, Village }
 
 test "a flood of 4 would free Upton, and one of 8 would strand Downton too" {
   all = forecasts(Game(two_loops()))
-  expect all == [
+  expect all.steps() == [
     Forecast { units: 4, freed: [0], stranded: [] },
     Forecast { units: 8, freed: [0], stranded: [1] },
   ]
-  expect best(all)?.units == 4
+  expect best(all.by_size)?.units == 4
 }
 
 test "no flood is best when none does any good" {
   var valley = two_loops()
   valley.villages[0].wish = :rosmark
-  expect best(forecasts(Game(valley))) is none
+  expect best(forecasts(Game(valley)).by_size) is none
 }
 
 test "the best first flood in a charted valley does what was forecast" (chart: Chart) {
   valley = Valley { ..chart.valley(), water: 12 }
   start = Game(valley)
-  advised = best(forecasts(start)) else panic("every chart opens with a cut to make")
+  advised = best(forecasts(start).by_size) else panic("every chart opens with a cut to make")
 
   // The water has passed by the third map.
   after = plan.play(valley, [Flood { tick: 0, units: advised.units }]).surveys[2].countries
@@ -40,7 +40,7 @@ test "a flood that takes a short cut can reach a dearer neck first" {
   expect Game(valley).countries == [:rosmark, :ambria]
   expect plan.play(valley, [Flood { tick: 0, units: 11 }]).surveys[2].countries
     == [:ambria, :ambria]
-  expect forecasts(Game(valley)).last_where(it => it.units <= 11)?.freed == [0]
+  expect forecasts(Game(valley)).by_size[11 - 1].freed == [0]
 }
 
 // Plays a flood until its water has left the river, or the game is over.
@@ -60,8 +60,7 @@ test "where the banks hold still, a flood of any size does just what was forecas
   start = Game(in_rock(village_in_each_loop(seed)))
   all = forecasts(start)
   for units in 1..=capacity {
-    expected = all.last_where(it => it.units <= units)
-      else Forecast { units, freed: [], stranded: [] }
+    expected = all.by_size[units - 1]
     for i, country in after_flood(start, units).countries {
       has_moved = country != start.countries[i]
       expect expected.freed.has(i) == (has_moved and country == :ambria)
@@ -76,10 +75,8 @@ fn two_loops_with(ticks_left: Int, melt: Units = 3) -> Game {
   game
 }
 
-fn expect_outcome(forecast: Forecast?, start: Game, end: Game) {
-  for i, country in end.countries {
-    expect (country != start.countries[i]) == (forecast?.moves(i) else false)
-  }
+fn expect_outcome(forecast: Forecast, start: Game, end: Game) {
+  for i, country in end.countries { expect (country != start.countries[i]) == forecast.moves(i) }
 }
 
 // Each size of flood is played as soon as the dam can pay for it, if it ever can.
@@ -99,7 +96,7 @@ test "a forecast counts only on the water and the time that are left" {
     var saving = copy start
     for units in 1..=capacity {
       while saving.dam.stored < units and not saving.is_over() { saving.advance() }
-      expect_outcome(all.last_where(it => it.units <= units), start, after_flood(saving, units))
+      expect_outcome(all.by_size[units - 1], start, after_flood(saving, units))
     }
 
     for _ in 0..13 { full.advance() }
@@ -112,11 +109,11 @@ test "on every late tick, a flood is forecast to do the same before the press an
   var start = two_loops_with(ticks_left: 70)
   while not start.is_over() {
     end = after_flood(start, units)
-    expect_outcome(forecasts(start).last_where(it => it.units <= units), start, end)
+    expect_outcome(forecasts(start).by_size[units - 1], start, end)
     var held = copy start
     held.open_gate()
     while held.dam.is_open and held.dam.spent <= units {
-      expect_outcome(forecasts(held).last_where(it => it.units <= units), held, end)
+      expect_outcome(forecasts(held).by_size[units - 1], held, end)
       held.advance()
     }
 

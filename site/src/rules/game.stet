@@ -29,7 +29,7 @@ pub type Game {
   pub readonly tick: Int = 0,
   pub readonly surveys: List<Survey> = [],
   pub readonly events: List<Event> = [],
-  last_release: Int = 0,
+  pub readonly last_release: Int = 0,
 }
   // A village's country is decided by its side of the main channel, now and on every map.
   claim @countries == @valley.countries(@river.channel)
