@@ -1,10 +1,11 @@
 import ./rules/ancient
 import ./rules/charts { Chart }
 import ./rules/dam { Units }
+import ./rules/destination { Destination }
 import ./rules/flood { ticks_per_unit }
 import ./rules/game { last_tick }
 import ./rules/plan { Flood }
-import ./rules/samples { at, in_rock, two_loops, village_in_each_loop }
+import ./rules/samples { after_flood, at, in_rock, two_loops, village_in_each_loop }
 import ./rules/valley { Village }
 
 fn advice_on(game: Game) -> Text { advice(game, forecast.forecasts(game)) }
@@ -124,6 +125,13 @@ test "the advice knows what a flood will do, however late in the game it begins"
     expect_promises_kept(game, 4)
     game.advance()
   }
+}
+
+test "on River No. 8, where the next neck gives way first, nothing promises Rushden" {
+  set_time_limit(2m)
+  game = Game(Destination.uncharted(8).valley())
+  expect after_flood(game, 5).countries == game.countries
+  expect not advice_on(game).starts_with("Hold for")
 }
 
 test "with no cut to make, the advice is to grow the bends" {

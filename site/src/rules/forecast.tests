@@ -1,7 +1,7 @@
 import ./ancient
 import ./charts { Chart }
 import ./plan { Flood }
-import ./samples { at, in_rock, two_loops, village_in_each_loop }
+import ./samples { after_flood, at, in_rock, two_loops, village_in_each_loop }
 import ./valley { Valley, Village }
 
 test "a flood of 4 would free Upton, and one of 8 would strand Downton too" {
@@ -41,18 +41,6 @@ test "a flood that takes a short cut can reach a dearer neck first" {
   expect plan.play(valley, [Flood { tick: 0, units: 11 }]).surveys[2].countries
     == [:ambria, :ambria]
   expect forecasts(Game(valley)).by_size[11 - 1].freed == [0]
-}
-
-// Plays a flood until its water has left the river, or the game is over.
-fn after_flood(start: Game, units: Int) -> Game {
-  floods = [Flood { tick: start.tick, units }]
-  var played = copy start
-  plan.play_tick(edit played, floods)
-  while not played.surges.is_empty() and not played.is_over() {
-    plan.play_tick(edit played, floods)
-  }
-
-  played
 }
 
 test "where the banks hold still, a flood of any size does just what was forecast" (seed: u16) {

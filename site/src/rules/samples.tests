@@ -3,6 +3,7 @@ import ./ancient
 import ./game { Game }
 import ./meander { spacing }
 import ./outlook
+import ./plan { Flood }
 import ./point { Point }
 import ./river { River }
 import ./valley { Valley, Village }
@@ -72,4 +73,16 @@ pub fn in_rock(valley: Valley) -> Valley {
     river: River { channel: valley.river.channel.map(point => point + away) },
     villages: valley.villages.map(it => Village { ..it, place: it.place + away }),
   }
+}
+
+// Plays a flood until its water has left the river, or the game is over.
+pub fn after_flood(start: Game, units: Int) -> Game {
+  floods = [Flood { tick: start.tick, units }]
+  var played = copy start
+  plan.play_tick(edit played, floods)
+  while not played.surges.is_empty() and not played.is_over() {
+    plan.play_tick(edit played, floods)
+  }
+
+  played
 }
