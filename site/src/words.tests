@@ -5,7 +5,7 @@ import ./rules/destination { Destination }
 import ./rules/flood { ticks_per_unit }
 import ./rules/game { last_tick }
 import ./rules/plan { Flood }
-import ./rules/samples { after_flood, at, in_rock, two_loops, village_in_each_loop }
+import ./rules/samples { after_flood, at, crowded, in_rock, two_loops, village_in_each_loop }
 import ./rules/valley { Village }
 
 fn advice_on(game: Game) -> Text { advice(game, forecast.forecasts(game)) }
@@ -132,6 +132,74 @@ test "on River No. 8, where the next neck gives way first, nothing promises Rush
   game = Game(Destination.uncharted(8).valley())
   expect after_flood(game, 5).countries == game.countries
   expect not advice_on(game).starts_with("Hold for")
+}
+
+// What a flood really does, found by playing it.
+fn played(start: Game, units: Int) -> Forecast {
+  end = after_flood(start, units)
+  moved = List
+    .filled_by(end.countries.size, i => Size(i))
+    .filter(i => end.countries[i] != start.countries[i])
+  Forecast {
+    units,
+    freed: moved.filter(i => end.countries[i] == end.valley.villages[i].wish),
+    stranded: moved.filter(i => end.countries[i] != end.valley.villages[i].wish),
+  }
+}
+
+fn named_in(text: Str, game: Game) -> List<Size> {
+  List
+    .filled_by(game.countries.size, i => Size(i))
+    .filter(i => text.contains(game.valley.villages[i].name))
+}
+
+fn number(word: Str) -> Int { word.to_int() else panic("{word} isn't a number") }
+
+// Takes the page at its word, and plays every flood that the dam can pay for.
+fn expect_only_truth(game: Game) {
+  all = forecast.forecasts(game)
+  truths = List.filled_by(Int(game.dam.stored) + 1, units => played(game, units))
+  for truth in truths[1..] {
+    expect (all.steps().last_where(it => it.units <= truth.units)?.gain() else 0) == truth.gain()
+  }
+
+  for village in 0..game.countries.size {
+    said = prospect(all, village) else ""
+    if truths[1..].first_where(it => it.moves(village)) is some(first) {
+      expect said == "{if first.freed.has(village) { "freed" } else { "lost" }} at {first.units}"
+    } else {
+      expect not said.starts_with("freed") and not said.starts_with("lost")
+    }
+  }
+
+  best = truths.min_by(it => (-it.gain(), it.units)) else panic("there's always a flood of 0")
+  for sentence in advice(game, all).split_text(". ") {
+    (gains, costs) = sentence.cut_text("at the cost of")
+    promised = (named_in(gains, game), named_in(costs else "", game))
+    match sentence.words().list() {
+      ["Hold", "for", units, ..] => {
+        expect number(units) == best.units and promised == (best.freed, best.stranded)
+      }
+      ["That", "should", ..] => expect best.units == 0 and best.gain() > 0
+      ["A", "flood", "of", units, "would", ..] => {
+        expect named_in(sentence, game).all(i => truths[number(units)].stranded.has(i))
+      }
+      else => {}
+    }
+  }
+}
+
+test "whatever is said of a flood on a pause is just what it does" (
+  seed: u16,
+  earlier: Units,
+  ticks: u8,
+) {
+  set_time_limit(5m)
+  var game = Game(crowded(seed))
+  floods = [Flood { tick: 0, units: earlier }]
+  for _ in 0..ticks % 80 { plan.play_tick(edit game, floods) }
+  game.shut_gate()
+  expect_only_truth(game)
 }
 
 test "with no cut to make, the advice is to grow the bends" {

@@ -75,11 +75,24 @@ pub fn in_rock(valley: Valley) -> Valley {
   }
 }
 
-// Plays a flood until its water has left the river, or the game is over.
+// A made-up river with villages of both wishes, in its loops and so near its banks that a growing
+// bend may pass them. They're called "<0>", "<1>" and so on.
+pub fn crowded(seed: Int) -> Valley {
+  valley = village_in_each_loop(seed)
+  by_banks = List.filled_by(4, i => valley.river.channel[30 + 25 * i] + at(2, 2))
+  places = valley.villages.map(village => village.place) + by_banks
+  villages = List.filled_by(places.size, i => {
+    Village { name: "<{i}>", place: places[i], wish: if i % 2 == 0 { :ambria } else { :rosmark } }
+  })
+
+  Valley { ..valley, villages }
+}
+
+// Plays a flood, which may be of no units, until the water has left the river or the game is over.
 pub fn after_flood(start: Game, units: Int) -> Game {
-  floods = [Flood { tick: start.tick, units }]
+  floods = [Flood { tick: start.tick, units }].filter(it => it.units > 0)
   var played = copy start
-  plan.play_tick(edit played, floods)
+  if units > 0 { plan.play_tick(edit played, floods) }
   while not played.surges.is_empty() and not played.is_over() {
     plan.play_tick(edit played, floods)
   }
