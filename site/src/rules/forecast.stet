@@ -15,10 +15,37 @@ pub data Forecast {
   freed: List<Size> = [],
   stranded: List<Size> = [],
   is_cut_short: Bool = false,
+  is_exact: Bool = false,
 }
 
 pub fn Forecast.gain(self) -> Int { @freed.size - @stranded.size }
 pub fn Forecast.moves(self, village: Size) -> Bool { @freed.has(village) or @stranded.has(village) }
+
+// The forecast of a flood that would leave the villages in these countries.
+pub fn Forecast.of_moves(game: Game, units: Int, countries: [Country]) -> Forecast {
+  claim result.names_moves(game, countries)
+
+  var forecast = Forecast { units }
+  for i, country in countries {
+    if country == game.countries[i] { continue }
+    if country == game.valley.villages[i].wish {
+      forecast.freed.push(i)
+    } else {
+      forecast.stranded.push(i)
+    }
+  }
+
+  forecast
+}
+
+// It names just the villages that would change country, each by whether it would get its wish.
+pub spec fn Forecast.names_moves(self, game: Game, countries: [Country]) -> Bool {
+  every i: Size {
+    is_moved = i < countries.size and game.countries.get(i) != countries[i]
+    is_home = game.valley.villages.get(i)?.wish == countries.get(i)
+    @freed.has(i) == (is_moved and is_home) and @stranded.has(i) == (is_moved and not is_home)
+  }
+}
 
 pub data Forecasts {
   // What the water that has already left the dam will do.
@@ -138,17 +165,10 @@ fn follow(game: Game, take surges: List<Surge>) -> Run {
 
 fn Run.outcome(self, game: Game, units: Int, most_ticks: Int) -> Forecast {
   countries = @changes.last_where(it => it.ticks <= most_ticks)?.countries else game.countries
-  var forecast = Forecast { units, is_cut_short: @changes.any(it => it.ticks > most_ticks) }
-  for i, country in countries {
-    if country == game.countries[i] { continue }
-    if country == game.valley.villages[i].wish {
-      forecast.freed.push(i)
-    } else {
-      forecast.stranded.push(i)
-    }
+  Forecast {
+    ..Forecast.of_moves(game, units, countries),
+    is_cut_short: @changes.any(it => it.ticks > most_ticks),
   }
-
-  forecast
 }
 
 // The smallest of the floods that would do the most good, if any would do good.
