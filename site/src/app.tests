@@ -182,12 +182,12 @@ test "the ledger, the gauge and the advice follow the villages home" {
   expect tab.texts(css(".ledger li")) == [
     "Bittern wants Ambria Home",
     "Mallow wants Rosmark Stranded freed at 6",
-    "Osier wants Rosmark Stranded freed at 6",
+    "Osier wants Rosmark Stranded freed at 5",
     "Tansy wants Ambria Stranded",
   ]
   expect text(tab, ".tally") == "1 of 4 villages at home"
   expect text(tab, ".advice") == "Hold for 6 units to bring Mallow and Osier home."
-  expect text(tab, ".gauge li:nth-child(6) .mark") == "+2" and tab.count(css(".mark")) == 1
+  expect text(tab, ".gauge li:has(.mark)") == "5 +1 | 6 +2"
 
   // The flood comes in the second year, so the first map has Mallow in the wrong country.
   tab.click("Play")

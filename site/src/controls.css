@@ -1,4 +1,4 @@
-.controls { display: grid; grid-template-columns: 1fr auto auto; align-items: start; gap: 18px 14px }
+.controls { display: grid; grid-template-columns: 1fr auto auto; align-items: start; gap: 0 14px }
 
 .advice {
   grid-column: 1 / -1;
@@ -9,6 +9,9 @@
   color: var(--paper);
   font: 1.12rem/1.2 var(--font-heading);
 }
+
+/* The gauge's marks stand in this line's margin. */
+.certainty { grid-column: 1 / -1; margin: 0 0 20px; color: #a3b4bb; font-size: 0.8rem; line-height: 1.2 }
 
 .gauge { min-width: 0 }
 .gauge p { display: flex; justify-content: space-between; margin: 6px 0 0; font-size: 0.9rem }
@@ -45,6 +48,12 @@
 .mark.gain { background: #1c7a48 }
 .mark.loss { background: #c4301c }
 
+/* An estimate is drawn in dashes, and its mark is hollow. */
+.gauge .estimate { outline: 1px dashed #ffffff80; outline-offset: -1px }
+.estimate .mark { outline: 1px dashed; outline-offset: -1px; background: none; color: #c3d0d5 }
+.estimate .mark.gain { color: #8fe0ac }
+.estimate .mark.loss { color: #ffb9a3 }
+
 .flood {
   gap: 12px;
   height: 60px;
@@ -71,9 +80,9 @@
 .pace button { justify-content: start; min-height: 28px; height: 28px; padding: 0 10px }
 
 @media (max-width: 640px), (max-height: 500px) {
-  .controls { grid-template-columns: 1fr auto; gap: 6px 10px }
-  .advice { margin-bottom: 12px; font-size: 0.92rem }
-  .gauge { grid-column: 1 / -1 }
+  .controls { grid-template-columns: 1fr auto; gap: 0 10px }
+  .advice { font-size: 0.92rem }
+  .gauge { grid-column: 1 / -1; margin-bottom: 6px }
   .gauge ol { gap: 2px }
   .gauge li { height: 26px; font-size: 0.8rem }
   .gauge p { margin-top: 2px; font-size: 0.8rem }

@@ -2,11 +2,12 @@
 import icons { Icon }
 import ./words
 import ./rules/dam { Dam, capacity }
-import ./session
+import ./session { Foresight }
 
 pub view Controls() {
   <section class="controls" aria-label="The dam">
     <p class="advice">{words.advice(session.game, session.forecasts)}</p>
+    <p class="certainty">{certainty(session.foresight, session.game.dam.stored)}</p>
     <Gauge/>
     <FloodButton/>
     <div class="pace">
@@ -22,6 +23,16 @@ pub view Controls() {
       </button>
     </div>
   </section>
+}
+
+fn certainty(foresight: Foresight, stored: Int) -> Text {
+  match foresight {
+    :needs_pause => "Pause for the exact answer."
+    :looking => "Working out the exact answer…"
+    :failed => "The exact answer couldn't be worked out."
+    :found(_) if stored == 0 => "Exact only if you release nothing."
+    :found(_) => "Exact for a flood of up to {stored.with_noun("unit", "units")}, begun now."
+  }
 }
 
 view FloodButton() {
@@ -74,14 +85,18 @@ fn cell(dam: Dam, unit: Int) -> Cell {
 
 view Gauge() {
   live dam = session.game.dam
+  live steps = session.forecasts.steps()
 
   <div class="gauge">
     <ol aria-hidden="true">
       for unit in 1..=capacity {
-        <li class="unit-{cell(@dam, unit).name}">
+        <li
+          class="unit-{cell(@dam, unit).name}"
+          class.estimate={not session.forecasts.by_size[unit - 1].is_exact}
+        >
           "{unit}"
-          if session.forecasts.steps().first_where(it => it.units == unit) is some(forecast) {
-            <Mark gain={forecast.gain()}/>
+          if @steps.first_where(it => it.units == unit) is some(forecast) {
+            <Mark gain={forecast.gain()} is_exact={forecast.is_exact}/>
           }
         </li>
       }
@@ -94,8 +109,9 @@ view Gauge() {
 }
 
 // How many more villages would be at home after a flood of this size.
-view Mark(gain: Int) {
+view Mark(gain: Int, is_exact: Bool) {
   <b class="mark" class.gain={gain > 0} class.loss={gain < 0}>
     if gain > 0 { "+{gain}" } else if gain < 0 { "−{-gain}" } else { "±0" }
+    if not is_exact { "?" }
   </b>
 }

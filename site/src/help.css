@@ -22,6 +22,7 @@
 .sign { display: grid; place-items: center; height: 32px; border-radius: 50%; color: white }
 .water { background: #2f7ba3 }
 .bank { background: var(--paper); color: #60381c }
+.guess { border: 1px dashed; color: inherit }
 .helps { background: #1c7a48 }
 .harms { border-radius: 0; background: #c4301c; clip-path: polygon(50% 0, 100% 50%, 50% 100%, 0 50%) }
 

@@ -39,7 +39,14 @@ pub view Help<T: Copy + Equal + Owned>(commands: [shortcuts.Command<T>], on.clos
         <b class="sign harms">"9"</b>
         <p>
           <strong>"A flood doesn't choose."</strong>
-          " It cuts any neck that it can pay for. Red ones would strand a village, and purple ones would trade one for another. Loops that share a bank can't both be cut, and necks narrow as the water passes, so leave a margin."
+          " It cuts any neck that it can pay for. Red ones would strand a village, and purple ones would trade one for another. Loops that share a bank can't both be cut, and a neck's number can change as the water passes."
+        </p>
+      </li>
+      <li>
+        <b class="sign guess">"?"</b>
+        <p>
+          <strong>"Pause for advice that's exact."</strong>
+          " While the years are stopped, it promises what a flood will do if you begin it now and release nothing more. While they run, and for more water than the dam holds, it's an estimate, and says so, or says “might”, “maybe” or “?”. An estimate takes the banks to hold still, so it can miss a village or strand one without warning."
         </p>
       </li>
     </ul>

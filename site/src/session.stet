@@ -1,8 +1,10 @@
 // The game that's being played, its clock, and whatever is holding the gate open.
+import worker
 import ./rules/charts { Chart }
-import ./rules/forecast
+import ./rules/forecast { Forecast }
 import ./rules/game { Game }
 import ./rules/outlook
+import ./rules/promise
 import ./rules/valley { Valley }
 
 const tick_ms = 60.0
@@ -26,9 +28,40 @@ pub type Hand = key(Text) | pointer(Int) | latch
 var hands = Set<Hand>()
 
 pub live stakes = outlook.stakes(@game)
-pub live forecasts = forecast.forecasts(@game)
 pub live is_over = @game.is_over()
 pub live has_begun = @game.tick > 0 or @game.dam.released > 0
+
+// Only a tick or a unit of water changes a game, so this tells one state of play from any other.
+data Position { round: Int, tick: Int, released: Int }
+live position = Position { round: @round, tick: @game.tick, released: @game.dam.released }
+
+// How the search for the exact answer stands. It fails if the worker's script can't be loaded.
+pub type Foresight = needs_pause | looking | failed | found(List<Forecast>)
+var last_look: (Position, Foresight)? = none
+
+pub live foresight: Foresight = match @last_look {
+  _ if @is_running => :needs_pause
+  some((seen_from, seen)) if seen_from == @position => seen
+  else => :looking
+}
+
+live estimates = forecast.estimates(@game)
+
+pub live forecasts = if @foresight is :found(promises) {
+  @estimates.with_promises(promises)
+} else {
+  @estimates
+}
+
+// This plays ahead on another core, so that no press has to wait for it.
+task look_ahead {
+  run while not @is_running and not @is_over
+  restart on @position
+
+  (seen_from, stopped) = (@position, @game)
+  answer = await worker.run(() => promise.promises(stopped))
+  @last_look = (seen_from, if answer is some(promises) { :found(promises) } else { :failed })
+}
 
 pub fn begin(take valley: Valley) {
   pause()

@@ -61,8 +61,9 @@ test "a keeper who follows the advice wins the first valley" {
   tab = open_game()
   while not text(tab, ".advice").starts_with("Everyone is home.") {
     match text(tab, ".advice").words().list() {
-      ["Hold", "for", units, ..] => flood(tab, units.to_int() else panic("the advice has a number"))
-      ["No", "cut", ..] => flood(tab, 3)
+      ["Hold", "for", units, ..] | ["Estimate:", "Hold", "for", units, ..] =>
+        flood(tab, units.to_int() else panic("the advice has a number"))
+      ["Estimate:", "No", "cut", ..] => flood(tab, 3)
       else => wait(1s)
     }
 

@@ -7,31 +7,52 @@ import ./rules/valley { Valley }
 pub const first_year = 1901
 
 pub fn advice(game: Game, all: Forecasts) -> Text {
-  if game.count_home() == game.valley.villages.size {
-    return "Everyone is home. Let the years run, but watch the banks, for the river never quite stops."
+  (valley, coming, no_flood) = (game.valley, all.under_way, Forecast { units: 0 })
+  if game.count_home() == valley.villages.size {
+    return "Everyone is home."
+      + (loss_on_its_way(valley, all, no_flood)
+        else " Let the years run, but watch the banks, for the river never quite stops.")
   }
 
-  if all.is_enough_under_way() { return "That should do it. The flood is on its way." }
+  if all.is_enough_under_way() {
+    if not coming.is_exact {
+      return "{hedge(coming)}That should do it. The flood is on its way."
+    }
+
+    return "That should do it. The flood on its way will {outcome(valley, coming)}."
+  }
+
   best = forecast.best(all.by_size)
-    else return why_wait(game, all) + warning(game.valley, all, Forecast { units: 0 })
+    else return hedge(coming) + why_wait(game, all) + warning(valley, all, no_flood)
 
   water = if game.dam.is_open { game.dam.allowance } else { game.dam.stored }
-  cost = if best.stranded.is_empty() {
-    ""
-  } else {
-    ", at the cost of {names(game.valley, best.stranded)}"
-  }
+  "{hedge(best)}{if water < best.units { "Save up" } else { "Hold for" }}"
+    + " {best.units.with_noun("unit", "units")} to {outcome(valley, best)}."
+    + warning(valley, all, best)
+}
 
-  "{if water < best.units { "Save up" } else { "Hold for" }} {best.units.with_noun("unit", "units")}"
-    + " to bring {names(game.valley, best.freed)} home{cost}."
-    + warning(game.valley, all, best)
+fn hedge(forecast: Forecast) -> Str {
+  if forecast.is_exact { "" } else { "Estimate: " }
+}
+
+fn outcome(valley: Valley, forecast: Forecast) -> Text {
+  gains = "bring {names(valley, forecast.freed)} home"
+  if forecast.stranded.is_empty() { return gains }
+  "{gains}, at the cost of {names(valley, forecast.stranded)}"
 }
 
 // A green neck may be on the map even though no flood can use it, which needs explaining.
 fn why_wait(game: Game, all: Forecasts) -> Text {
   if all.is_too_late(game) { return "It's too late. No flood can help before 1950 ends." }
+  hoped_for = forecast.best(all.given_time)?.freed else []
+  if hoped_for.first_where(village => not all.by_size.any(it => it.moves(village)))
+      is some(missed) {
+    return "The banks would shift before {game.valley.villages[missed].name} was freed. Small floods may change that."
+  }
+
   behind_necks = outlook.stakes(game).flat_map(stake => stake.stranded)
-  blocked = behind_necks.first_where(village => not all.given_time.any(it => it.moves(village)))
+  every_forecast = all.by_size + all.given_time
+  blocked = behind_necks.first_where(village => not every_forecast.any(it => it.moves(village)))
     else return "No cut would help yet. Small floods grow the bends and narrow the necks."
 
   "Another neck would give way before {game.valley.villages[blocked].name}'s. Small floods may change that."
@@ -39,14 +60,27 @@ fn why_wait(game: Game, all: Forecasts) -> Text {
 
 // Names the next size of flood that would strand someone whom the advised one wouldn't.
 fn warning(valley: Valley, all: Forecasts, advised: Forecast) -> Text {
+  if loss_on_its_way(valley, all, advised) is some(loss) { return loss }
   for larger in all.by_size {
-    victims = larger.stranded.filter(village => not advised.stranded.has(village))
+    victims = further_victims(larger, advised)
     if larger.units > advised.units and not victims.is_empty() {
-      return " A flood of {larger.units} would strand {names(valley, victims)}."
+      verb = if larger.is_exact { "would" } else { "might" }
+      return " A flood of {larger.units} {verb} strand {names(valley, victims)}."
     }
   }
 
   ""
+}
+
+// Whom the water on its way is sure to strand. A promised flood has already allowed for that.
+fn loss_on_its_way(valley: Valley, all: Forecasts, advised: Forecast) -> Text? {
+  victims = further_victims(all.under_way, advised)
+  if not all.under_way.is_exact or advised.is_exact or victims.is_empty() { return none }
+  " The flood on its way will strand {names(valley, victims)}."
+}
+
+fn further_victims(forecast: Forecast, advised: Forecast) -> List<Size> {
+  forecast.stranded.filter(village => not advised.stranded.has(village))
 }
 
 fn names(valley: Valley, villages: [Size]) -> Text {
@@ -61,7 +95,8 @@ fn names(valley: Valley, villages: [Size]) -> Text {
 // The smallest flood that would move a village, if there is one.
 pub fn prospect(all: Forecasts, village: Size) -> Text? {
   first = try all.by_size.first_where(it => it.moves(village))
-  "{if first.freed.has(village) { "freed" } else { "lost" }} at {first.units}"
+  fate = if first.freed.has(village) { "freed" } else { "lost" }
+  "{if first.is_exact { "" } else { "maybe " }}{fate} at {first.units}"
 }
 
 pub fn headline(valley: Valley, event: Event) -> Text {

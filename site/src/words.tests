@@ -5,15 +5,24 @@ import ./rules/destination { Destination }
 import ./rules/flood { ticks_per_unit }
 import ./rules/game { last_tick }
 import ./rules/plan { Flood }
+import ./rules/promise
 import ./rules/samples { after_flood, at, crowded, in_rock, two_loops, village_in_each_loop }
 import ./rules/valley { Village }
 
-fn advice_on(game: Game) -> Text { advice(game, forecast.forecasts(game)) }
+fn on_pause(game: Game) -> Forecasts {
+  forecast.estimates(game).with_promises(promise.promises(game))
+}
+
+fn paused_advice(game: Game) -> Text { advice(game, on_pause(game)) }
+fn running_advice(game: Game) -> Text { advice(game, forecast.estimates(game)) }
 
 test "the advice names the best flood, and the size at which one does harm" {
-  expect advice_on(Game(two_loops()))
+  expect running_advice(Game(two_loops()))
+    == "Estimate: Hold for 4 units to bring Upton home. A flood of 8 might strand Downton."
+  expect paused_advice(Game(in_rock(two_loops())))
     == "Hold for 4 units to bring Upton home. A flood of 8 would strand Downton."
-  expect advice_on(Game(Valley { ..two_loops(), water: 3 })).starts_with("Save up 4 units to")
+  expect running_advice(Game(Valley { ..two_loops(), water: 3 }))
+    .starts_with("Estimate: Save up 4 units to")
 }
 
 test "the advice owns up to whoever the best flood would strand" {
@@ -21,17 +30,17 @@ test "the advice owns up to whoever the best flood would strand" {
   valley.villages[1].wish = :ambria
   valley.villages.push(Village { name: "Midway", place: at(820, 220), wish: :ambria })
   valley.villages.push(Village { name: "Nextdoor", place: at(330, 220), wish: :rosmark })
-  expect advice_on(Game(valley))
-    == "Hold for 8 units to bring Upton, Downton and Midway home, at the cost of Nextdoor."
+  expect running_advice(Game(valley))
+    == "Estimate: Hold for 8 units to bring Upton, Downton and Midway home, at the cost of Nextdoor."
 }
 
 test "the advice changes once enough water is on its way, and not before" {
   var game = Game(Valley { ..two_loops(), water: 4 })
   game.open_gate()
   for _ in 0..2 * ticks_per_unit { game.advance() }
-  expect advice_on(game).starts_with("Hold for 4 units")
+  expect running_advice(game).starts_with("Estimate: Hold for 4 units")
   for _ in 0..ticks_per_unit { game.advance() }
-  expect advice_on(game) == "That should do it. The flood is on its way."
+  expect running_advice(game) == "Estimate: That should do it. The flood is on its way."
 }
 
 test "a flood that's too late to reach its neck isn't said to be on its way" {
@@ -39,7 +48,7 @@ test "a flood that's too late to reach its neck isn't said to be on its way" {
   while game.tick < last_tick - 15 { game.advance() }
   game.open_gate()
   while game.dam.spent < 4 { game.advance() }
-  expect not advice_on(game).starts_with("That should do it.")
+  expect not running_advice(game).contains("That should do it.")
   while not game.is_over() { game.advance() }
   expect game.countries[0] == :rosmark
 }
@@ -47,9 +56,10 @@ test "a flood that's too late to reach its neck isn't said to be on its way" {
 test "five ticks before the end, the advice is that it's too late" {
   var game = Game(Chart.first_thaw.valley())
   while game.tick < last_tick - 5 { game.advance() }
-  expect advice_on(game).contains("too late")
-  all = forecast.forecasts(game)
-  for village in 0..4 { expect prospect(all, village) is none }
+  for all in [forecast.estimates(game), on_pause(game)] {
+    expect advice(game, all).contains("too late") and all.steps().is_empty()
+    for village in 0..4 { expect prospect(all, village) is none }
+  }
 }
 
 // Upton's neck costs 4, and the last thaw comes as 1950 begins.
@@ -63,9 +73,9 @@ test "it's too late once the thaws that are left can't pay for the flood" {
       game.shut_gate()
     }
 
-    expect advice_on(game) == match stored {
-      1 => "It's too late. No flood can help before 1950 ends."
-      else => "Save up 4 units to bring Upton home."
+    expect running_advice(game) == match stored {
+      1 => "Estimate: It's too late. No flood can help before 1950 ends."
+      else => "Estimate: Save up 4 units to bring Upton home."
     }
   }
 }
@@ -76,8 +86,8 @@ test "a flood that will arrive is said to be on its way, though it's too late fo
   game.open_gate()
   while game.dam.spent < 4 { game.advance() }
   game.shut_gate()
-  expect forecast.best(forecast.forecasts(game).by_size) is none
-  expect advice_on(game) == "That should do it. The flood is on its way."
+  expect forecast.best(forecast.estimates(game).by_size) is none
+  expect running_advice(game) == "Estimate: That should do it. The flood is on its way."
   while not game.is_over() { game.advance() }
   expect game.countries[0] == :ambria
 }
@@ -86,10 +96,10 @@ test "a flood that will arrive is said to be on its way, though it's too late fo
 test "a flood that's too large for its neck isn't said to be enough" {
   tansy = Village { name: "Tansy", place: at(832, 459), wish: :rosmark }
   var game = Game(Valley { ..ancient.empty_valley(77), villages: [tansy], water: 11 })
-  expect advice_on(game) == "Hold for 9 units to bring Tansy home."
+  expect running_advice(game) == "Estimate: Hold for 9 units to bring Tansy home."
   game.open_gate()
   while game.dam.is_open { game.advance() }
-  expect not advice_on(game).starts_with("That should do it.")
+  expect not running_advice(game).contains("That should do it.")
   while not game.surges.is_empty() { game.advance() }
   expect game.countries[0] == :ambria
 }
@@ -100,9 +110,9 @@ fn expect_promises_kept(start: Game, units: Int) {
   var game = copy start, readings = List<(Bool, Forecast)>()
   plan.play_tick(edit game, floods)
   while not game.surges.is_empty() and not game.is_over() {
-    all = forecast.forecasts(game)
+    all = forecast.estimates(game)
     if not game.dam.is_open and forecast.best(all.by_size) is some(best) {
-      readings.push((advice(game, all).starts_with("That should do it."), best))
+      readings.push((advice(game, all).contains("That should do it."), best))
     }
 
     plan.play_tick(edit game, floods)
@@ -131,7 +141,39 @@ test "on River No. 8, where the next neck gives way first, nothing promises Rush
   set_time_limit(2m)
   game = Game(Destination.uncharted(8).valley())
   expect after_flood(game, 5).countries == game.countries
-  expect not advice_on(game).starts_with("Hold for")
+  expect not paused_advice(game).starts_with("Hold for")
+}
+
+test "a neck that only the estimate would cut is explained, when a full dam proves it wrong" {
+  set_time_limit(2m)
+  game = Game(Valley { ..Destination.uncharted(8).valley(), water: 12 })
+  expect running_advice(game) == "Estimate: Hold for 5 units to bring Rushden home."
+  expect paused_advice(game)
+    == "The banks would shift before Rushden was freed. Small floods may change that."
+}
+
+test "on a pause, a warning about more than the dam holds is still an estimate" {
+  expect paused_advice(Game(in_rock(Valley { ..two_loops(), water: 7 })))
+    == "Hold for 4 units to bring Upton home. A flood of 8 might strand Downton."
+}
+
+fn paused_after_pouring(valley: Valley, units: Int) -> Game {
+  var game = Game(in_rock(valley))
+  game.open_gate()
+  while game.dam.spent < units { game.advance() }
+  game.shut_gate()
+  game
+}
+
+test "on a pause, the advice says whom the water on its way will move" {
+  var valley = two_loops()
+  expect paused_advice(paused_after_pouring(valley, 4))
+    == "That should do it. The flood on its way will bring Upton home."
+  expect paused_advice(paused_after_pouring(valley, 8))
+    == "Everyone is home. The flood on its way will strand Downton."
+  valley.villages[0].place = at(550, 500)
+  expect paused_advice(paused_after_pouring(valley, 8))
+    .ends_with("narrow the necks. The flood on its way will strand Downton.")
 }
 
 // What a flood really does, found by playing it.
@@ -157,7 +199,7 @@ fn number(word: Str) -> Int { word.to_int() else panic("{word} isn't a number") 
 
 // Takes the page at its word, and plays every flood that the dam can pay for.
 fn expect_only_truth(game: Game) {
-  all = forecast.forecasts(game)
+  all = on_pause(game)
   truths = List.filled_by(Int(game.dam.stored) + 1, units => played(game, units))
   for truth in truths[1..] {
     expect (all.steps().last_where(it => it.units <= truth.units)?.gain() else 0) == truth.gain()
@@ -184,7 +226,17 @@ fn expect_only_truth(game: Game) {
       ["A", "flood", "of", units, "would", ..] => {
         expect named_in(sentence, game).all(i => truths[number(units)].stranded.has(i))
       }
-      else => {}
+      ["The", "flood", "on", "its", "way", "will", "bring", ..] => {
+        expect promised == (truths[0].freed, truths[0].stranded)
+      }
+      ["The", "flood", "on", "its", "way", "will", "strand", ..] => {
+        expect named_in(sentence, game).all(i => truths[0].stranded.has(i))
+      }
+      ["Estimate:", "Save", "up", units, ..] => expect number(units) > game.dam.stored
+      ["A", "flood", "of", units, "might", ..] => expect number(units) > game.dam.stored
+      ["No", "cut", ..] | ["Another", "neck", ..] | ["The", "banks", ..] => expect best.gain() <= 0
+      ["Small", "floods", ..] | ["Everyone", ..] | ["Let", ..] => {}
+      else => panic("nothing checks the sentence \"{sentence}\"")
     }
   }
 }
@@ -205,14 +257,16 @@ test "whatever is said of a flood on a pause is just what it does" (
 test "with no cut to make, the advice is to grow the bends" {
   var valley = two_loops()
   valley.villages[0].place = at(550, 500)
-  expect advice_on(Game(valley))
-    == "No cut would help yet. Small floods grow the bends and narrow the necks. A flood of 8 would strand Downton."
+  expect running_advice(Game(valley))
+    == "Estimate: No cut would help yet. Small floods grow the bends and narrow the necks. A flood of 8 might strand Downton."
 }
 
 test "a village's news and prospects say which way it goes" {
   valley = two_loops()
-  all = forecast.forecasts(Game(valley))
-  expect prospect(all, 0) == "freed at 4" and prospect(all, 1) == "lost at 8"
+  all = forecast.estimates(Game(valley))
+  expect prospect(all, 0) == "maybe freed at 4" and prospect(all, 1) == "maybe lost at 8"
+  exact = on_pause(Game(in_rock(valley)))
+  expect prospect(exact, 0) == "freed at 4" and prospect(exact, 1) == "lost at 8"
   expect headline(valley, Event { tick: 39, change: :moved(0, :ambria) })
     == "1901: Upton came home to Ambria."
   expect headline(valley, Event { tick: 40, change: :moved(1, :ambria) })

@@ -1,5 +1,5 @@
-// What a flood of each size would do, if the banks stayed as they are. They do wear a little while
-// it runs, so a large flood can break a neck that cost one more.
+// What a flood of each size would do. The estimates here are quick, since they take the banks to
+// stay as they are. The banks do wear while a flood runs, so ./promise has the exact answers.
 import ./border { Country }
 import ./dam { Units, capacity }
 import ./flood { Surge, surge_length, ticks_per_unit }
@@ -70,6 +70,9 @@ pub fn Forecasts.steps(self) -> List<Forecast> {
 // Whether the keeper needn't release any more.
 pub fn Forecasts.is_enough_under_way(self) -> Bool {
   advised = best(@by_size) else return @under_way.gain() > 0
+
+  // A promise counts the water on its way, so releasing nothing is just the smallest flood.
+  if @under_way.is_exact { return @under_way.gain() >= advised.gain() }
   advised.freed.all(village => @under_way.freed.has(village))
 }
 
@@ -81,7 +84,19 @@ pub fn Forecasts.is_too_late(self, game: Game) -> Bool {
   best(@given_time) is some(wanted) and @by_size[wanted.units - 1].is_cut_short
 }
 
-pub fn forecasts(game: Game) -> Forecasts {
+// Puts promises, which begin with a flood of no units, in the place of their estimates.
+pub fn Forecasts.with_promises(self, promises: [Forecast]) -> Forecasts {
+  Forecasts {
+    ..self,
+    under_way: promises[0],
+    by_size: promises[1..] + @by_size[promises.size - 1..],
+  }
+}
+
+pub fn estimates(game: Game) -> Forecasts {
+  // An estimate never passes for a promise.
+  claim not result.under_way.is_exact and result.by_size.all(it => not it.is_exact)
+
   var by_size = List<Forecast>(), given_time = List<Forecast>()
   var run = follow(game, whole_flood(capacity))
   for units in reverse 1..=capacity {

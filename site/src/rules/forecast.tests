@@ -5,7 +5,7 @@ import ./samples { after_flood, at, in_rock, two_loops, village_in_each_loop }
 import ./valley { Valley, Village }
 
 test "a flood of 4 would free Upton, and one of 8 would strand Downton too" {
-  all = forecasts(Game(two_loops()))
+  all = estimates(Game(two_loops()))
   expect all.steps() == [
     Forecast { units: 4, freed: [0], stranded: [] },
     Forecast { units: 8, freed: [0], stranded: [1] },
@@ -16,13 +16,13 @@ test "a flood of 4 would free Upton, and one of 8 would strand Downton too" {
 test "no flood is best when none does any good" {
   var valley = two_loops()
   valley.villages[0].wish = :rosmark
-  expect best(forecasts(Game(valley)).by_size) is none
+  expect best(estimates(Game(valley)).by_size) is none
 }
 
 test "the best first flood in a charted valley does what was forecast" (chart: Chart) {
   valley = Valley { ..chart.valley(), water: 12 }
   start = Game(valley)
-  advised = best(forecasts(start).by_size) else panic("every chart opens with a cut to make")
+  advised = best(estimates(start).by_size) else panic("every chart opens with a cut to make")
 
   // The water has passed by the third map.
   after = plan.play(valley, [Flood { tick: 0, units: advised.units }]).surveys[2].countries
@@ -40,13 +40,13 @@ test "a flood that takes a short cut can reach a dearer neck first" {
   expect Game(valley).countries == [:rosmark, :ambria]
   expect plan.play(valley, [Flood { tick: 0, units: 11 }]).surveys[2].countries
     == [:ambria, :ambria]
-  expect forecasts(Game(valley)).by_size[11 - 1].freed == [0]
+  expect estimates(Game(valley)).by_size[11 - 1].freed == [0]
 }
 
 test "where the banks hold still, a flood of any size does just what was forecast" (seed: u16) {
   set_time_limit(5m)
   start = Game(in_rock(village_in_each_loop(seed)))
-  all = forecasts(start)
+  all = estimates(start)
   for units in 1..=capacity {
     expected = all.by_size[units - 1]
     for i, country in after_flood(start, units).countries {
@@ -80,7 +80,7 @@ test "a forecast counts only on the water and the time that are left" {
       start.shut_gate()
     }
 
-    all = forecasts(start)
+    all = estimates(start)
     var saving = copy start
     for units in 1..=capacity {
       while saving.dam.stored < units and not saving.is_over() { saving.advance() }
@@ -97,11 +97,11 @@ test "on every late tick, a flood is forecast to do the same before the press an
   var start = two_loops_with(ticks_left: 70)
   while not start.is_over() {
     end = after_flood(start, units)
-    expect_outcome(forecasts(start).by_size[units - 1], start, end)
+    expect_outcome(estimates(start).by_size[units - 1], start, end)
     var held = copy start
     held.open_gate()
     while held.dam.is_open and held.dam.spent <= units {
-      expect_outcome(forecasts(held).by_size[units - 1], held, end)
+      expect_outcome(estimates(held).by_size[units - 1], held, end)
       held.advance()
     }
 

@@ -1,4 +1,3 @@
-import ./charts { Chart }
 import ./destination { Destination }
 import ./game { last_tick, ticks_per_year }
 import ./samples { after_flood, in_rock, two_loops }

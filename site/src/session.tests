@@ -1,0 +1,178 @@
+// These read back the forecast, as an estimate and as a promise.
+import test_tabs { BrowserTab, becomes_true, css, wait }
+import ./keeper { finish, flood, flood_button, is_flooding, one_year, open_game, text }
+
+with test_tabs
+
+// Each cell of the gauge that has a mark, as in "6 +2".
+fn marks(tab: BrowserTab) -> Text { text(tab, ".gauge li:has(.mark)") }
+
+fn prospects(tab: BrowserTab) -> Text {
+  tab.texts(css(".ledger li:has(.prospect) :is(strong, .prospect)")).join(" ")
+}
+
+fn is_all_estimated(tab: BrowserTab) -> Bool {
+  text(tab, ".advice").starts_with("Estimate: ")
+    and tab.count(css(".gauge .estimate")) == 12
+    and tab.texts(css(".mark")).all(mark => mark.ends_with("?"))
+    and tab.texts(css(".prospect")).all(prospect => prospect.starts_with("maybe "))
+}
+
+// A frame is shorter than a tick, so this stops at the year's first.
+fn pause_as_year_begins(tab: BrowserTab, year: Str) {
+  tab.set_frame_rate(20)
+  expect becomes_true(10s, () => text(tab, ".year") == year)
+  tab.click("Pause")
+  wait(100ms)
+}
+
+test "the forecast is a promise while the years are stopped, and an estimate while they run" {
+  tab = open_game()
+  for _ in 0..2 {
+    expect text(tab, ".advice") == "Hold for 6 units to bring Mallow and Osier home."
+    expect text(tab, ".certainty") == "Exact for a flood of up to 8 units, begun now."
+    expect marks(tab) == "5 +1 | 6 +2" and prospects(tab) == "Mallow freed at 6 Osier freed at 5"
+    expect text(tab, ".gauge .estimate") == "9 | 10 | 11 | 12"
+    tab.click("Play")
+    wait(200ms)
+    expect is_all_estimated(tab) and text(tab, ".certainty") == "Pause for the exact answer."
+    expect marks(tab) == "6 +2?"
+      and prospects(tab) == "Mallow maybe freed at 6 Osier maybe freed at 6"
+    tab.click("Pause")
+    wait(100ms)
+  }
+}
+
+test "River No. 8 opens with no mark, and nothing promises Rushden" {
+  set_time_limit(2m)
+  tab = open_game("/?valley=8")
+  expect text(tab, ".advice").starts_with("The banks would shift before Rushden was freed.")
+  expect marks(tab) == "" and prospects(tab) == ""
+}
+
+test "River No. 6 opens with a mark for the larger flood that does less" {
+  set_time_limit(2m)
+  tab = open_game("/?valley=6")
+  expect text(tab, ".advice") == "Hold for 4 units to bring Mallow and Yarrow home."
+  expect marks(tab) == "4 +2 | 5 +1" and prospects(tab) == "Mallow freed at 4 Yarrow freed at 4"
+}
+
+test "River No. 101 opens with promises for the 8 units in the dam, and estimates beyond" {
+  set_time_limit(2m)
+  tab = open_game("/?valley=101")
+  expect text(tab, ".advice").starts_with("Estimate: Save up 9 units")
+  expect marks(tab) == "5 +2 | 8 +2 | 9 +3?"
+  expect prospects(tab)
+    == "Fenwick freed at 8 Greylag maybe freed at 9 Loachley freed at 5 Yarrow freed at 5"
+}
+
+test "in the Long Drought, holding for the 9 units that are promised brings both villages home" {
+  set_time_limit(2m)
+  tab = open_game("/?valley=drought")
+  expect text(tab, ".advice") == "Hold for 9 units to bring Sedgely and Voleham home."
+  expect prospects(tab) == "Sedgely freed at 6 Voleham freed at 9"
+  flood(tab, 9)
+  tab.click("Pause")
+  wait(100ms)
+  expect text(tab, ".stored") == "3 units in the dam"
+  expect text(tab, ".advice").starts_with("That should do it. The flood on its way will bring ")
+  tab.click("Play")
+  wait(2 * one_year)
+  expect text(tab, ".ledger li:nth-child(n+5) .standing") == "Home | Home"
+}
+
+test "River No. 19 promises Quill for 10 units as 1902 begins" {
+  set_time_limit(2m)
+  tab = open_game("/?valley=19")
+  tab.click("Play")
+  pause_as_year_begins(tab, "1902")
+  expect text(tab, ".stored") == "11 units in the dam"
+  expect text(tab, ".advice") == "Hold for 10 units to bring Quill home."
+}
+
+test "First Thaw can be helped as 1950 begins, but not five ticks before the end" {
+  set_time_limit(2m)
+  tab = open_game()
+  tab.set_frame_rate(5)
+  tab.click("Fast")
+  expect becomes_true(30s, () => text(tab, ".year") == "1949")
+  tab.click("Fast")
+  pause_as_year_begins(tab, "1950")
+  expect text(tab, ".advice") == "Hold for 5 units to bring Mallow and Osier home."
+  tab.click("Play")
+  wait(35 * 60ms + 50ms)
+  expect text(tab, ".advice") == "Estimate: It's too late. No flood can help before 1950 ends."
+  expect marks(tab) == "" and prospects(tab) == ""
+  tab.click("Pause")
+  wait(100ms)
+  expect text(tab, ".advice") == "It's too late. No flood can help before 1950 ends."
+  expect marks(tab) == "" and prospects(tab) == ""
+}
+
+// In a test, the exact answer takes 10 ms.
+test "a press doesn't wait for the exact answer, which is then never shown" {
+  tab = open_game()
+  tab.press("p")
+  wait(200ms)
+  tab.press("p")
+  expect is_all_estimated(tab) and text(tab, ".certainty") == "Working out the exact answer…"
+  tab.key_down("space")
+  expect is_flooding(tab) and text(tab, ".stored") == "7 units in the dam"
+  wait(100ms)
+  expect is_all_estimated(tab)
+}
+
+type Change = tick | unit | valley
+
+test "a promise is dropped as soon as the tick, the water or the valley is another" {
+  set_time_limit(2m)
+  (change, has_arrived) = (each(Change.tick, :unit, :valley), each(true, false))
+  tab = open_game()
+  tab.press("r")
+  if has_arrived { wait(100ms) }
+  expect is_all_estimated(tab) != has_arrived
+  match change {
+    :tick => {
+      tab.press("p")
+      wait(200ms)
+      tab.press("p")
+    }
+    :unit => {
+      tab.click(flood_button)
+      tab.press("p")
+    }
+    :valley => tab.click("4, The Long Drought")
+  }
+
+  expect is_all_estimated(tab)
+  wait(100ms)
+  expect prospects(tab) == match change {
+    :tick | :unit => "Mallow freed at 6 Osier freed at 5"
+    :valley => "Sedgely freed at 6 Voleham freed at 9"
+  }
+}
+
+test "looking ahead changes nothing, however often the keeper pauses" {
+  set_time_limit(5m)
+  pictures = [0, 12].map(pauses => {
+    tab = open_game()
+    flood(tab, 6)
+    for _ in 0..pauses {
+      tab.press("p")
+      wait(100ms)
+      expect text(tab, ".certainty").starts_with("Exact")
+      tab.press("p")
+      wait(250ms)
+    }
+
+    // With Old courses on, the last map shows every year's river.
+    finish(tab)
+    tab.click("Save picture")
+    wait(1s)
+    picture = tab.downloads().last()?.body else panic("a picture was saved")
+    tab.close()
+    picture
+  })
+
+  expect pictures[0] == pictures[1]
+}
