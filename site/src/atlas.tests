@@ -1,5 +1,7 @@
 import test_tabs { BrowserTab, TestColor, css, wait }
-import ./keeper { finish, flood, flood_button, one_year, open_game, paint_at, reach_end, text }
+import ./keeper {
+  finish, flood, flood_button, is_lake_at, one_year, open_game, paint_at, reach_end, text,
+}
 
 with test_tabs
 
@@ -63,6 +65,17 @@ test "opening a map shows that year's border, lakes and villages" {
   wait(1s)
   expect tab.downloads().map(file => file.name) == ["wandering-border-1902.png"]
   expect tab.downloads()[0].body.contains("PNG")
+}
+
+test "the loop that's cut on River No. 8 is water on the last map, large and small" {
+  set_time_limit(2m)
+  tab = open_game("/?valley=8")
+  flood(tab, 5)
+  finish(tab)
+  expect text(tab, ".verdict p").ends_with("the river cut off 1 loop.")
+  expect tab.is_checked("Old courses")
+  expect paint_at(tab, 677, 374, canvas: ".shelf li:last-child canvas") == :water
+  expect is_lake_at(tab, 677, 374)
 }
 
 test "a replay runs from the first map to the last, unless a map is opened" {

@@ -49,8 +49,18 @@ pub fn gauge(tab: BrowserTab) -> Text {
 pub type Paint = amber | rose | water | green | red | other
 
 pub fn paint_at(tab: BrowserTab, x: F64, y: F64, canvas: Str = ".map") -> Paint {
+  paint(color_on_map(tab, x, y, canvas))
+}
+
+// A lake is a clear, pale blue. The river is darker, and the dashes along it are whiter.
+pub fn is_lake_at(tab: BrowserTab, x: F64, y: F64, canvas: Str = ".map") -> Bool {
+  color = color_on_map(tab, x, y, canvas)
+  color.b > 230 and color.b > color.g > 190 and color.b > color.r + 75
+}
+
+fn color_on_map(tab: BrowserTab, x: F64, y: F64, canvas: Str) -> TestColor {
   scale = tab.bounding_box(css(canvas)).width / 1200.0
-  paint(tab.color_at(css(canvas), x * scale, y * scale))
+  tab.color_at(css(canvas), x * scale, y * scale)
 }
 
 pub fn paint(color: TestColor) -> Paint {
