@@ -2,6 +2,11 @@ import test_tabs { BrowserTab, TestColor, css, wait }
 import ./keeper {
   finish, flood, flood_button, is_lake_at, one_year, open_game, paint_at, reach_end, text,
 }
+import ./rules/destination { Destination }
+import ./rules/game { Game }
+import ./rules/plan { Flood }
+import ./rules/point { Point }
+import ./rules/river { Lake }
 
 with test_tabs
 
@@ -153,5 +158,44 @@ test "the atlas outlasts the keeper's last presses, on any screen and whatever h
     }
 
     wait(200ms)
+  }
+}
+
+// Places along a lake that no village and no river is ever drawn over, once it has been cut off.
+fn open_water(game: Game, lake: Lake) -> List<Point> {
+  lake.shore[lake.shore.size / 4..lake.shore.size * 3 / 4].filter(place => {
+    place.x < 1180.0
+      and game.valley.villages.all(village => village.place.distance_to(place) > 50.0)
+      and game.surveys[max(lake.year, 0)..].all(
+        survey => survey.channel.all(point => point.distance_to(place) > 22.0)
+      )
+  })
+}
+
+test "every map of the atlas shows just the lakes of its year, however old they are" {
+  set_time_limit(5m)
+  (name, units) = each(("8", 5), ("first_thaw", 6), ("drought", 12))
+  game = plan.play(Destination.named(name).valley(), [Flood { tick: 0, units }])
+  lakes = game.river.lakes.filter_map(lake => (lake.year, try open_water(game, lake).first()))
+  expect lakes.count(((year, _)) => year >= 0) == game.river.lakes.count(lake => lake.year >= 0)
+
+  tab = open_game("/?valley={name}")
+  flood(tab, units)
+  finish(tab)
+  for year in 0..50 {
+    for (cut, place) in lakes {
+      small = ".shelf li:nth-child({year + 1}) canvas"
+      expect is_lake_at(tab, place.x, place.y, canvas: small) == (cut <= year)
+    }
+  }
+
+  for _ in ["with Old courses", "without"] {
+    for year in [0, 1, 2, 14, 29, 49] {
+      tab.type("Year", "{1901 + year}")
+      wait(400ms)
+      for (cut, place) in lakes { expect is_lake_at(tab, place.x, place.y) == (cut <= year) }
+    }
+
+    tab.click("Old courses")
   }
 }
