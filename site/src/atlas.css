@@ -3,6 +3,7 @@
 
 .key { grid-column: 1 / -1; display: flex; flex-wrap: wrap; align-items: center; gap: 4px 16px; font-size: 0.85rem }
 .key i { display: inline-block; width: 18px; height: 9px; margin-inline-end: 5px; border-radius: 5px }
+.key .lake { border: 1px solid }
 
 .shelf { grid-column: 1 / -1 }
 .shelf h2 { margin: 0 0 10px; color: var(--paper); font-size: 1.4rem; font-weight: 400 }

@@ -2,6 +2,7 @@
 import browser
 import icons { Icon }
 import ./map/history { Decade }
+import ./map/water
 import ./rules/game { years }
 import ./session
 import ./words { first_year }
@@ -64,6 +65,14 @@ pub view Reader() {
     />
     <button on.click={save_picture()}><Icon name={icons.download}/>"Save picture"</button>
     <div class="key">
+      <span>
+        <i
+          class="lake"
+          style.background-color={water.lake_blue}
+          style.border-color={water.lake_shore_blue}
+        ></i>
+        "Lake"
+      </span>
       <label>
         <input type="checkbox" role="switch" checked={edit @shows_courses}/>"Old courses"
       </label>
@@ -79,7 +88,8 @@ pub view Reader() {
 pub view Shelf() {
   <section class="shelf" aria-labelledby="shelf-title">
     <h2 id="shelf-title">
-      "Fifty years of maps" <small>"A solid dot has its wish, and a ring is stranded."</small>
+      "Fifty years of maps"
+      <small>"A solid dot has its wish, and a ring is stranded. Lakes are pale blue."</small>
     </h2>
     <ol>
       for year in 0..session.game.surveys.size { <li><Thumbnail year={year}/></li> }

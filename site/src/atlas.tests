@@ -42,9 +42,10 @@ test "opening a map shows that year's border, lakes and villages" {
   set_time_limit(2m)
   tab = finished_game()
 
-  // Mallow's loop was part of the river only in the first decade, whose color is purple.
+  // Mallow's loop was part of the river only in the first decade, whose color is purple. That shows
+  // where its lake has dried.
   scale = tab.bounding_box(css(".map")).width / 1200.0
-  expect tab.color_at(css(".map"), 518.0 * scale, 420.0 * scale)
+  expect tab.color_at(css(".map"), 433.0 * scale, 345.0 * scale)
     == TestColor { r: 0x95, g: 0x83, b: 0xb8, a: 255 }
 
   tab.click("Old courses")

@@ -20,16 +20,19 @@ pub table Decade | label: Str | color: Literal {
 pub fn draw_year(map: Sheet, game: Game, year: Size, shows_courses: Bool) {
   survey = game.surveys[year]
   land.draw_countries(map, survey.channel)
-  if shows_courses {
-    draw_courses(map, game, year)
-  } else {
-    for lake in game.river.lakes_by(year) { water.draw_lake(map, lake, F64(year + 1)) }
-  }
-
+  if shows_courses { draw_courses(map, game, year) }
+  draw_lakes(map, game, year, 17.0)
   water.draw_river(map, survey.channel, 0.0)
   water.draw_dam(map, dam.capacity)
   for i, village in game.valley.villages {
     villages.draw_village(map, village, survey.countries[i], 0.0)
+  }
+}
+
+// A lake lies in an old course, so it's drawn wide enough to cover one.
+fn draw_lakes(map: Sheet, game: Game, year: Size, lake_width: F64) {
+  for lake in game.river.lakes_by(year) {
+    water.draw_clear_lake(map, lake, F64(year + 1), lake_width)
   }
 }
 
@@ -54,6 +57,7 @@ pub fn draw_thumbnail(canvas: HTMLCanvasElement, game: Game, year: Size) {
     map.fill(wash(country, 0.35))
   }
 
+  draw_lakes(map, game, year, 28.0)
   map.trace(survey.channel)
   map.stroke("#2f7ba3", 17.0)
   for i, village in game.valley.villages {

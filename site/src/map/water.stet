@@ -8,6 +8,8 @@ import ./sheet { Sheet, ink }
 
 const river_blue = "#5aa5c8"
 const bank_blue = "#27597a"
+pub const lake_blue = "#9bdcfa"
+pub const lake_shore_blue = "#1f6fb5"
 pub const river_width = 12.0
 
 // A lake takes this many years to silt up into a marsh.
@@ -25,21 +27,37 @@ pub fn draw_river(map: Sheet, channel: [Point], seconds: F64) {
   map.pen.set_line_dash(List<F64>())
 }
 
-// A lake pulls back from the river as it ages, and its ends narrow to points.
+// During a game, a lake fades into the land as it silts up.
 pub fn draw_lake(map: Sheet, lake: Lake, now: F64) {
-  age = max(now - F64(lake.year), 0.0)
-  silt = min(age / silting_years, 1.0)
+  silt = siltiness(lake, now)
+  trace_lake(map, lake, now, river_width)
+  map.fill("rgb({140.0 + 40.0 * silt} {192.0 + 8.0 * silt} {200.0 - 28.0 * silt})")
+  map.stroke("rgb(50 100 105 / {0.7 - 0.35 * silt})", 0.9)
+}
+
+// In the atlas it's the record of a cut, so it stays clear water.
+pub fn draw_clear_lake(map: Sheet, lake: Lake, now: F64, width: F64) {
+  trace_lake(map, lake, now, width)
+  map.fill(lake_blue)
+  map.stroke(lake_shore_blue, width / 10.0)
+}
+
+fn siltiness(lake: Lake, now: F64) -> F64 {
+  ((now - F64(lake.year)) / silting_years).clamp(0.0, 1.0)
+}
+
+// A lake pulls back from the river as it ages, and its ends narrow to points.
+fn trace_lake(map: Sheet, lake: Lake, now: F64, width: F64) {
+  (age, silt) = (max(now - F64(lake.year), 0.0), siltiness(lake, now))
   dry_points = 3.0 * min(age / 2.0, 1.0) + 0.08 * silt * F64(lake.shore.size)
   widths = List.filled_by(lake.shore.size, i => {
     from_end = F64(min(i, lake.shore.size - 1 - i)) - dry_points
-    (river_width - 3.5 * silt) * (from_end / 4.0).clamp(0.0, 1.0).sqrt()
+    (width - 3.5 * silt) * (from_end / 4.0).clamp(0.0, 1.0).sqrt()
   })
 
   dry = max(dry_points.to_int_clamped(0, lake.shore.size / 2), 0)
   wet = lake.shore.size - dry
   map.trace_band(lake.shore[dry..wet], widths[dry..wet])
-  map.fill("rgb({140.0 + 40.0 * silt} {192.0 + 8.0 * silt} {200.0 - 28.0 * silt})")
-  map.stroke("rgb(50 100 105 / {0.7 - 0.35 * silt})", 0.9)
 }
 
 // The reservoir swells and shrinks with the water that's stored.
