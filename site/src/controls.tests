@@ -1,6 +1,6 @@
 // These measure where things are on the screen.
-import test_tabs { BrowserTab, css, wait }
-import ./keeper { open_game }
+import test_tabs { BoundingBox, BrowserTab, css, open_blank_tab, wait }
+import ./keeper { flood_button, open_game, text }
 
 with test_tabs
 
@@ -22,5 +22,62 @@ test "on a short phone, River No. 8 has its map, advice, gauge and buttons in vi
     tab.resize(width, height)
     wait(100ms)
     expect_all_in_view(tab, width, height)
+  }
+}
+
+// The smallest screen, common ones, and those on each side of a change of layout.
+const upright_screens = [
+  (320, 553), (320, 640), (320, 900), (360, 640), (375, 553), (375, 667), (390, 664), (412, 732),
+  (430, 932), (552, 553), (640, 641), (640, 1000), (641, 642), (768, 1024), (900, 901), (901, 902),
+  (1024, 1366),
+]
+
+// Where the flood button is on each screen.
+fn survey_screens(tab: BrowserTab) -> List<BoundingBox> {
+  upright_screens.map(((width, height)) => {
+    tab.resize(width, height)
+    expect_all_in_view(tab, width, height)
+    expect not tab.overflows_horizontally(css("html"))
+    tab.bounding_box(flood_button)
+  })
+}
+
+test "on any upright screen everything is in view, and the button stays put whatever is said" {
+  set_time_limit(5m)
+  tab = open_blank_tab()
+  if each(true, false) { tab.add_touch_screen() }
+  tab.visit("/")
+  tab.set_frame_rate(20)
+  wait(200ms)
+  buttons = survey_screens(tab)
+  tab.press("p")
+  wait(200ms)
+  expect survey_screens(tab) == buttons
+
+  // This river's advice is three sentences long.
+  tab.visit("/?valley=173")
+  wait(300ms)
+  expect survey_screens(tab) == buttons
+  tab.press("p")
+  wait(200ms)
+  expect text(tab, ".advice").size > 110 and survey_screens(tab) == buttons
+}
+
+test "on any upright screen the opening sentence is in view, and clear of the river" {
+  set_time_limit(2m)
+  tab = open_game()
+  for (width, height) in upright_screens {
+    tab.resize(width, height)
+    (map, premise) = (tab.bounding_box(css(".map")), tab.bounding_box(css(".premise")))
+
+    // On a map that lies flat, First Thaw's river keeps to the top four fifths.
+    river = if map.width > map.height {
+      BoundingBox { ..map, height: 0.8 * map.height }
+    } else {
+      map
+    }
+
+    expect not premise.overlaps(river) and premise.y + premise.height <= F64(height)
+    for selector in needed[1..] { expect not premise.overlaps(tab.bounding_box(css(selector))) }
   }
 }
