@@ -12,7 +12,7 @@ html, body { background: #14222a }
 
 /* The map is as wide as it can be while the controls below it still fit the window. */
 .desk {
-  --map-width: max(30rem, (100dvh - 225px) * 1200 / 680);
+  --map-width: max(30rem, (100dvh - 245px) * 1200 / 680);
   --side-width: 19rem;
   max-width: calc(var(--map-width) + var(--side-width) + 64px);
   margin: 0 auto;
@@ -29,6 +29,7 @@ html, body { background: #14222a }
 .desk h2 { font-family: var(--font-heading) }
 .desk aside { display: grid; gap: 14px }
 
+.stage { position: relative }
 .frame { position: relative; padding: 7px; border-radius: 3px; background: var(--paper); box-shadow: 0 6px 24px #0008 }
 .map { display: block; width: 100%; aspect-ratio: 1200 / 680; outline: 1px solid var(--ink) }
 
@@ -60,9 +61,18 @@ html, body { background: #14222a }
   .frame { padding: 4px }
 }
 
+@media (max-width: 700px) {
+  .desk > header nav { gap: 0 }
+  .tools { margin: 0 }
+  .tools button { min-width: 0; width: 36px }
+}
+
 /* On a tall screen the map stands upright, and the river runs down toward the button. */
 @media (max-width: 640px) and (orientation: portrait) {
-  .desk > header { flex-wrap: wrap; gap: 0; height: auto; padding: 4px 0 8px }
+  .desk { --header-height: 76px }
+  .desk > header { flex-wrap: wrap; align-content: center; gap: 0; height: var(--header-height) }
+  .desk > header h1 { flex: 1; min-width: 0; font-size: min(1.25rem, 5.6vw) }
+  .desk > header button { min-height: 0; height: 34px }
   .desk > header nav { order: 1; width: 100%; justify-content: space-between }
   .frame { width: min(100%, max(15rem, (100svh - 280px) * 680 / 1200)); margin: 0 auto }
   .map { aspect-ratio: 680 / 1200 }
@@ -71,7 +81,21 @@ html, body { background: #14222a }
   /* The verdict goes straight under the map, where the keeper was looking. */
   .desk > main { gap: 10px }
   .table, .desk aside { display: contents }
-  .frame, .verdict { order: -1 }
+  .stage, .verdict { order: -1 }
+
+  /* A game fills the screen. The controls keep to its foot, and the map has the room that's left. */
+  .playing { display: grid; grid-template-rows: minmax(0, 1fr) auto; gap: 4px; height: calc(100svh - var(--header-height)); padding-bottom: 10px }
+  .playing .stage { container: stage / size; display: flex; flex-direction: column }
+  .playing .mount { container-type: size; display: grid; flex: 1; align-items: center }
+  .playing .frame { width: min(100%, (100cqh - 8px) * 680 / 1200 + 8px) }
+  .playing .year { right: 6px; bottom: 6px; padding: 0 4px; font-size: 0.9rem }
+
+  /* Where that room is wider than it's tall, the map is larger lying flat. */
+  @container stage (orientation: landscape) {
+    .playing .frame { width: min(100%, (100cqh - 8px) * 1200 / 680 + 8px) }
+    .playing .map { aspect-ratio: 1200 / 680 }
+    .playing .year { top: 6px; bottom: auto }
+  }
 }
 
 /* On a phone that's on its side, the controls go beside the map. */

@@ -113,11 +113,15 @@ view Valley() {
   live countries = session.game.surveys.get(@year)?.countries else session.game.countries
 
   <main>
-    <div class="table">
-      <div class="frame">
-        <painter.Map/>
-        <p class="year" role="timer">"{words.first_year + @year}"</p>
+    <div class="table" class.playing={not session.is_over}>
+      <div class="stage">
         if travel.here == :charted(:first_thaw) and not session.has_begun { <help.Premise/> }
+        <div class="mount">
+          <div class="frame">
+            <painter.Map/>
+            <p class="year" role="timer">"{words.first_year + @year}"</p>
+          </div>
+        </div>
       </div>
       if session.is_over { <atlas.Reader/> } else { <controls.Controls/> }
     </div>

@@ -1,19 +1,23 @@
 .controls { display: grid; grid-template-columns: 1fr auto auto; align-items: start; gap: 0 14px }
 
-.advice {
-  grid-column: 1 / -1;
-  display: grid;
-  align-items: center;
-  min-height: 2.4em;
+.advice, .controls::before {
+  grid-area: 1 / 1 / 2 / -1;
+  align-self: center;
   margin: 0;
   color: var(--paper);
   font: 1.12rem/1.2 var(--font-heading);
 }
 
+/* The longest advice keeps room for any other, in any font, so that nothing moves when it changes. */
+.controls::before {
+  content: "Estimate: Another neck would give way before Aldermoor's. Small floods may change that. A flood of 12 might strand Nettleham, Underbank, Cressing, Dabchick and Eelbrook.";
+  visibility: hidden;
+}
+
 /* The gauge's marks stand in this line's margin. */
 .certainty { grid-column: 1 / -1; margin: 0 0 20px; color: #a3b4bb; font-size: 0.8rem; line-height: 1.2 }
 
-.gauge { min-width: 0 }
+.gauge { container-type: inline-size; min-width: 0 }
 .gauge p { display: flex; justify-content: space-between; margin: 6px 0 0; font-size: 0.9rem }
 .gauge ol { display: flex; gap: 3px; margin: 0; padding: 0; list-style: none }
 
@@ -54,6 +58,11 @@
 .estimate .mark.gain { color: #8fe0ac }
 .estimate .mark.loss { color: #ffb9a3 }
 
+@container (max-width: 420px) {
+  .mark { padding: 0 3px }
+  .estimate .mark { padding: 0; outline: none }
+}
+
 .flood {
   gap: 12px;
   height: 60px;
@@ -81,12 +90,12 @@
 
 @media (max-width: 640px), (max-height: 500px) {
   .controls { grid-template-columns: 1fr auto; gap: 0 10px }
-  .advice { font-size: 0.92rem }
+  .advice, .controls::before { font-size: 0.88rem }
+  .certainty { margin-bottom: 19px; font-size: 0.75rem }
   .gauge { grid-column: 1 / -1; margin-bottom: 6px }
   .gauge ol { gap: 2px }
   .gauge li { height: 26px; font-size: 0.8rem }
   .gauge p { margin-top: 2px; font-size: 0.8rem }
   .flood { padding: 0 10px }
   .flood small { display: none }
-  .mark { padding: 0 4px }
 }

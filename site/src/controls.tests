@@ -38,6 +38,11 @@ fn survey_screens(tab: BrowserTab) -> List<BoundingBox> {
     tab.resize(width, height)
     expect_all_in_view(tab, width, height)
     expect not tab.overflows_horizontally(css("html"))
+    below_header = tab.bounding_box(css("main")).y
+    for box in tab.bounding_boxes(css("header :is(h1, button)")) {
+      expect box.y >= 0.0 and box.y + box.height <= below_header
+    }
+
     tab.bounding_box(flood_button)
   })
 }

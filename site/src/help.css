@@ -1,5 +1,6 @@
 .premise {
   position: absolute;
+  z-index: 1;
   inset: auto 18px 18px;
   width: fit-content;
   max-width: 34rem;
@@ -26,10 +27,10 @@
 .helps { background: #1c7a48 }
 .harms { border-radius: 0; background: #c4301c; clip-path: polygon(50% 0, 100% 50%, 50% 100%, 0 50%) }
 
-@media (max-width: 900px) {
+@media (max-width: 900px), (orientation: portrait) {
   .premise { inset: auto 10px 10px; padding: 4px 8px; font-size: 0.8rem }
 }
 
 @media (max-width: 640px) and (orientation: portrait) {
-  .premise { inset: 8% 8px auto; padding: 2px 4px; font-size: 0.75rem; line-height: 1.2 }
+  .premise { position: static; margin-bottom: 5px; padding: 1px 4px; font-size: 0.75rem; line-height: 1.2 }
 }

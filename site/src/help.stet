@@ -2,7 +2,7 @@
 import widgets/dialog
 import widgets/shortcuts
 
-// This lies on the first valley's map until the years begin.
+// This lies on the first valley's map, or above it on a phone, until the years begin.
 pub view Premise() {
   <p class="premise">
     "Two countries have agreed that the river is their border, wherever it goes. "

@@ -31,11 +31,13 @@ pub fn draw_countries(map: Sheet, channel: [Point]) {
 
 // The names go in the corners by the dam, out of the river's way.
 fn name_country(map: Sheet, country: Country) {
-  (x, from_edge, size) = if map.fit.is_upright { (48.0, 165.0, 19) } else { (24.0, 86.0, 24) }
+  (x, from_edge) = if map.fit.is_upright { (48.0, 165.0) } else { (24.0, 86.0) }
+  is_cramped = map.fit.is_upright or map.fit.scale < 0.33
+  (size, spacing) = if is_cramped { (19, "2px") } else { (24, "6px") }
   y = if country == :ambria { from_edge } else { height - from_edge }
   map.symbol(Point { x, y }, () => {
     map.pen.text_align = if map.fit.is_upright { :center } else { :left }
-    map.pen.letter_spacing = if map.fit.is_upright { "2px" } else { "6px" }
+    map.pen.letter_spacing = spacing
     map.write(country.title.upper_ascii(), 0, 0, "{size}px", deep(country))
   })
 }
