@@ -14,7 +14,7 @@
   text-wrap: balance;
 }
 
-.help { width: 36rem }
+.help { width: 44rem }
 .help h2 { font-size: 1.5rem; font-weight: 400; outline: none }
 .help ul { display: grid; gap: 12px; margin: 0 0 16px; padding: 0; list-style: none }
 .help li { display: grid; grid-template-columns: 32px 1fr; gap: 14px; margin: 0 }
