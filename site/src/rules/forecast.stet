@@ -24,6 +24,7 @@ pub fn Forecast.moves(self, village: Size) -> Bool { @freed.has(village) or @str
 // The forecast of a flood that would leave the villages in these countries.
 pub fn Forecast.of_moves(game: Game, units: Int, countries: [Country]) -> Forecast {
   claim result.names_moves(game, countries)
+  claim result.units == units and not result.is_exact
 
   var forecast = Forecast { units }
   for i, country in countries {

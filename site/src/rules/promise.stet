@@ -9,13 +9,15 @@ pub fn promises(game: Game) -> List<Forecast> {
   require not game.dam.is_open
   claim result.size == game.dam.stored + 1
   claim every units, promise in result { promise.units == units and promise.is_exact }
+  claim every units, promise in result {
+    if played_out(game, units) returns end { promise.names_moves(game, end.countries) }
+  }
 
   List.filled_by(game.dam.stored + 1, units => promise_for(game, units))
 }
 
 fn promise_for(game: Game, units: Units) -> Forecast {
   require not game.dam.is_open and units <= game.dam.stored
-  claim if played_out(game, units) returns end { result.names_moves(game, end.countries) }
 
   end = played_out(game, units)
   Forecast {
