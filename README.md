@@ -7,7 +7,8 @@ that every village is in the country that it wants.
 **Hold the button, or Space, to flood.** Every unit of water wears the outer banks away, so bends
 grow and necks narrow. The number on a neck is the size of flood that would cut it, and hand the
 whole loop to the other country. A flood cuts any neck that it can pay for, including those that
-you'd rather it didn't. P pauses, F hurries, R starts again, M mutes and ? explains.
+you'd rather it didn't. P pauses, which makes the advice exact. F hurries, R starts again, M mutes
+and ? explains.
 
 There are five charted valleys, and 999 numbered rivers whose addresses you can share, such as
 `/?valley=173`. A game ends with an atlas of its fifty maps. Best scores are kept in the browser.
@@ -19,18 +20,26 @@ There are five charted valleys, and 999 numbered rivers whose addresses you can 
 
 It's written in Stet, whose pages are experimental. It has only been tried in Chromium.
 
-## Questions for the owner
+## The advice
 
-- **Should the advice allow for the banks moving?** It and the numbers on the necks assume that they
-  hold still, but a flood wears them as it goes. In 10,000 floods that did just as the advice said,
-  4% didn't bring the village home, and in 2% a cut stranded a village that it hadn't named. The
-  help says to leave a margin, but a larger flood can miss too. Exact advice would mean playing the
-  game ahead for each size of flood, which is too slow to do on every tick. Or the rule could
-  change, so that a neck keeps its price while a flood passes.
-- **Should the atlas show the lakes at first?** It opens with Old courses on, which draws the river's
-  old beds in place of the lakes. The small maps show neither.
-- **Should a game outlast a reload?** Only best scores are kept. The page asks before it gives up a
-  game that's under way, but not before it gives up a finished game's atlas.
+The advice picks the smallest of the floods that do the most good. It, the marks on the gauge, and
+"freed at" and "lost at" in the list of villages all come from one forecast of each size of flood.
+
+- **While the years are stopped, it's a promise,** for each size that the dam can pay for. Begin
+  that flood now and release nothing more, and just the villages that it names will have changed
+  country when its last water has left the river, or when 1950 ends. That includes a village that a
+  bend passes, and whatever the water on its way will do. It's found by playing a copy of the game
+  in a worker, which takes about a third of a second on a desktop. No press waits for it.
+- **Otherwise it's an estimate:** while the years run, for more than the dam holds, and until the
+  promise comes. The sentence then says "Estimate" or "might", the list says "maybe", and the gauge
+  has dashed cells and marks such as "+2?". If the worker can't be loaded, the estimate stays, and
+  the page says so.
+- **An estimate takes the banks to hold still,** as the numbers on the necks do, and for a new flood
+  it leaves out any water that's ahead of it. Of 372 floods that it advised on 200 rivers, 19 missed
+  a village that it named, and 5 stranded one that it didn't.
+- **Neither counts on a cut after 1950, or on water that the thaws can't supply.** If that's why no
+  flood helps, the advice is that it's too late. So it is whenever no flood helps during 1950, when
+  there's no thaw to wait for and no time to grow a bend.
 
 ## The rules
 
@@ -62,6 +71,12 @@ These are proved, for every input:
   country is recorded in the news.
 - **There's one map for each year that has ended, and at most fifty.** Each records the river and the
   lakes as they were then, and the passing years never alter it. The score is that of the last map.
+- **A promise names just the villages that change country in its copy of the game,** where just that
+  much water is released and all of it leaves the river, unless 1950 ends first. No estimate is
+  made as a promise. That a real press does what the copy did, and all that the page shows of it, is
+  only tested.
+- **A flood that has to be saved for is estimated from the first tick at which the thaws pay for
+  it,** if they ever do. That it then counts only the cuts that come in time is only tested.
 - **Every numbered river can be won,** by floods that are timed to the tick. It's made by playing
   random floods first and choosing the wishes to match, so some are far harder than others. That it
   has villages, and that some of them need help, is only tested.
@@ -78,9 +93,15 @@ These are only tested:
 - Each charted valley can be won.
 - A numbered river has three to six villages, and isn't won by doing nothing. `stet test` tries ten,
   and slow/every_river.stet tries all 999. Its first lines say how to run it.
-- Where the banks hold still, a flood of any size does just what was forecast, and the advice says
+- On a pause, the advice, the marks and the prospects say just what each flood does. That's tried by
+  playing every size on generated rivers, often with water on its way.
+- A promise is never shown for another tick or valley, and pausing to look ahead changes no map.
+- Where the banks hold still, a flood of any size does just what was estimated, and the advice says
   that it will do only when it will. That's tried on generated rivers, in ground that can't wear.
-- The gauge, the list of villages, the atlas, and the words and colors on the map.
+- The gauge, the list of villages, the atlas and its lakes, and the words and colors on the map.
+- On an upright screen of 320 by 553 or more, the map, the advice, the gauge and the three buttons
+  are in view together. The flood button stays put, and the opening sentence is clear of the river.
+  That's tried on seventeen screens.
 - The controls, including gestures that are interrupted, and presses that come just after the end.
 - Which notes are played, and when a flood is heard. No test listens to the sound itself.
 
@@ -91,6 +112,9 @@ These are only tested:
 - One press is one flood. A thaw that arrives during it is kept for the next press.
 - Banks that touch fall in without a flood, and the river creeps a little even when it's calm.
 - Villages never drown. One that the river passes simply changes sides.
+- Every map of the atlas shows the lakes of its year as clear water, over any old courses. That
+  includes those that the valley began with. During a game, a lake fades to marsh as it ages.
+- On a phone the map stands upright, unless the screen is so short that it's larger lying flat.
 - Only the map of 1950 counts toward the score.
 - The years wait for the first press, and pause when the window is left.
 - A reload starts the valley again. During a game the browser asks first, as it does for Back.
@@ -102,6 +126,7 @@ These are only tested:
 ## The code
 
 - `site/src/rules/` has the rules, with no vars or views. Start with `border`, `dam` and `game`.
+  The estimates are in `forecast`, and the exact answers in `promise`.
 - `site/src/map/` draws on the canvas. Its text goes through the port `Lettering`, which tests read.
 - `site/src/` has the state (`session`, `travel`), the views, the sentences (`words`) and the sound,
   which tests hear through the port `Sounding`.
@@ -109,6 +134,6 @@ These are only tested:
 The page uses Stet's look, icons, dialog, tooltips and shortcuts. It leaves these parts out:
 
 - extra/data_table, since the villages are a short list in river order, with nothing to sort.
-- extra/zoomable, since the whole river has to stay in sight. On a phone the map turns upright.
+- extra/zoomable, since the whole river has to stay in sight.
 - Toasts, which would cover the button or the map. The news has a place of its own.
 - Menus, since the five valleys fit in a row, where their stars can be seen.
