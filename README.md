@@ -7,11 +7,12 @@ that every village is in the country that it wants.
 **Hold the button, or Space, to flood.** Every unit of water wears the outer banks away, so bends
 grow and necks narrow. The number on a neck is the size of flood that would cut it, and hand the
 whole loop to the other country. A flood cuts any neck that it can pay for, including those that
-you'd rather it didn't. P pauses, which makes the advice exact. F hurries, R starts again, M mutes
-and ? explains.
+you'd rather it didn't. P pauses, which makes the advice exact. Z takes a flood back, F hurries, R
+starts again, M mutes and ? explains.
 
 There are five charted valleys, and 999 numbered rivers whose addresses you can share, such as
-`/?valley=173`. A game ends with an atlas of its fifty maps. Best scores are kept in the browser.
+`/?valley=173`. A game ends with an atlas of its fifty maps. Games and best scores are kept in the
+browser.
 
     stet run --watch    # serves it at http://127.0.0.1:8080
     stet prove          # proves the claims
@@ -40,6 +41,26 @@ The advice picks the smallest of the floods that do the most good. It, the marks
 - **Neither counts on a cut after 1950, or on water that the thaws can't supply.** If that's why no
   flood helps, the advice is that it's too late. So it is whenever no flood helps during 1950, when
   there's no thaw to wait for and no time to grow a bend.
+
+## Going back, keeping and sharing
+
+However a game is reached, it's the one that its floods draw when they're played straight through.
+
+- **Take back, or Z,** returns to just before the latest flood began, even one that's being held.
+  **Play on,** in the atlas, returns to the first tick of the open year, and keeps just the units
+  that left the dam before that tick. Either way the years are stopped, the gate is shut, Fast is
+  off, and what came later is forgotten. Each small map has the sizes of the floods begun that year.
+- **The browser keeps one game for each valley,** at the tick where it was left. Only playing saves
+  it, so of two tabs the one that was played last is kept. Starting again forgets it. Leaving asks
+  only if the game couldn't be kept. One that can't be read is reported, and the valley starts
+  afresh.
+- **Copy link** gives an address such as `/?valley=first_thaw&floods=0x6-200x9`, with each flood's
+  first tick and the units that it released. It opens that game's atlas, and looking changes no game
+  and no score. Play on or Try again makes it yours, and asks first if you have a game there.
+- **A link that no player could have made is refused whole,** with the reason, and the valley opens
+  as it would without the floods.
+- **A game counts toward your best and your star** however often you went back, but not while it
+  holds a unit that a link released. A best never falls.
 
 ## The rules
 
@@ -117,7 +138,6 @@ These are only tested:
 - On a phone the map stands upright, unless the screen is so short that it's larger lying flat.
 - Only the map of 1950 counts toward the score.
 - The years wait for the first press, and pause when the window is left.
-- A reload starts the valley again. During a game the browser asks first, as it does for Back.
 - During a game, Space floods whatever has the focus, so other buttons are pressed with Enter.
 - A click that can't be held, as from a screen reader, opens the gate until the next press.
 - At the end the verdict takes the focus, and its buttons wait a moment, so that a late press for a
