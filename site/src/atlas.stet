@@ -89,7 +89,10 @@ pub view Shelf() {
   <section class="shelf" aria-labelledby="shelf-title">
     <h2 id="shelf-title">
       "Fifty years of maps"
-      <small>"A solid dot has its wish, and a ring is stranded. Lakes are pale blue."</small>
+      <small>
+        "A solid dot has its wish, and a ring is stranded. Lakes are pale blue. "
+        "The blue numbers are that year's floods."
+      </small>
     </h2>
     <ol>
       for year in 0..session.game.surveys.size { <li><Thumbnail year={year}/></li> }
@@ -100,11 +103,12 @@ pub view Shelf() {
 view Thumbnail(year: Size) {
   live valley = session.game.valley
   live home = @valley.count_home(session.game.surveys[year].countries)
+  live sizes = session.game.flood_sizes(year)
 
   <button
     class="plain"
     class.perfect={@home == @valley.villages.size}
-    aria-label="{first_year + year}, {@home} at home"
+    aria-label="{first_year + year}, {@home} at home{words.flood_sizes(@sizes)}"
     aria-current={@page == year}
     on.click={
       turn_to(year)
@@ -114,5 +118,8 @@ view Thumbnail(year: Size) {
     <canvas on.mount={history.draw_thumbnail(element, session.game, year)}></canvas>
     <span>"{first_year + year}"</span>
     <span>"{@home}/{@valley.villages.size}"</span>
+    <small class="floods">
+      for i, units in @sizes key i { <b>"{units}"</b>" " }
+    </small>
   </button>
 }

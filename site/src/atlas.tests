@@ -38,6 +38,20 @@ test "the game ends with a verdict, and fifty maps that show who had their wish"
   expect paint_at(tab, 455, 466, canvas: second) == :rose
 }
 
+test "each small map shows the sizes of the floods that were begun in its year" {
+  set_time_limit(2m)
+  tab = open_game()
+  flood(tab, 2)
+  flood(tab, 1)
+  wait(1500ms)
+
+  // This one runs on into 1902, and the dam runs dry before it's let go.
+  flood(tab, 7)
+  finish(tab)
+  expect tab.texts(css(".shelf li:has(b)")) == ["1901 1/4 2 1 5"]
+  expect tab.is_visible("1901, 1 at home, floods of 2, 1 and 5")
+}
+
 test "opening a map shows that year's border, lakes and villages" {
   set_time_limit(2m)
   tab = finished_game()

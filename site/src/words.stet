@@ -84,7 +84,10 @@ fn further_victims(forecast: Forecast, advised: Forecast) -> List<Size> {
 }
 
 fn names(valley: Valley, villages: [Size]) -> Text {
-  all = villages.map(i => valley.villages[i].name)
+  listed(villages.map(i => valley.villages[i].name))
+}
+
+fn listed(all: [Text]) -> Text {
   if all.size < 2 {
     all.join("")
   } else {
@@ -107,6 +110,12 @@ fn happening(valley: Valley, change: Change) -> Text {
   :moved(i, country) = change else return "The river cut off a loop."
   village = valley.villages[i]
   "{village.name} {if country == village.wish { "came home to" } else { "was stranded in" }} {country.title}."
+}
+
+// The end of a small map's name, as in ", floods of 1 and 5".
+pub fn flood_sizes(sizes: [Int]) -> Text {
+  if sizes.is_empty() { return "" }
+  ", {if sizes.size == 1 { "a flood" } else { "floods" }} of {listed(sizes.map(it => "{it}"))}"
 }
 
 pub fn verdict(game: Game) -> Text {

@@ -4,6 +4,7 @@ import ./border { Country }
 import ./dam { Dam }
 import ./flood { Surge, ticks_per_unit }
 import ./neck { Neck }
+import ./plan { Flood }
 import ./point { Point }
 import ./river { River }
 import ./valley { Valley }
@@ -30,6 +31,8 @@ pub type Game {
   pub readonly surveys: List<Survey> = [],
   pub readonly events: List<Event> = [],
   pub readonly last_release: Int = 0,
+  // Every flood so far, with the units that it has really released.
+  pub readonly floods: List<Flood> = [],
 }
   // A village's country is decided by its side of the main channel, now and on every map.
   claim @countries == @valley.countries(@river.channel)
@@ -87,6 +90,11 @@ pub fn Game.count_home(self) -> Size {
   @valley.count_home(@countries)
 }
 
+// The sizes of the floods that were begun in a year, counting from 0.
+pub fn Game.flood_sizes(self, year: Size) -> List<Int> {
+  @floods.filter(it => it.tick / ticks_per_year == year).map(it => it.units)
+}
+
 // The first unit goes at once, so that even the briefest press is a flood.
 pub fn Game.open_gate(edit self) {
   spec can_flood = not (old self).is_over() and not old @dam.is_open and old @dam.stored > 0
@@ -98,7 +106,9 @@ pub fn Game.open_gate(edit self) {
   claim if can_flood { @dam.is_open and @dam.spent == 1 and @last_release == @tick }
   claim if not can_flood { identical(self, old self) }
 
-  if not @is_over() and @dam.open() { @pour() }
+  if @is_over() or not @dam.open() { return }
+  @floods.push(Flood { tick: @tick, units: 0 })
+  @pour()
 }
 
 pub fn Game.shut_gate(edit self) {
@@ -177,6 +187,7 @@ fn Game.pour(edit self) {
   if not @dam.release() { return }
   @surges.push(Surge { height: @dam.spent })
   @last_release = @tick
+  @floods[@floods.size - 1].units += 1
 }
 
 fn Game.move_river(edit self) {

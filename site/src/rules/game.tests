@@ -94,3 +94,19 @@ test "fifty years of floods leave the villages and every old lake as they were" 
   expect game.valley == valley
   expect game.river.lakes.size == 42 and game.river.lakes[..40] == valley.river.lakes[..]
 }
+
+test "a game lists each flood with the units that it really released, under the year it began" {
+  var game = Game(two_loops())
+  game.run(39)
+  game.open_gate()
+  game.run(60)
+  game.flood(2)
+  expect game.floods == [Flood { tick: 39, units: 12 }, Flood { tick: 99, units: 2 }]
+  expect [0, 1, 2].map(year => game.flood_sizes(year)) == [[12], [], [2]]
+}
+
+test "a press at an empty dam is no flood" {
+  var game = Game(Valley { ..two_loops(), water: 0 })
+  game.flood(3)
+  expect game.floods.is_empty()
+}
