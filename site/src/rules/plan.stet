@@ -5,6 +5,9 @@ import ./valley { Valley, Village }
 
 pub data Flood { tick: Int, units: Int }
 
+// The tick at which its last unit leaves the dam.
+pub fn Flood.end(self) -> Int { @tick + (@units - 1) * ticks_per_unit }
+
 // Plays the floods out to the end of the game. Each stops early if the dam runs dry.
 pub fn play(valley: Valley, floods: [Flood]) -> Game {
   claim result.is_over() and identical(result.valley, valley)
@@ -20,9 +23,7 @@ pub fn play_tick(edit played: Game, floods: [Flood]) {
   played.advance()
 }
 
-fn Flood.is_held_at(self, tick: Int) -> Bool {
-  @tick <= tick < @tick + (@units - 1) * ticks_per_unit
-}
+fn Flood.is_held_at(self, tick: Int) -> Bool { @tick <= tick < @end() }
 
 // The villages have no effect on the river, so the same floods leave it in the same place.
 pub proof fn villages_do_not_steer(valley: Valley, villages: List<Village>, floods: [Flood]) {

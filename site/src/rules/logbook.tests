@@ -1,0 +1,120 @@
+import ./charts { Chart }
+import ./samples { two_loops }
+
+fn floods_of(pairs: [(Int, Int)]) -> List<Flood> {
+  pairs.map(((tick, units)) => Flood { tick, units })
+}
+
+fn first_thaw(pairs: [(Int, Int)]) -> Logbook {
+  Logbook.replayed(Chart.first_thaw.valley(), floods_of(pairs), last_tick)
+}
+
+test "a flood that runs into the year that's returned to keeps only its earlier units" {
+  var logbook = first_thaw([(36, 3)])
+  logbook.return_to_year(1)
+  expect logbook.game.tick == 40 and logbook.game.floods == floods_of([(36, 1)])
+  expect logbook.game.dam.released == 1 and logbook.game.dam.stored == 10
+}
+
+test "a flood may begin on the tick of the last one's last unit, and is taken back by itself" {
+  var logbook = first_thaw([(0, 6), (20, 1), (20, 1)])
+  for left in [[(0, 6), (20, 1)][..], [(0, 6)][..]] {
+    logbook.take_back()
+    expect logbook.game.tick == 20 and logbook.game.floods == floods_of(left)
+  }
+
+  for _ in 0..2 {
+    logbook.take_back()
+    expect logbook.game == Game(Chart.first_thaw.valley())
+  }
+}
+
+test "floods that no keeper could release are refused, for the first thing that's wrong" {
+  (pairs, fault): (List<(Int, Int)>, Fault) = each(
+    ([(0, 9)], :more_than_held(8)),
+    ([(36, 9)], :more_than_held(8)),
+    ([(0, 6), (20, 3)], :more_than_held(2)),
+    ([(0, Int.max_value())], :more_than_held(8)),
+    ([(0, 6), (19, 2)], :too_soon),
+    ([(200, 1), (100, 1)], :too_soon),
+    ([(-1, 1)], :too_soon),
+    ([(1996, 2)], :too_late),
+    ([(2000, 1)], :too_late),
+    ([(Int.max_value(), 2)], :too_late),
+    ([(0, 0), (0, 9)], :no_units),
+  )
+
+  expect first_thaw(pairs) fails Impossible { fault: it, .. } and it == fault
+}
+
+type Ticks = Int where 0 <= it <= 90
+type Step = press | hold(Ticks) | let_go | wait(Ticks) | take_back | return_to(u8)
+
+// The plain way to go back: note every unit as it leaves, strike some out, and start from 1901.
+data Unit { tick: Int, is_first: Bool }
+
+fn played_straight(units: [Unit], until: Int) -> Game {
+  var game = Game(two_loops())
+  for i, unit in units {
+    while game.tick < unit.tick { game.advance() }
+    if unit.is_first { game.open_gate() }
+    if units.get(i + 1)?.is_first else true { game.shut_gate() }
+  }
+
+  while game.tick < until { game.advance() }
+  game
+}
+
+fn Logbook.pass(edit self, ticks: Int, edit units: List<Unit>) {
+  for _ in 0..ticks {
+    @advance()
+    if @game.dam.released > units.size { units.push(Unit { tick: @game.tick, is_first: false }) }
+  }
+}
+
+test "however a game is reached, it's the one that its floods draw" (steps: [Step; 16]) {
+  set_time_limit(5m)
+  var logbook = Logbook(two_loops()), units = List<Unit>(), tick = 0
+  for step in steps {
+    match step {
+      :press | :hold(_) => {
+        logbook.shut_gate()
+        logbook.open_gate()
+        if logbook.game.dam.is_open { units.push(Unit { tick, is_first: true }) }
+        if step is :hold(ticks) {
+          logbook.pass(ticks / 3, edit units)
+          tick += ticks / 3
+        }
+      }
+      :let_go => logbook.shut_gate()
+      :wait(ticks) => {
+        logbook.pass(ticks, edit units)
+        tick += ticks
+      }
+      :take_back => {
+        latest = units.find_last_where(it => it.is_first) else continue
+        tick = units[latest].tick
+        units.truncate(latest)
+        logbook.take_back()
+        expect logbook.game == played_straight(units, tick)
+      }
+      :return_to(choice) => {
+        if tick < ticks_per_year { continue }
+        year = Int(choice) % (tick / ticks_per_year)
+        tick = year * ticks_per_year
+        units.retain(it => it.tick < tick)
+        logbook.return_to_year(year)
+        expect logbook.game == played_straight(units, tick)
+      }
+    }
+  }
+
+  logbook.shut_gate()
+  expect Logbook.replayed(two_loops(), logbook.game.floods, tick).game == logbook.game
+}
+
+test "there's a recent waypoint to go back from, even if the gate is open at every new year" {
+  logbook = first_thaw(List.filled_by(49, year => (year * ticks_per_year + 36, 3)))
+  ticks = [0] + logbook.waypoints.map(it => it.tick) + [last_tick]
+  for i in 1..ticks.size { expect ticks[i] - ticks[i - 1] <= 2 * ticks_per_year }
+}
