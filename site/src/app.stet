@@ -16,10 +16,11 @@ import ./words
 
 with Lettering = CanvasLettering {}, Sounding = WebSounding {}
 
-type Shortcut = pause | hurry | restart | mute | help
+type Shortcut = pause | take_back | hurry | restart | mute | help
 
 const commands: List<Command<Shortcut>> = [
   Command { id: :pause, label: "Play or pause", keys: "p" },
+  Command { id: :take_back, label: "Take back a flood", keys: "z" },
   Command { id: :hurry, label: "Hurry the years", keys: "f" },
   Command { id: :restart, label: "Start again", keys: "r" },
   Command { id: :mute, label: "Sound on or off", keys: "m" },
@@ -33,6 +34,7 @@ live is_playable = not session.is_over and not travel.is_surveying
 fn run(shortcut: Shortcut) {
   match shortcut {
     :pause => session.toggle_running()
+    :take_back => session.take_back()
     :hurry => session.toggle_fast()
     :restart => travel.go_to(travel.here)
     :mute => sound.toggle()

@@ -1,4 +1,4 @@
-.controls { display: grid; grid-template-columns: 1fr auto auto; align-items: start; gap: 0 14px }
+.controls { display: grid; grid-template-columns: 1fr auto auto auto; align-items: start; gap: 0 14px }
 
 .advice, .controls::before {
   grid-area: 1 / 1 / 2 / -1;
@@ -88,14 +88,19 @@
 .pace { display: grid; gap: 4px; width: 92px }
 .pace button { justify-content: start; min-height: 28px; height: 28px; padding: 0 10px }
 
+.take-back { flex-direction: column; gap: 2px; width: 68px; height: 60px; padding: 0; font-size: 0.78rem }
+
 @media (max-width: 640px), (max-height: 500px) {
-  .controls { grid-template-columns: 1fr auto; gap: 0 10px }
+  .controls { grid-template-columns: minmax(0, 1fr) auto auto; gap: 0 8px }
   .advice, .controls::before { font-size: 0.88rem }
   .certainty { margin-bottom: 19px; font-size: 0.75rem }
   .gauge { grid-column: 1 / -1; margin-bottom: 6px }
   .gauge ol { gap: 2px }
   .gauge li { height: 26px; font-size: 0.8rem }
   .gauge p { margin-top: 2px; font-size: 0.8rem }
-  .flood { padding: 0 10px }
+  .flood { gap: 6px; padding: 0 6px; font-size: 1.05rem; line-height: 1.1; white-space: normal }
   .flood small { display: none }
+  .pace { width: 76px }
+  .pace button { gap: 4px; padding: 0 6px }
+  .take-back { width: 62px; font-size: 0.72rem }
 }

@@ -1,4 +1,4 @@
-// The keeper's controls: the gauge, the one big button, and the clock.
+// The keeper's controls: the gauge, the one big button, the clock, and the way back.
 import icons { Icon }
 import ./words
 import ./rules/dam { Dam, capacity }
@@ -22,6 +22,8 @@ pub view Controls() {
         <Icon name={icons.fast_forward}/>"Fast"
       </button>
     </div>
+    // Play and Fast stand between this and the finger that's flooding.
+    <TakeBack/>
   </section>
 }
 
@@ -62,6 +64,26 @@ view FloodButton() {
   >
     <Icon name={icons.waves}/>
     <span>"Hold to flood"<small>"or hold Space"</small></span>
+  </button>
+}
+
+// A finger makes no click while another is holding the flood button, so this acts as it lifts.
+view TakeBack() {
+  var was_tapped = false
+
+  <button
+    class="take-back"
+    disabled={not session.can_take_back}
+    on.pointerup={
+      @was_tapped = event.touch and 0.0 <= event.x <= event.width and 0.0 <= event.y <= event.height
+      if @was_tapped { session.take_back() }
+    }
+    on.click={
+      if event.click_count == 0 or not @was_tapped { session.take_back() }
+      @was_tapped = false
+    }
+  >
+    <Icon name={icons.undo_2}/>"Take back"
   </button>
 }
 

@@ -4,7 +4,7 @@ import ./keeper { flood_button, open_game, text }
 
 with test_tabs
 
-const needed = [".map", ".advice", ".certainty", ".gauge", ".flood", ".pace"]
+const needed = [".map", ".advice", ".certainty", ".gauge", ".flood", ".pace", ".take-back"]
 
 fn expect_all_in_view(tab: BrowserTab, width: Int, height: Int) {
   for i, selector in needed {
@@ -13,6 +13,10 @@ fn expect_all_in_view(tab: BrowserTab, width: Int, height: Int) {
     expect box.y >= 0.0 and box.y + box.height <= F64(height)
     for other in needed[..i] { expect not box.overlaps(tab.bounding_box(css(other))) }
   }
+
+  // There's more than a fingertip's width between the two.
+  (flood, take_back) = (tab.bounding_box(flood_button), tab.bounding_box("Take back"))
+  expect take_back.x >= flood.x + flood.width + 60.0
 }
 
 test "on a short phone, River No. 8 has its map, advice, gauge and buttons in view" {

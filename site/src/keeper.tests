@@ -19,6 +19,28 @@ pub fn flood(tab: BrowserTab, units: Int) {
   tab.key_up("space")
 }
 
+// A frame is shorter than a tick, so this stops at the year's first.
+pub fn pause_as_year_begins(tab: BrowserTab, year: Str) {
+  tab.set_frame_rate(20)
+  expect becomes_true(10s, () => text(tab, ".year") == year)
+  tab.click("Pause")
+  wait(100ms)
+}
+
+// The year, the water and the villages, as in "1901, 8 units, 1 of 4".
+pub fn standing(tab: BrowserTab) -> Text {
+  (water, tally) = (text(tab, ".stored"), text(tab, ".tally"))
+  "{text(tab, ".year")}, {water}, {tally}"
+    .replace(" in the dam", "")
+    .replace(" villages at home", "")
+}
+
+pub fn is_still(tab: BrowserTab) -> Bool {
+  tab.is_visible("Play")
+    and not is_flooding(tab)
+    and tab.attribute("Fast", "aria-pressed") == "false"
+}
+
 // A bare click is one that no press leads up to, as from a screen reader or a voice command.
 pub type Press = bare_click | mouse | finger | enter | shortcut
 

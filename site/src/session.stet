@@ -2,8 +2,9 @@
 import worker
 import ./rules/charts { Chart }
 import ./rules/forecast { Forecast }
-import ./rules/game { Game }
+import ./rules/logbook { Logbook }
 import ./rules/outlook
+import ./rules/plan { Flood }
 import ./rules/promise
 import ./rules/valley { Valley }
 
@@ -13,7 +14,8 @@ const fast_pace = 5.0
 // A slow frame counts for no more than this, so that a stall doesn't pour water out unseen.
 const longest_frame_ms = 250.0
 
-pub var game = Game(Chart.first_thaw.valley())
+var book = Logbook(Chart.first_thaw.valley())
+pub live game = @book.game
 
 // This counts the games, so that the map can tell a new one from the last.
 pub var round = 0
@@ -30,10 +32,11 @@ var hands = Set<Hand>()
 pub live stakes = outlook.stakes(@game)
 pub live is_over = @game.is_over()
 pub live has_begun = @game.tick > 0 or @game.dam.released > 0
+pub live can_take_back = not @is_over and not @game.floods.is_empty()
 
-// Only a tick or a unit of water changes a game, so this tells one state of play from any other.
-data Position { round: Int, tick: Int, released: Int }
-live position = Position { round: @round, tick: @game.tick, released: @game.dam.released }
+// A valley's floods and its tick decide a game, so this tells one state of play from any other.
+data Position { round: Int, tick: Int, floods: List<Flood> }
+live position = Position { round: @round, tick: @game.tick, floods: @game.floods }
 
 // How the search for the exact answer stands. It fails if the worker's script can't be loaded.
 pub type Foresight = needs_pause | looking | failed | found(List<Forecast>)
@@ -64,9 +67,19 @@ task look_ahead {
 }
 
 pub fn begin(take valley: Valley) {
-  pause()
-  @game = Game(valley)
+  stand_still()
+  @book = Logbook(valley)
   @round += 1
+}
+
+pub fn take_back() {
+  if not @can_take_back { return }
+  stand_still()
+  @book.take_back()
+}
+
+fn stand_still() {
+  pause()
   @is_fast = false
   @part_tick = 0.0
 }
@@ -79,17 +92,17 @@ pub fn hold(take hand: Hand) {
   // A latch never lets go by itself, so a real press takes over from it.
   _ = @hands.swap_remove(:latch)
   @hands.add(hand)
-  @game.open_gate()
+  @book.open_gate()
 }
 
 pub fn let_go(hand: Hand) {
-  if @hands.swap_remove(hand) and @hands.is_empty() { @game.shut_gate() }
+  if @hands.swap_remove(hand) and @hands.is_empty() { @book.shut_gate() }
 }
 
 pub fn pause() {
   @is_running = false
   @hands = Set<Hand>()
-  @game.shut_gate()
+  @book.shut_gate()
 }
 
 pub fn toggle_running() {
@@ -113,7 +126,7 @@ task keep_time {
     @part_tick += pace * min(now - last_frame, longest_frame_ms) / tick_ms
     last_frame = now
     while @part_tick >= 1.0 {
-      @game.advance()
+      @book.advance()
       @part_tick -= 1.0
     }
   }

@@ -1,6 +1,8 @@
 // These read back the forecast, as an estimate and as a promise.
 import test_tabs { BrowserTab, becomes_true, css, wait }
-import ./keeper { finish, flood, flood_button, is_flooding, one_year, open_game, text }
+import ./keeper {
+  finish, flood, flood_button, is_flooding, one_year, open_game, pause_as_year_begins, text,
+}
 
 with test_tabs
 
@@ -16,14 +18,6 @@ fn is_all_estimated(tab: BrowserTab) -> Bool {
     and tab.count(css(".gauge .estimate")) == 12
     and tab.texts(css(".mark")).all(mark => mark.ends_with("?"))
     and tab.texts(css(".prospect")).all(prospect => prospect.starts_with("maybe "))
-}
-
-// A frame is shorter than a tick, so this stops at the year's first.
-fn pause_as_year_begins(tab: BrowserTab, year: Str) {
-  tab.set_frame_rate(20)
-  expect becomes_true(10s, () => text(tab, ".year") == year)
-  tab.click("Pause")
-  wait(100ms)
 }
 
 test "the forecast is a promise while the years are stopped, and an estimate while they run" {

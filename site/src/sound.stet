@@ -93,21 +93,25 @@ task follow_flood {
 
 // The notes climb in whole tones, so a flood can be counted by ear.
 task count_units {
-  restart on @released
+  restart on session.round
 
-  if @released > 0 {
-    ring(196.0 * (F64(session.game.dam.spent) / 6.0).exp2(), 0.07, 0.16)
+  loop {
+    heard = @released
+    await until @released != heard
+    if @released > heard {
+      ring(196.0 * (F64(session.game.dam.spent) / 6.0).exp2(), 0.07, 0.16)
+    }
   }
 }
 
+// The news that a game comes with is old, and so is what's left after going back.
 task announce {
   restart on session.round
 
-  var heard = 0
   loop {
-    await until @event_count > heard
-    for event in session.game.events[heard..] { chime(event.change) }
     heard = @event_count
+    await until @event_count != heard
+    for i in heard..@event_count { chime(session.game.events[i].change) }
   }
 }
 

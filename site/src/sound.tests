@@ -71,3 +71,20 @@ test "a flood is heard as soon as the sound is on, however it's turned on" {
   press_briefly(tab, "Turn sound on", way, shortcut: "m")
   expect is_rushing()
 }
+
+test "going back makes no sound, and what happens again is heard again" {
+  tab = open_game()
+  flood(tab, 6)
+  wait(2 * one_year)
+  flood(tab, 2)
+  so_far = notes()
+  for _ in 0..2 {
+    tab.press("z")
+    wait(200ms)
+    expect notes() == so_far and not is_rushing()
+  }
+
+  flood(tab, 6)
+  wait(2 * one_year)
+  expect notes() == "{so_far} 220 247 277 311 349 392" + " 73 523 659 784".repeat(2)
+}
