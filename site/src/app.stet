@@ -114,6 +114,11 @@ view Valley() {
   live year = if session.is_over { atlas.page } else { session.game.surveys.size }
   live countries = session.game.surveys.get(@year)?.countries else session.game.countries
 
+  // The button that began this game may have been far down the atlas.
+  task show_controls {
+    if not session.is_over { Window.scroll("html", 0, 0) }
+  }
+
   <main>
     <div class="table" class.playing={not session.is_over}>
       <div class="stage">

@@ -1,5 +1,7 @@
-.reader { display: grid; grid-template-columns: 6.5rem 1fr auto; align-items: center; gap: 10px 16px; margin-top: 6px }
+.reader { display: grid; grid-template-columns: 6.5rem minmax(0, 1fr) auto auto; align-items: center; gap: 10px 16px; margin-top: 6px }
 .reader > input { width: 100% }
+
+.play-on { font-variant-numeric: tabular-nums }
 
 .key { grid-column: 1 / -1; display: flex; flex-wrap: wrap; align-items: center; gap: 4px 16px; font-size: 0.85rem }
 .key i { display: inline-block; width: 18px; height: 9px; margin-inline-end: 5px; border-radius: 5px }
@@ -38,4 +40,5 @@
 @media (max-width: 640px), (max-height: 500px) {
   .reader { grid-template-columns: 1fr 1fr }
   .reader > input { grid-area: 1 / 1 / 2 / 3 }
+  .play-on { grid-area: 2 / 1 / 3 / 3 }
 }

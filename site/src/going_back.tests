@@ -1,6 +1,6 @@
 import test_tabs { BrowserTab, TestColor, css, wait }
 import ./keeper {
-  Press, press_briefly, finish, flood, flood_button, is_still, one_year, open_game,
+  Press, paint_at, press_briefly, finish, flood, flood_button, is_still, one_year, open_game,
   pause_as_year_begins, standing, text,
 }
 
@@ -128,4 +128,27 @@ test "one press takes back one flood, however it's made" {
     press_briefly(tab, "Take back", way, shortcut: "z")
     expect standing(tab) == "1901, {left} units, 1 of 4"
   }
+}
+
+test "playing on from a year keeps only what came before it, and leads to a new atlas" {
+  set_time_limit(3m)
+  tab = open_game()
+  flood(tab, 2)
+  wait(2 * one_year)
+  flood(tab, 9)
+  finish(tab)
+  expect text(tab, ".verdict h2") == "3 of 4 wishes granted" and tab.is_enabled("Play on from 1950")
+  expect paint_at(tab, 486, 410) == :rose
+
+  tab.type("Year", "1903")
+  tab.click("Play on from 1903")
+  wait(one_year)
+  expect standing(tab) == "1903, 12 units, 1 of 4" and is_still(tab)
+  expect tab.is_enabled("Take back") and text(tab, ".chronicle p") == ""
+  finish(tab)
+  expect text(tab, ".verdict h2") == "1 of 4 wishes granted" and text(tab, ".year") == "1950"
+  expect text(tab, ".shelf li:has(b)") == "1901 1/4 2" and paint_at(tab, 486, 410) == :amber
+
+  tab.click("Play on from 1950")
+  expect text(tab, ".best") == "Your best is 3 of 4."
 }

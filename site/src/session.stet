@@ -78,6 +78,12 @@ pub fn take_back() {
   @book.take_back()
 }
 
+pub fn play_on(year: Size) {
+  stand_still()
+  @book.return_to_year(year)
+  @round += 1
+}
+
 fn stand_still() {
   pause()
   @is_fast = false
@@ -131,7 +137,18 @@ task keep_time {
     }
   }
 
+  wind_down()
   pause()
+}
+
+// On a phone the atlas's buttons appear where the flood button was, and the keeper may still be
+// tapping it. So they wait for this.
+pub live has_just_ended = wind_down.running
+
+action wind_down() {
+  restart if running
+
+  await sleep(1500ms)
 }
 
 // A key that's let go in another window is never reported, and nobody is watching the river.

@@ -112,14 +112,7 @@ pub view Briefing() {
 // What to do after a game. Moving on comes first only if the valley is won.
 pub view Onward() {
   live has_won = session.game.count_home() == session.game.countries.size
-
-  // On a phone these appear where the flood button was, and the keeper may still be tapping it.
-  var is_too_soon = true
-
-  task get_ready {
-    await sleep(1500ms)
-    @is_too_soon = false
-  }
+  live is_too_soon = session.has_just_ended
 
   <div class="row">
     <button class.primary={not @has_won} disabled={@is_too_soon} on.click={go_to(@here)}>
