@@ -10,11 +10,12 @@ import ./ledger
 import ./map/painter
 import ./map/sheet { CanvasLettering, Lettering }
 import ./session
+import ./sharing { Copying, WebCopying }
 import ./sound { Sounding, WebSounding }
 import ./travel
 import ./words
 
-with Lettering = CanvasLettering {}, Sounding = WebSounding {}
+with Copying = WebCopying {}, Lettering = CanvasLettering {}, Sounding = WebSounding {}
 
 type Shortcut = pause | take_back | hurry | restart | mute | help
 
@@ -147,5 +148,6 @@ view Verdict() {
     <h2>{words.verdict(session.game)}</h2>
     <p>{words.summary(session.game)}</p>
     <travel.Onward/>
+    <sharing.CopyLink/>
   </section>
 }

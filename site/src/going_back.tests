@@ -1,7 +1,7 @@
 import test_tabs { BrowserTab, TestColor, css, wait }
 import ./keeper {
-  Press, paint_at, press_briefly, finish, flood, flood_button, is_still, one_year, open_game,
-  pause_as_year_begins, standing, text,
+  Press, copy_link, paint_at, press_briefly, finish, flood, flood_button, is_still, one_year,
+  open_game, pause_as_year_begins, standing, text,
 }
 
 with test_tabs
@@ -41,6 +41,7 @@ test "on River No. 6, a flood of 5 is taken back without a trace, and one of 4 d
   expect text(tab, ".verdict h2") == "4 of 6 wishes granted"
   expect text(tab, ".verdict p")
     .ends_with("released 4 units of water, and the river cut off 2 loops.")
+  expect copy_link(tab) == "/?valley=6&floods=0x4"
   tab.click("Try again")
   expect text(tab, ".best") == "Your best is 4 of 6."
 }

@@ -41,6 +41,15 @@ pub fn is_still(tab: BrowserTab) -> Bool {
     and tab.attribute("Fast", "aria-pressed") == "false"
 }
 
+// Presses Copy link, and gives what was copied, from its path on.
+pub fn copy_link(tab: BrowserTab) -> Text {
+  tab.click("Copy link")
+  wait(100ms)
+  url = tab.copied() else panic("a link was copied")
+  expect url.starts_with("http") and tab.is_visible("Copied.")
+  "/?{url.cut_text("/?").1 else ""}"
+}
+
 // A bare click is one that no press leads up to, as from a screen reader or a voice command.
 pub type Press = bare_click | mouse | finger | enter | shortcut
 
