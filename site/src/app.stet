@@ -34,10 +34,12 @@ live is_playable = not session.is_over and not travel.is_surveying
 
 fn run(shortcut: Shortcut) {
   match shortcut {
+    // The game that's being left is out of sight.
+    :pause | :take_back | :hurry if travel.is_surveying => {}
     :pause => session.toggle_running()
     :take_back => session.take_back()
     :hurry => session.toggle_fast()
-    :restart => travel.go_to(travel.here)
+    :restart => travel.start_again()
     :mute => sound.toggle()
     :help => {
       session.pause()
@@ -123,7 +125,11 @@ view Valley() {
   <main>
     <div class="table" class.playing={not session.is_over}>
       <div class="stage">
-        if travel.here == :charted(:first_thaw) and not session.has_begun { <help.Premise/> }
+        if travel.has_notice {
+          <travel.Notice/>
+        } else if travel.here == :charted(:first_thaw) and not session.has_begun {
+          <help.Premise/>
+        }
         <div class="mount">
           <div class="frame">
             <painter.Map/>

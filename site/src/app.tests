@@ -126,7 +126,7 @@ test "Fast hurries the years, but not a flood" {
   expect text(tab, ".stored") == "8 units in the dam"
 }
 
-test "F hurries, R starts again, and so does a reload" {
+test "F hurries, R starts again, and a reload keeps the new game" {
   tab = open_game()
   tab.press("f")
   wait(one_year + 200ms)
@@ -142,7 +142,7 @@ test "F hurries, R starts again, and so does a reload" {
   expect text(tab, ".year") == "1902" and text(tab, ".tally") == "3 of 4 villages at home"
   tab.reload()
   wait(one_year)
-  expect text(tab, ".year") == "1901" and text(tab, ".tally") == "1 of 4 villages at home"
+  expect text(tab, ".year") == "1902" and text(tab, ".tally") == "3 of 4 villages at home"
 }
 
 test "a stalled frame doesn't pour out water that the keeper couldn't see going" {

@@ -5,8 +5,8 @@ pub const flood_button = "Hold to flood"
 pub const one_year = 2400ms
 
 // A frame of 50 ms is just under a tick, and keeps the tests quick.
-pub fn open_game(address: Str = "/") -> BrowserTab {
-  tab = open_tab(address)
+pub fn open_game(address: Str = "/", browser: Str = "tab") -> BrowserTab {
+  tab = open_tab(address, browser: browser)
   tab.set_frame_rate(20)
   wait(200ms)
   tab
@@ -48,6 +48,25 @@ pub fn copy_link(tab: BrowserTab) -> Text {
   url = tab.copied() else panic("a link was copied")
   expect url.starts_with("http") and tab.is_visible("Copied.")
   "/?{url.cut_text("/?").1 else ""}"
+}
+
+// Loads a page, and waits for any game that it has to play again.
+pub fn visit(tab: BrowserTab, address: Str) {
+  tab.visit(address)
+  wait(300ms)
+}
+
+pub fn reload(tab: BrowserTab) {
+  tab.reload()
+  wait(300ms)
+}
+
+// First Thaw, flooded with 6 at once and paused as 1904 begins.
+pub fn game_in_1904() -> BrowserTab {
+  tab = open_game()
+  flood(tab, 6)
+  pause_as_year_begins(tab, "1904")
+  tab
 }
 
 // A bare click is one that no press leads up to, as from a screen reader or a voice command.

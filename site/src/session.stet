@@ -1,12 +1,11 @@
 // The game that's being played, its clock, and whatever is holding the gate open.
 import worker
+import ./rules/bookmark { Bookmark }
 import ./rules/charts { Chart }
 import ./rules/forecast { Forecast }
 import ./rules/logbook { Logbook }
 import ./rules/outlook
-import ./rules/plan { Flood }
 import ./rules/promise
-import ./rules/valley { Valley }
 
 const tick_ms = 60.0
 const fast_pace = 5.0
@@ -34,9 +33,11 @@ pub live is_over = @game.is_over()
 pub live has_begun = @game.tick > 0 or @game.dam.released > 0
 pub live can_take_back = not @is_over and not @game.floods.is_empty()
 
+pub live bookmark = Bookmark.of_game(@book)
+
 // A valley's floods and its tick decide a game, so this tells one state of play from any other.
-data Position { round: Int, tick: Int, floods: List<Flood> }
-live position = Position { round: @round, tick: @game.tick, floods: @game.floods }
+data Position { round: Int, bookmark: Bookmark }
+live position = Position { round: @round, bookmark: @bookmark }
 
 // How the search for the exact answer stands. It fails if the worker's script can't be loaded.
 pub type Foresight = needs_pause | looking | failed | found(List<Forecast>)
@@ -66,9 +67,9 @@ task look_ahead {
   @last_look = (seen_from, if answer is some(promises) { :found(promises) } else { :failed })
 }
 
-pub fn begin(take valley: Valley) {
+pub fn begin(take book: Logbook) {
   stand_still()
-  @book = Logbook(valley)
+  @book = book
   @round += 1
 }
 

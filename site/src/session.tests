@@ -149,7 +149,7 @@ test "a promise is dropped as soon as the tick, the water or the valley is anoth
 test "looking ahead changes nothing, however often the keeper pauses" {
   set_time_limit(5m)
   pictures = [0, 12].map(pauses => {
-    tab = open_game()
+    tab = open_game(browser: "{pauses} pauses")
     flood(tab, 6)
     for _ in 0..pauses {
       tab.press("p")

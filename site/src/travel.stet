@@ -1,18 +1,31 @@
-// Moving between valleys, and remembering how well each has gone. The address says which is open.
+// Moving between valleys, and remembering each one's game and best. The address says which is open.
 import icons { Icon }
 import json { Json }
 import router
 import storage
 import widgets/dialog
+import ./keeping
+import ./rules/bookmark { Bookmark }
 import ./rules/charts { Chart }
 import ./rules/destination { Destination, river_count }
+import ./rules/logbook { Logbook }
+import ./rules/valley { Valley }
 import ./session
+import ./words
 
 pub live here = Destination.named(router.query("valley") else "")
 
 // The destination whose game is in the session. It lags behind `here` while a river is being made.
 var arrived_at = Destination.charted(:first_thaw)
-pub live is_surveying = @arrived_at != @here
+var has_arrived = false
+pub live is_surveying = not @has_arrived or @arrived_at != @here
+
+// What went wrong on arriving. It's shown until the game moves.
+var notice: Text? = none
+
+// The game as this tab found it or last saved it, and whether the browser refused that save.
+var last_seen: Bookmark? = none
+var is_unkept = false
 
 data Best { wishes_granted: Int, villages: Int }
 data Records { best: Map<Text, Best> = Map() }
@@ -24,18 +37,41 @@ live records = storage.slot("records", Records {})
 task arrive {
   restart on @here
 
-  if @arrived_at == @here { return }
+  if not @is_surveying { return }
   session.pause()
 
-  // Making a river holds the page up for a moment, so let it say so first.
-  if @here is :uncharted(_) { await sleep(100ms) }
-  session.begin(@here.valley())
+  // Making a river or playing a game again holds the page up for a moment, so let it say so first.
+  if @here is :uncharted(_) or keeping.has_game(@here) { await sleep(100ms) }
+  valley = if @here == @arrived_at { session.game.valley } else { @here.valley() }
+  @notice = none
+  open_own_game(valley)
   @arrived_at = @here
+  @has_arrived = true
+  @last_seen = session.bookmark
+  @is_unkept = false
 }
 
-task keep_record {
-  run while session.is_over
+fn open_own_game(valley: Valley) {
+  if keeping.load(@here, valley) is some(kept) { return session.begin(kept) }
+  if keeping.has_game(@here) { @notice = words.unreadable_game }
+  session.begin(Logbook(valley))
+}
 
+// Only playing saves, so a tab that's opened, left or closed can't undo what another has played.
+task follow_game {
+  restart on session.bookmark
+
+  if @has_arrived and @last_seen != session.bookmark { keep_game() }
+}
+
+fn keep_game() {
+  @notice = none
+  @last_seen = session.bookmark
+  @is_unkept = not keeping.save(@arrived_at, session.bookmark)
+  if session.is_over { keep_record() }
+}
+
+fn keep_record() {
   name = @arrived_at.name()
   score = Best { wishes_granted: session.game.count_home(), villages: session.game.countries.size }
   @records.change(it => {
@@ -43,33 +79,41 @@ task keep_record {
   })
 }
 
-live has_years_to_lose = session.has_begun and not session.is_over
+live has_years_to_lose = session.has_begun and @is_unkept
 const years_lost = "The years that you've played will be lost."
+const not_kept = "This browser couldn't keep your game."
 
 // This covers Back, Forward and a reload. The page's own buttons ask in `go_to`.
 task guard_game {
   run while @has_years_to_lose
 
-  await router.ask_before_leaving("Leave this valley? {years_lost}")
+  await router.ask_before_leaving("Leave this valley? {not_kept} {years_lost}")
+}
+
+fn gives_up(question: Str, detail: Str) -> Bool {
+  session.pause()
+  await dialog.confirm(question, detail: detail, accept: "Give it up", decline: "Stay")
 }
 
 // Going to the valley that's already open starts it again.
-pub action go_to(destination: Destination) {
+action go_to(destination: Destination) {
   skip if running
 
-  if @has_years_to_lose {
-    session.pause()
-    question = if destination == @here { "Start this valley again?" } else { "Leave this valley?" }
-    agrees =
-      await dialog.confirm(question, detail: years_lost, accept: "Give it up", decline: "Stay")
-    if not agrees { return }
+  if destination == @here { return start_again() }
+  if @has_years_to_lose and not await gives_up("Leave this valley?", "{not_kept} {years_lost}") {
+    return
   }
 
-  if destination == @here {
-    session.begin(session.game.valley)
-  } else {
-    router.push("?valley={destination.name()}")
-  }
+  router.push("?valley={destination.name()}")
+}
+
+pub action start_again() {
+  skip if running
+
+  if @is_surveying { return }
+  is_under_way = session.has_begun and not session.is_over
+  if is_under_way and not await gives_up("Start this valley again?", years_lost) { return }
+  session.begin(Logbook(session.game.valley))
 }
 
 fn explore() { go_to(:uncharted(1 + Random.below(river_count))) }
@@ -99,6 +143,17 @@ pub view Signpost() {
   </nav>
 }
 
+pub live has_notice = @notice is not none
+
+pub view Notice() {
+  <div class="premise notice light" role="alert">
+    <p>{@notice else ""}</p>
+    <button class="ghost icon" aria-label="Dismiss" on.click={@notice = none}>
+      <Icon name={icons.x}/>
+    </button>
+  </div>
+}
+
 pub view Briefing() {
   <section class="briefing">
     <h2>{@here.title()}</h2>
@@ -106,6 +161,7 @@ pub view Briefing() {
     if @records.value.best.get(@here.name()) is some(best) {
       <p class="best">"Your best is {best.wishes_granted} of {best.villages}."</p>
     }
+    if @has_years_to_lose { <p class="unkept">{not_kept}</p> }
   </section>
 }
 
@@ -115,7 +171,7 @@ pub view Onward() {
   live is_too_soon = session.has_just_ended
 
   <div class="row">
-    <button class.primary={not @has_won} disabled={@is_too_soon} on.click={go_to(@here)}>
+    <button class.primary={not @has_won} disabled={@is_too_soon} on.click={start_again()}>
       "Try again"
     </button>
     if @here.next_chart() is some(next) {

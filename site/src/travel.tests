@@ -18,7 +18,7 @@ test "a game under way is given up only if the keeper says so" {
   tab = open_game()
   flood(tab, 6)
   wait(one_year)
-  tab.click("3, Close Neighbors")
+  tab.click("1, First Thaw")
   wait(2 * one_year)
   tab.click("Stay")
   expect text(tab, ".year") == "1902" and text(tab, ".tally") == "3 of 4 villages at home"
@@ -52,6 +52,7 @@ test "the best score is kept, and a worse game doesn't replace it" {
   expect text(tab, ".best") == "Your best is 3 of 4."
   finish(tab)
   expect text(tab, ".verdict h2") == "1 of 4 wishes granted" and text(tab, ".year") == "1950"
+  tab.click("Try again")
   tab.reload()
   expect text(tab, ".best") == "Your best is 3 of 4." and tab.is_visible("1, First Thaw")
 }
@@ -76,8 +77,9 @@ test "a keeper who follows the advice wins the first valley" {
   expect text(tab, ".briefing h2") == "The Creeping Bend" and text(tab, ".best") == ""
 }
 
-test "Back, Forward and a reload ask before they lose a game that's under way" {
+test "Back, Forward and a reload ask before they lose a game that couldn't be kept" {
   tab = open_game()
+  tab.set_storage_full(true)
   tab.click("2, The Creeping Bend")
   tab.click("4, The Long Drought")
   tab.back()
@@ -99,12 +101,19 @@ test "Back, Forward and a reload ask before they lose a game that's under way" {
   expect tab.browser_messages()[3..] == ["Leave site?"]
 }
 
-test "leaving by a button asks just once, and a finished game doesn't ask" {
+test "leaving an unkept game by a button asks just once, and a kept one doesn't ask" {
   set_time_limit(2m)
   tab = open_game()
+  tab.set_storage_full(true)
   flood(tab, 2)
+  expect text(tab, ".unkept") == "This browser couldn't keep your game."
+  tab.click("2, The Creeping Bend")
+  wait(2 * one_year)
+  tab.click("Stay")
+  expect text(tab, ".year") == "1901" and text(tab, ".stored") == "6 units in the dam"
   tab.click("2, The Creeping Bend")
   tab.click("Give it up")
+  tab.set_storage_full(false)
   finish(tab)
   tab.back()
   expect text(tab, ".briefing h2") == "First Thaw" and tab.browser_messages().is_empty()

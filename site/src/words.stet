@@ -6,6 +6,8 @@ import ./rules/valley { Valley }
 
 pub const first_year = 1901
 
+pub const unreadable_game = "Your kept game couldn't be read, so this valley starts afresh."
+
 pub fn advice(game: Game, all: Forecasts) -> Text {
   (valley, coming, no_flood) = (game.valley, all.under_way, Forecast { units: 0 })
   if game.count_home() == valley.villages.size {
