@@ -151,8 +151,12 @@ view Valley() {
 // This takes the focus, so that a late press of Space can't click the button that had it.
 view Verdict() {
   <section class="verdict light" role="status" tabindex="-1" autofocus>
+    if travel.is_shared {
+      <b class="shared">"A shared game in {travel.here.title()}"</b>
+    }
     <h2>{words.verdict(session.game)}</h2>
-    <p>{words.summary(session.game)}</p>
+    <p>{words.summary(session.game, travel.is_shared)}</p>
+    <travel.Remarks/>
     <travel.Onward/>
     <sharing.CopyLink/>
   </section>

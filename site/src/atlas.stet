@@ -5,6 +5,7 @@ import ./map/history { Decade }
 import ./map/water
 import ./rules/game { years }
 import ./session
+import ./travel
 import ./words { first_year }
 
 // The map that's open, counting from 0.
@@ -13,7 +14,7 @@ pub var shows_courses = true
 
 // Each finished game's atlas opens at its last map.
 task reopen {
-  restart on session.is_over
+  restart on session.round
 
   replay.stop()
   @page = years - 1
@@ -32,6 +33,12 @@ action replay() {
 fn turn_to(year: Int) {
   replay.stop()
   @page = year.clamp(0, years - 1)
+}
+
+// The keeper may be asked first, and the open map should stay as it is meanwhile.
+fn play_on() {
+  replay.stop()
+  travel.play_on(@page)
 }
 
 action save_picture() {
@@ -64,7 +71,7 @@ pub view Reader() {
       on.input={turn_to(value - first_year)}
     />
     <button on.click={save_picture()}><Icon name={icons.download}/>"Save picture"</button>
-    <button class="play-on" disabled={session.has_just_ended} on.click={session.play_on(@page)}>
+    <button class="play-on" disabled={session.has_just_ended} on.click={play_on()}>
       <Icon name={icons.undo_2}/>"Play on from {first_year + @page}"
     </button>
     <div class="key">

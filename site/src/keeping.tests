@@ -14,7 +14,7 @@ test "each valley's game is found as it was left, and nothing asks" {
   set_time_limit(2m)
   tab = game_in_1904()
   as_left = text(tab, "main")
-  expect kept(tab) == `{"floods":"0x6","tick":120}`
+  expect kept(tab) == `{"floods":"0x6","tick":120,"borrowed":0}`
   tab.click("5, The Tangle")
   flood(tab, 2)
   reload(tab)

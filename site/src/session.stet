@@ -31,6 +31,7 @@ var hands = Set<Hand>()
 pub live stakes = outlook.stakes(@game)
 pub live is_over = @game.is_over()
 pub live has_begun = @game.tick > 0 or @game.dam.released > 0
+pub live holds_borrowed_water = @book.borrowed > 0
 pub live can_take_back = not @is_over and not @game.floods.is_empty()
 
 pub live bookmark = Bookmark.of_game(@book)

@@ -88,3 +88,18 @@ test "going back makes no sound, and what happens again is heard again" {
   wait(2 * one_year)
   expect notes() == "{so_far} 220 247 277 311 349 392" + " 73 523 659 784".repeat(2)
 }
+
+test "the news that a kept game or a link comes with makes no sound" {
+  set_time_limit(2m)
+  tab = open_game("/?valley=first_thaw&floods=0x6-200x2")
+  tab.type("Year", "1910")
+  tab.click("Play on from 1910")
+  for valley in ["2, The Creeping Bend", "1, First Thaw"] {
+    tab.click(valley)
+    wait(300ms)
+  }
+
+  expect notes() == ""
+  tab.press("space")
+  expect notes() == "220"
+}

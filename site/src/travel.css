@@ -5,8 +5,10 @@ nav .won::after { content: "★"; position: absolute; top: -7px; right: -3px; co
 
 .briefing h2 { margin: 0 0 4px; color: var(--paper); font-size: 1.5rem; font-weight: 400 }
 .briefing p { margin: 0; color: #c3d0d5; font-size: 0.92rem; line-height: 1.4 }
+
+.remark { display: block; color: inherit; font-size: 0.92rem; line-height: 1.4 }
 .briefing .best { color: #f2c14e }
-.briefing .unkept { color: #ffb9a3 }
+.briefing .borrowed, .briefing .unkept { color: #ffb9a3 }
 
 .notice { display: flex; align-items: center; gap: 6px; border-color: #c4301c }
 .notice p { margin: 0 }

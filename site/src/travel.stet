@@ -8,6 +8,7 @@ import ./keeping
 import ./rules/bookmark { Bookmark }
 import ./rules/charts { Chart }
 import ./rules/destination { Destination, river_count }
+import ./rules/link { Link }
 import ./rules/logbook { Logbook }
 import ./rules/valley { Valley }
 import ./session
@@ -15,13 +16,25 @@ import ./words
 
 pub live here = Destination.named(router.query("valley") else "")
 
-// The destination whose game is in the session. It lags behind `here` while a river is being made.
-var arrived_at = Destination.charted(:first_thaw)
-var has_arrived = false
-pub live is_surveying = not @has_arrived or @arrived_at != @here
+// What the address asks for.
+data Route { destination: Destination, link: Link? = none }
+
+live route = Route {
+  destination: @here,
+  link: router.query("floods")
+    .map(floods => Link { valley_name: router.query("valley") else "", floods }),
+}
+
+// The route whose game is in the session. It lags behind `route` while a river is being made.
+var arrived_by: Route? = none
+live arrived_at = @arrived_by?.destination else Destination.charted(:first_thaw)
+pub live is_surveying = @arrived_by != @route
+
+// A link's game is only looked at. Nothing is saved until the keeper takes it over.
+pub var is_shared = false
 
 // What went wrong on arriving. It's shown until the game moves.
-var notice: Text? = none
+var notices = List<Text>()
 
 // The game as this tab found it or last saved it, and whether the browser refused that save.
 var last_seen: Bookmark? = none
@@ -35,25 +48,40 @@ Records is Json
 live records = storage.slot("records", Records {})
 
 task arrive {
-  restart on @here
+  restart on @route
 
   if not @is_surveying { return }
   session.pause()
 
   // Making a river or playing a game again holds the page up for a moment, so let it say so first.
-  if @here is :uncharted(_) or keeping.has_game(@here) { await sleep(100ms) }
+  if @here is :uncharted(_) or @route.link is not none or keeping.has_game(@here) {
+    await sleep(100ms)
+  }
+
   valley = if @here == @arrived_at { session.game.valley } else { @here.valley() }
-  @notice = none
-  open_own_game(valley)
-  @arrived_at = @here
-  @has_arrived = true
+  @notices = []
+  @is_shared = open_link(valley)
+  if not @is_shared { open_own_game(valley) }
+  @arrived_by = @route
   @last_seen = session.bookmark
   @is_unkept = false
 }
 
+// Returns false if the address has no floods, or if they're refused.
+fn open_link(valley: Valley) -> Bool {
+  given = @route.link else return false
+  shared = given.opened(valley) catch why {
+    @notices.push(words.refusal(why))
+    return false
+  }
+
+  session.begin(shared)
+  true
+}
+
 fn open_own_game(valley: Valley) {
   if keeping.load(@here, valley) is some(kept) { return session.begin(kept) }
-  if keeping.has_game(@here) { @notice = words.unreadable_game }
+  if keeping.has_game(@here) { @notices.push(words.unreadable_game) }
   session.begin(Logbook(valley))
 }
 
@@ -61,14 +89,14 @@ fn open_own_game(valley: Valley) {
 task follow_game {
   restart on session.bookmark
 
-  if @has_arrived and @last_seen != session.bookmark { keep_game() }
+  if @last_seen is some(seen) and seen != session.bookmark { keep_game() }
 }
 
 fn keep_game() {
-  @notice = none
+  @notices = []
   @last_seen = session.bookmark
   @is_unkept = not keeping.save(@arrived_at, session.bookmark)
-  if session.is_over { keep_record() }
+  if session.is_over and not session.holds_borrowed_water { keep_record() }
 }
 
 fn keep_record() {
@@ -95,11 +123,11 @@ fn gives_up(question: Str, detail: Str) -> Bool {
   await dialog.confirm(question, detail: detail, accept: "Give it up", decline: "Stay")
 }
 
-// Going to the valley that's already open starts it again.
+// Going to the valley that's already open starts it again, unless a link's game is showing.
 action go_to(destination: Destination) {
   skip if running
 
-  if destination == @here { return start_again() }
+  if destination == @here and not @is_shared { return start_again() }
   if @has_years_to_lose and not await gives_up("Leave this valley?", "{not_kept} {years_lost}") {
     return
   }
@@ -113,7 +141,34 @@ pub action start_again() {
   if @is_surveying { return }
   is_under_way = session.has_begun and not session.is_over
   if is_under_way and not await gives_up("Start this valley again?", years_lost) { return }
+  if @is_shared and not await may_replace_own_game() { return }
   session.begin(Logbook(session.game.valley))
+  if @is_shared { take_over() }
+}
+
+pub action play_on(year: Size) {
+  skip if running
+
+  if @is_shared and not await may_replace_own_game() { return }
+  session.play_on(year)
+  if @is_shared { take_over() }
+}
+
+fn may_replace_own_game() -> Bool {
+  if not keeping.has_game(@here) { return true }
+  await dialog.confirm(
+    "Replace your game in {@here.title()}?",
+    detail: years_lost,
+    accept: "Replace it",
+    decline: "Keep mine",
+  )
+}
+
+fn take_over() {
+  @is_shared = false
+  @arrived_by = Route { destination: @here }
+  router.replace("?valley={@here.name()}")
+  keep_game()
 }
 
 fn explore() { go_to(:uncharted(1 + Random.below(river_count))) }
@@ -143,12 +198,12 @@ pub view Signpost() {
   </nav>
 }
 
-pub live has_notice = @notice is not none
+pub live has_notice = not @notices.is_empty()
 
 pub view Notice() {
   <div class="premise notice light" role="alert">
-    <p>{@notice else ""}</p>
-    <button class="ghost icon" aria-label="Dismiss" on.click={@notice = none}>
+    <p>{@notices.join(" ")}</p>
+    <button class="ghost icon" aria-label="Dismiss" on.click={@notices = []}>
       <Icon name={icons.x}/>
     </button>
   </div>
@@ -158,11 +213,21 @@ pub view Briefing() {
   <section class="briefing">
     <h2>{@here.title()}</h2>
     <p>{@here.brief()}</p>
-    if @records.value.best.get(@here.name()) is some(best) {
-      <p class="best">"Your best is {best.wishes_granted} of {best.villages}."</p>
-    }
-    if @has_years_to_lose { <p class="unkept">{not_kept}</p> }
+    <Remarks/>
   </section>
+}
+
+// These go in the verdict too, since a valley whose game is finished opens there.
+pub view Remarks() {
+  if @records.value.best.get(@here.name()) is some(best) {
+    <small class="remark best">"Your best is {best.wishes_granted} of {best.villages}."</small>
+  }
+  if session.holds_borrowed_water {
+    <small class="remark borrowed">
+      "This game has water that a link released, so it doesn't count toward your best."
+    </small>
+  }
+  if @has_years_to_lose { <small class="remark unkept">{not_kept}</small> }
 }
 
 // What to do after a game. Moving on comes first only if the valley is won.

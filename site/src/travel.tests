@@ -1,5 +1,5 @@
 import test_tabs { css, wait }
-import ./keeper { finish, flood, one_year, open_game, text }
+import ./keeper { finish, flood, one_year, open_game, reload, text }
 
 with test_tabs
 
@@ -52,8 +52,7 @@ test "the best score is kept, and a worse game doesn't replace it" {
   expect text(tab, ".best") == "Your best is 3 of 4."
   finish(tab)
   expect text(tab, ".verdict h2") == "1 of 4 wishes granted" and text(tab, ".year") == "1950"
-  tab.click("Try again")
-  tab.reload()
+  reload(tab)
   expect text(tab, ".best") == "Your best is 3 of 4." and tab.is_visible("1, First Thaw")
 }
 

@@ -1,6 +1,8 @@
 // The sentences that the page says about a game.
 import ./rules/forecast { Forecast, Forecasts }
 import ./rules/game { Change, Event, Game, ticks_per_year }
+import ./rules/link { Refusal }
+import ./rules/logbook { Impossible }
 import ./rules/outlook
 import ./rules/valley { Valley }
 
@@ -125,8 +127,26 @@ pub fn verdict(game: Game) -> Text {
   if home == all { "Every wish granted" } else { "{home} of {all} wishes granted" }
 }
 
-pub fn summary(game: Game) -> Text {
+pub fn summary(game: Game, is_shared: Bool) -> Text {
   cuts = game.river.lakes.count(lake => lake.year >= 0)
-  "In fifty years you released {game.dam.released.with_noun("unit", "units")} of water,"
+  keeper = if is_shared { "its keeper" } else { "you" }
+  "In fifty years {keeper} released {game.dam.released.with_noun("unit", "units")} of water,"
     + " and the river cut off {cuts.with_noun("loop", "loops")}."
+}
+
+pub fn refusal(why: Refusal) -> Text {
+  reason = match why {
+    :unknown_valley => "it names no valley that's known here"
+    :bad_form => "its floods aren't written like 0x6-200x9"
+    :impossible(Impossible { flood, fault }) => {
+      "its flood {flood.tick}x{flood.units} " + match fault {
+        :no_units => "releases no water"
+        :too_soon => "begins before the previous flood's last unit"
+        :too_late => "has a unit after 1950 ends"
+        :more_than_held(held) => "spends more than the {held.with_noun("unit", "units")} in the dam"
+      }
+    }
+  }
+
+  "This link was refused, since {reason}."
 }

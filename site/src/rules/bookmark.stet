@@ -6,15 +6,23 @@ import ./logbook { Logbook }
 import ./valley { Valley }
 
 // The floods are spelled as they are in a link.
-pub data Bookmark { floods: Text, tick: Int }
+pub data Bookmark { floods: Text, tick: Int, borrowed: Int = 0 }
 Bookmark is Json { is_saved = true }
 
 pub fn Bookmark.of_game(logbook: Logbook) -> Bookmark {
-  Bookmark { floods: link.spelled(logbook.game.floods), tick: logbook.game.tick }
+  Bookmark {
+    floods: link.spelled(logbook.game.floods),
+    tick: logbook.game.tick,
+    borrowed: logbook.borrowed,
+  }
 }
 
 // Anyone can write to a browser's storage, so this is trusted no more than a link is.
 pub fn Bookmark.opened(self, valley: Valley) -> Logbook? {
   if not 0 <= @tick <= last_tick { return none }
-  Logbook.replayed(valley, try link.parse_floods(@floods), @tick) catch _ { return none }
+  floods = try link.parse_floods(@floods)
+  var logbook = Logbook.replayed(valley, floods, @tick) catch _ { return none }
+  if not 0 <= @borrowed <= logbook.game.dam.released { return none }
+  logbook.mark_borrowed(@borrowed)
+  logbook
 }

@@ -1,6 +1,25 @@
 // A game as an address, such as /?valley=first_thaw&floods=0x6-200x9.
 import ./destination { Destination }
+import ./game { last_tick }
+import ./logbook { Impossible, Logbook }
 import ./plan { Flood }
+import ./valley { Valley }
+
+// The two parts of an address, just as they came.
+pub data Link { valley_name: Text, floods: Text }
+pub type Refusal = unknown_valley | bad_form | impossible(Impossible)
+
+// `valley` is the one that the name leads to, which is the first if the name means nothing.
+pub fn Link.opened(self, valley: Valley) -> Logbook {
+  if Destination.named(@valley_name).name() != @valley_name { fail Refusal.unknown_valley }
+  floods = parse_floods(@floods) else fail Refusal.bad_form
+  var logbook = Logbook.replayed(valley, floods, last_tick) catch why {
+    fail Refusal.impossible(why)
+  }
+
+  logbook.mark_borrowed(logbook.game.dam.released)
+  logbook
+}
 
 pub fn address(destination: Destination, floods: [Flood]) -> Text {
   "/?valley={destination.name()}&floods={spelled(floods)}"

@@ -36,3 +36,52 @@ test "no other form is read" {
 
   expect parse_floods(text) is none
 }
+
+const winning = "64x6-160x1-176x5-247x4-299x5-381x12"
+
+fn opened(floods: Str, valley_name: Str = "first_thaw") -> Logbook {
+  Link { valley_name, floods }.opened(Destination.named(valley_name).valley())
+}
+
+// The wishes, the units and the loops.
+fn score(logbook: Logbook) -> (Int, Int, Int) {
+  played = logbook.game
+  (played.count_home(), played.dam.released, played.river.lakes.count(lake => lake.year >= 0))
+}
+
+test "a link that a keeper could have made opens a finished game, whose units are all borrowed" {
+  (floods, wishes, units) =
+    each((winning, 4, 33), ("", 1, 0), ("0x6-20x2", 3, 8), ("0x3-8x3", 1, 6), ("1995x2", 1, 2))
+  logbook = opened(floods)
+  expect logbook.game.is_over() and spelled(logbook.game.floods) == floods
+  expect score(logbook).0 == wishes and score(logbook).1 == units and logbook.borrowed == units
+}
+
+test "two floods that touch aren't one large one" {
+  expect score(opened("0x3-8x3")) == (1, 6, 0) and score(opened("0x6")) == (3, 6, 2)
+}
+
+test "a link has to name its valley as the page would" {
+  expect opened(
+    "0x1",
+    valley_name: each("1000", "0", "", "atlantis", "06", "+6"),
+  ) fails :unknown_valley
+}
+
+test "a game holds a link's units until it has gone back past them all" {
+  var logbook = opened(winning)
+  logbook.return_to_year(10)
+  expect spelled(logbook.game.floods) == "64x6-160x1-176x5-247x4-299x5-381x5"
+  expect logbook.game.surveys.size == 10 and logbook.game.dam.stored == 10
+  expect score(logbook) == (3, 26, 2) and logbook.borrowed == 26
+
+  // A unit of the keeper's own comes and goes.
+  logbook.open_gate()
+  for borrowed in [26, 21, 16, 12, 7, 6, 0] {
+    logbook.take_back()
+    expect logbook.borrowed == borrowed
+    if borrowed == 21 {
+      expect logbook.game.tick == 381 and logbook.game.dam.stored == 12
+    }
+  }
+}

@@ -7,6 +7,8 @@ import ./valley { Valley }
 
 pub type Logbook {
   pub readonly game: Game,
+  // How many of the game's units a link released. They're always its first.
+  pub readonly borrowed: Int = 0,
   // Fifty years take too long to play again, so this has the game as it stood about once a year.
   waypoints: List<Game> = [],
 }
@@ -24,6 +26,12 @@ pub fn Logbook.replayed(take valley: Valley, floods: [Flood], tick: Int) -> Logb
   var logbook = Logbook(valley)
   logbook.follow(floods, tick)
   logbook
+}
+
+pub fn Logbook.mark_borrowed(edit self, units: Int) {
+  require @borrowed <= units <= @game.dam.released
+
+  @borrowed = units
 }
 
 pub fn Logbook.open_gate(edit self) { @game.open_gate() }
@@ -60,6 +68,7 @@ fn Logbook.go_back(edit self, floods: [Flood], tick: Int) {
   @waypoints.retain(it => it.tick < tick)
   @game = @waypoints.last() else Game(@game.valley)
   @follow(floods[@game.floods.size..], tick) catch _ { panic("these floods were played before") }
+  @borrowed = min(@borrowed, @game.dam.released)
 }
 
 // Releases more floods, and stops at `tick`.
