@@ -14,6 +14,7 @@ html, body { background: #14222a }
 .desk {
   --map-width: max(30rem, (100dvh - 245px) * 1200 / 680);
   --side-width: 19rem;
+  --header-height: 60px;
   max-width: calc(var(--map-width) + var(--side-width) + 64px);
   margin: 0 auto;
   padding: 0 20px 16px;
@@ -21,7 +22,7 @@ html, body { background: #14222a }
   outline: none;
 }
 
-.desk > header { display: flex; align-items: center; gap: 8px; height: 60px }
+.desk > header { display: flex; align-items: center; gap: 8px; height: var(--header-height) }
 .desk > header h1 { margin: 0 auto 0 0; color: var(--paper); font-size: 1.6rem; font-weight: 400; white-space: nowrap }
 
 .desk > main { display: grid; grid-template-columns: minmax(0, 1fr) var(--side-width); gap: 24px; align-items: start }
@@ -49,6 +50,7 @@ html, body { background: #14222a }
 .verdict { display: grid; gap: 8px; padding: 14px 16px; border-radius: 3px; background: var(--paper); color: var(--ink); outline: none }
 .verdict h2 { margin: 0; color: inherit; font-size: 1.5rem; font-weight: 400 }
 .verdict p { margin: 0; font: 1rem/1.35 var(--font-heading) }
+.shared { justify-self: start; padding: 1px 8px; border-radius: 4px; background: #2f7ba3; color: white; font-size: 0.85rem }
 
 .tools { display: flex; gap: 2px; margin-inline-start: 10px }
 .surveying { grid-column: 1 / -1; margin: 35dvh 0; color: var(--paper); font: italic 1.5rem var(--font-heading); text-align: center }
@@ -62,6 +64,8 @@ html, body { background: #14222a }
 }
 
 @media (max-width: 700px) {
+  .desk > header { gap: 2px }
+  .desk > header h1 { font-size: min(1.25rem, 2.8vw) }
   .desk > header nav { gap: 0 }
   .tools { margin: 0 }
   .tools button { min-width: 0; width: 36px }
@@ -70,7 +74,7 @@ html, body { background: #14222a }
 /* On a tall screen the map stands upright, and the river runs down toward the button. */
 @media (max-width: 640px) and (orientation: portrait) {
   .desk { --header-height: 76px }
-  .desk > header { flex-wrap: wrap; align-content: center; gap: 0; height: var(--header-height) }
+  .desk > header { flex-wrap: wrap; align-content: center; gap: 0 }
   .desk > header h1 { flex: 1; min-width: 0; font-size: min(1.25rem, 5.6vw) }
   .desk > header button { min-height: 0; height: 34px }
   .desk > header nav { order: 1; width: 100%; justify-content: space-between }
@@ -98,10 +102,20 @@ html, body { background: #14222a }
   }
 }
 
+/* A game fills a small screen that's on its side, too. */
+@media (orientation: landscape) and (max-width: 900px), (orientation: landscape) and (max-height: 640px) {
+  .playing { grid-template-rows: minmax(0, 1fr) auto; height: calc(100svh - var(--header-height)); padding-bottom: 8px }
+  .playing .stage { display: flex; flex-direction: column; align-self: stretch }
+  .playing .mount { container-type: size; display: grid; flex: 1; place-items: center }
+  .playing .frame { width: min(100%, (100cqh - 8px) * 1200 / 680 + 8px); padding: 4px }
+}
+
 /* On a phone that's on its side, the controls go beside the map. */
 @media (max-height: 500px) and (orientation: landscape) {
-  .desk { max-width: none }
-  .desk > header { height: 46px }
+  .desk { --header-height: 46px; max-width: none }
+  .desk > header button { min-height: 0; height: 34px }
   .desk > main { grid-template-columns: minmax(0, 1fr) }
-  .table { grid-template-columns: min(62%, (100svh - 60px) * 1200 / 680) minmax(0, 1fr); align-items: center; gap: 14px }
+  .table { grid-template-columns: min(100% - 17rem, 62%, (100svh - 60px) * 1200 / 680) minmax(0, 1fr); align-items: center; gap: 10px }
+  .playing { grid-template-rows: minmax(0, 1fr) }
+  .playing .year { top: 6px; right: 6px; padding: 0 4px; font-size: 0.9rem }
 }

@@ -125,8 +125,8 @@ view Valley() {
   <main>
     <div class="table" class.playing={not session.is_over}>
       <div class="stage">
-        if travel.has_notice {
-          <travel.Notice/>
+        if not travel.notices.is_empty() {
+          <help.Notice text={travel.notices.join(" ")} on.dismiss={travel.dismiss_notices()}/>
         } else if travel.here == :charted(:first_thaw) and not session.has_begun {
           <help.Premise/>
         }

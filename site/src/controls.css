@@ -1,3 +1,4 @@
+.console { container: console / inline-size }
 .controls { display: grid; grid-template-columns: 1fr auto auto auto; align-items: start; gap: 0 14px }
 
 .advice, .controls::before {
@@ -90,7 +91,8 @@
 
 .take-back { flex-direction: column; gap: 2px; width: 68px; height: 60px; padding: 0; font-size: 0.78rem }
 
-@media (max-width: 640px), (max-height: 500px) {
+/* With less room, the gauge has a row to itself. */
+@container console (max-width: 660px) {
   .controls { grid-template-columns: minmax(0, 1fr) auto auto; gap: 0 8px }
   .advice, .controls::before { font-size: 0.88rem }
   .certainty { margin-bottom: 19px; font-size: 0.75rem }
@@ -103,4 +105,11 @@
   .pace { width: 76px }
   .pace button { gap: 4px; padding: 0 6px }
   .take-back { width: 62px; font-size: 0.72rem }
+}
+
+@container console (max-width: 295px) {
+  .advice, .controls::before { font-size: 0.82rem }
+  .certainty { font-size: 0.7rem }
+  .flood { font-size: 1rem }
+  .flood span { max-width: 4em }
 }

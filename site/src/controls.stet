@@ -5,26 +5,28 @@ import ./rules/dam { Dam, capacity }
 import ./session { Foresight }
 
 pub view Controls() {
-  <section class="controls" aria-label="The dam">
-    <p class="advice">{words.advice(session.game, session.forecasts)}</p>
-    <p class="certainty">{certainty(session.foresight, session.game.dam.stored)}</p>
-    <Gauge/>
-    <FloodButton/>
-    <div class="pace">
-      <button on.click={session.toggle_running()}>
-        if session.is_running {
-          <Icon name={icons.pause}/>"Pause"
-        } else {
-          <Icon name={icons.play}/>"Play"
-        }
-      </button>
-      <button aria-pressed={session.is_fast} on.click={session.toggle_fast()}>
-        <Icon name={icons.fast_forward}/>"Fast"
-      </button>
-    </div>
-    // Play and Fast stand between this and the finger that's flooding.
-    <TakeBack/>
-  </section>
+  <div class="console">
+    <section class="controls" aria-label="The dam">
+      <p class="advice">{words.advice(session.game, session.forecasts)}</p>
+      <p class="certainty">{certainty(session.foresight, session.game.dam.stored)}</p>
+      <Gauge/>
+      <FloodButton/>
+      <div class="pace">
+        <button on.click={session.toggle_running()}>
+          if session.is_running {
+            <Icon name={icons.pause}/>"Pause"
+          } else {
+            <Icon name={icons.play}/>"Play"
+          }
+        </button>
+        <button aria-pressed={session.is_fast} on.click={session.toggle_fast()}>
+          <Icon name={icons.fast_forward}/>"Fast"
+        </button>
+      </div>
+      // Play and Fast stand between this and the finger that's flooding.
+      <TakeBack/>
+    </section>
+  </div>
 }
 
 fn certainty(foresight: Foresight, stored: Int) -> Text {

@@ -19,13 +19,51 @@ fn expect_all_in_view(tab: BrowserTab, width: Int, height: Int) {
   expect take_back.x >= flood.x + flood.width + 60.0
 }
 
+const phones = [(320, 553), (320, 568), (375, 553), (390, 664), (568, 320), (667, 375)]
+
 test "on a short phone, River No. 8 has its map, advice, gauge and buttons in view" {
   set_time_limit(2m)
   tab = open_game("/?valley=8")
-  for (width, height) in [(320, 568), (375, 553), (390, 664)] {
+  for (width, height) in phones {
     tab.resize(width, height)
     wait(100ms)
     expect_all_in_view(tab, width, height)
+    button = tab.bounding_box(flood_button)
+    tab.press("space")
+    expect tab.is_enabled("Take back") and tab.bounding_box(flood_button) == button
+    tab.tap("Take back")
+  }
+}
+
+test "on a phone, Play on and Copy link need no scrolling sideways, and Play on shows the controls" {
+  set_time_limit(5m)
+  tab = open_game("/?valley=8&floods=0x5")
+  for (width, height) in phones {
+    tab.resize(width, height)
+    expect not tab.overflows_horizontally(css("html"))
+    for button in ["Play on from 1950", "Copy link"] {
+      box = tab.bounding_box(button)
+      expect box.x >= 0.0 and box.x + box.width <= F64(width)
+      expect not tab.overflows_horizontally(button)
+    }
+
+    tab.click("Copy link")
+    tab.click("Play on from 1950")
+    wait(100ms)
+    expect_all_in_view(tab, width, height)
+    tab.press("f")
+    wait(3s)
+  }
+}
+
+test "on a phone, the reason for a refusal is in view, and covers nothing" {
+  set_time_limit(2m)
+  tab = open_game("/?valley=first_thaw&floods=200x1-100x1")
+  for (width, height) in phones {
+    tab.resize(width, height)
+    expect_all_in_view(tab, width, height)
+    notice = tab.bounding_box(css(".notice"))
+    expect notice.y >= 0.0 and notice.y + notice.height <= tab.bounding_box(css(".map")).y
   }
 }
 
@@ -36,9 +74,17 @@ const upright_screens = [
   (1024, 1366),
 ]
 
+const sideways_screens = [
+  (568, 320), (568, 500), (568, 501), (568, 567), (640, 360), (667, 375), (701, 320), (844, 390),
+  (900, 501), (900, 899), (901, 320), (901, 501), (901, 641), (1024, 600), (1024, 768), (1280, 640),
+  (1101, 701), (1280, 641), (1920, 1080),
+]
+
+const screens: List<(Int, Int)> = upright_screens[..] + sideways_screens[..]
+
 // Where the flood button is on each screen.
 fn survey_screens(tab: BrowserTab) -> List<BoundingBox> {
-  upright_screens.map(((width, height)) => {
+  screens.map(((width, height)) => {
     tab.resize(width, height)
     expect_all_in_view(tab, width, height)
     expect not tab.overflows_horizontally(css("html"))
@@ -51,8 +97,8 @@ fn survey_screens(tab: BrowserTab) -> List<BoundingBox> {
   })
 }
 
-test "on any upright screen everything is in view, and the button stays put whatever is said" {
-  set_time_limit(5m)
+test "on any screen everything is in view, and the button stays put whatever is said" {
+  set_time_limit(10m)
   tab = open_blank_tab()
   if each(true, false) { tab.add_touch_screen() }
   tab.visit("/")
@@ -72,10 +118,10 @@ test "on any upright screen everything is in view, and the button stays put what
   expect text(tab, ".advice").size > 110 and survey_screens(tab) == buttons
 }
 
-test "on any upright screen the opening sentence is in view, and clear of the river" {
+test "on any screen the opening sentence is in view, and clear of the river" {
   set_time_limit(2m)
   tab = open_game()
-  for (width, height) in upright_screens {
+  for (width, height) in screens {
     tab.resize(width, height)
     (map, premise) = (tab.bounding_box(css(".map")), tab.bounding_box(css(".premise")))
 

@@ -1,13 +1,24 @@
 // The rules, as they're told to the player.
+import icons { Icon }
 import widgets/dialog
 import widgets/shortcuts
 
-// This lies on the first valley's map, or above it on a phone, until the years begin.
+// This lies on the first valley's map, or above it on a small screen, until the years begin.
 pub view Premise() {
   <p class="premise">
     "Two countries have agreed that the river is their border, wherever it goes. "
     "You keep the dam, and have fifty years to bring every village home."
   </p>
+}
+
+// This takes its place when there's something to explain, in any valley.
+pub view Notice(text: Str, on.dismiss) {
+  <div class="premise notice light" role="alert">
+    <p>{text}</p>
+    <button class="ghost icon" aria-label="Dismiss" on.click={on.dismiss()}>
+      <Icon name={icons.x}/>
+    </button>
+  </div>
 }
 
 pub view Help<T: Copy + Equal + Owned>(commands: [shortcuts.Command<T>], on.close) {

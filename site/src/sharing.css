@@ -1,4 +1,2 @@
 /* One click or long press selects it all. The longest has some 150 floods. */
 .address { max-height: 7rem; overflow-y: auto; font-size: 0.8rem; word-break: break-all; user-select: all; -webkit-user-select: all }
-
-.shared { justify-self: start; padding: 1px 8px; border-radius: 4px; background: #2f7ba3; color: white; font-size: 0.85rem }

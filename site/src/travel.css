@@ -9,7 +9,3 @@ nav .won::after { content: "★"; position: absolute; top: -7px; right: -3px; co
 .remark { display: block; color: inherit; font-size: 0.92rem; line-height: 1.4 }
 .briefing .best { color: #f2c14e }
 .briefing .borrowed, .briefing .unkept { color: #ffb9a3 }
-
-.notice { display: flex; align-items: center; gap: 6px; border-color: #c4301c }
-.notice p { margin: 0 }
-.notice button { flex: none; width: 28px; min-width: 0; height: 28px; min-height: 0 }

@@ -34,7 +34,7 @@ pub live is_surveying = @arrived_by != @route
 pub var is_shared = false
 
 // What went wrong on arriving. It's shown until the game moves.
-var notices = List<Text>()
+pub var notices = List<Text>()
 
 // The game as this tab found it or last saved it, and whether the browser refused that save.
 var last_seen: Bookmark? = none
@@ -198,16 +198,7 @@ pub view Signpost() {
   </nav>
 }
 
-pub live has_notice = not @notices.is_empty()
-
-pub view Notice() {
-  <div class="premise notice light" role="alert">
-    <p>{@notices.join(" ")}</p>
-    <button class="ghost icon" aria-label="Dismiss" on.click={@notices = []}>
-      <Icon name={icons.x}/>
-    </button>
-  </div>
-}
+pub fn dismiss_notices() { @notices = [] }
 
 pub view Briefing() {
   <section class="briefing">
