@@ -26,6 +26,7 @@
 
 .shelf canvas { display: block; width: 100%; border-radius: 2px }
 .shelf .floods { display: flex; flex-wrap: wrap; gap: 2px; width: 100%; font-size: inherit }
+.shelf .floods:has(b) { margin-bottom: 6px }
 .shelf .floods b { padding: 0 5px; border-radius: 4px; background: #2f7ba3; color: white; line-height: 1.4 }
 .shelf .perfect span:last-of-type { color: #8fe0ac; font-weight: 700 }
 .shelf button:hover canvas { outline: 2px solid #ffffff80 }

@@ -18,7 +18,7 @@
 .notice p { margin: 0 }
 .notice button { flex: none; width: 28px; min-width: 0; height: 28px; min-height: 0 }
 
-.help { width: 44rem }
+.help { width: 50rem }
 .help h2 { font-size: 1.5rem; font-weight: 400; outline: none }
 .help ul { display: grid; gap: 12px; margin: 0 0 16px; padding: 0; list-style: none }
 .help li { display: grid; grid-template-columns: 32px 1fr; gap: 14px; margin: 0 }
@@ -28,6 +28,7 @@
 .water { background: #2f7ba3 }
 .bank { background: var(--paper); color: #60381c }
 .guess { border: 1px dashed; color: inherit }
+.back { background: #6f6557 }
 .helps { background: #1c7a48 }
 .harms { border-radius: 0; background: #c4301c; clip-path: polygon(50% 0, 100% 50%, 50% 100%, 0 50%) }
 

@@ -60,6 +60,13 @@ pub view Help<T: Copy + Equal + Owned>(commands: [shortcuts.Command<T>], on.clos
           " While the years are stopped, it promises what a flood will do if you begin it now and release nothing more. While they run, and for more water than the dam holds, it's an estimate, and says so, or says “might”, “maybe” or “?”. An estimate takes the banks to hold still, so it can miss a village or strand one without warning."
         </p>
       </li>
+      <li>
+        <b class="sign back"><Icon name={icons.undo_2}/></b>
+        <p>
+          <strong>"You can always go back."</strong>
+          " Take back undoes your latest flood, and the atlas lets you play on from any year. This browser keeps one game for each valley, and Copy link shares a finished one. Going back costs nothing, but a game doesn't count toward your best while it has water that a link released."
+        </p>
+      </li>
     </ul>
     <shortcuts.Sheet commands={commands}/>
     <footer><button class="primary" on.click={on.close()}>"Back to the dam"</button></footer>
