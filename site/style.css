@@ -10,6 +10,9 @@
 
 html, body { background: #14222a }
 
+/* The atlas scrolls and a game may not. If the map's width changed, its ground would be drawn again. */
+html { scrollbar-gutter: stable }
+
 /* The map is as wide as it can be while the controls below it still fit the window. */
 .desk {
   --map-width: max(30rem, (100dvh - 245px) * 1200 / 680);

@@ -119,7 +119,9 @@ view Valley() {
 
   // The button that began this game may have been far down the atlas.
   task show_controls {
-    if not session.is_over { Window.scroll("html", 0, 0) }
+    run while not session.is_over
+
+    Window.scroll("html", 0, 0)
   }
 
   <main>

@@ -14,7 +14,7 @@ pub var shows_courses = true
 
 // Each finished game's atlas opens at its last map.
 task reopen {
-  restart on session.round
+  restart on session.is_over, session.round
 
   replay.stop()
   @page = years - 1

@@ -150,6 +150,16 @@ test "playing on from a year keeps only what came before it, and leads to a new 
   expect text(tab, ".verdict h2") == "1 of 4 wishes granted" and text(tab, ".year") == "1950"
   expect text(tab, ".shelf li:has(b)") == "1901 1/4 2" and paint_at(tab, 486, 410) == :amber
 
+  // The map that was last open has to be drawn afresh, over the game's own frames.
+  tab.click("Play on from 1950")
+  finish(tab)
+  as_opened = map_colors(tab)
+  for _ in 0..2 {
+    tab.click("Old courses")
+    wait(400ms)
+  }
+
+  expect map_colors(tab) == as_opened
   tab.click("Play on from 1950")
   expect text(tab, ".best") == "Your best is 3 of 4."
 }

@@ -83,7 +83,6 @@ pub fn take_back() {
 pub fn play_on(year: Size) {
   stand_still()
   @book.return_to_year(year)
-  @round += 1
 }
 
 fn stand_still() {

@@ -38,6 +38,7 @@ fn paint_until_resized(canvas: HTMLCanvasElement) {
   var drawn_page: (Size, Bool)? = none
   while Fit.of_canvas(canvas) == fit {
     if not session.is_over {
+      drawn_page = none
       backdrop.lay_on(map, session.game, session.game.surveys.size)
       draw_present(map, session.game, seconds)
     } else if drawn_page != (atlas.page, atlas.shows_courses) {
