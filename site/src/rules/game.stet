@@ -41,6 +41,21 @@ pub type Game {
   claim 0 <= @tick <= last_tick and @surveys.size == @tick / ticks_per_year
   // The dam gets one thaw a year, and no other water.
   claim @dam.received == @valley.water + @valley.melt * min(@surveys.size, years - 1)
+  // The floods account for every unit that has left the dam. Each has at least one, and none begins
+  // before the previous flood's last unit.
+  claim @floods.sum(it => it.units) == @dam.released
+  claim every it in @floods {
+    1 <= it.units <= dam.capacity and 0 <= it.tick and it.ends_by(min(@tick, last_tick - 1))
+  }
+  claim every i in 1..@floods.size { @floods[i - 1].ends_by(@floods[i].tick) }
+  // The latest is the one that the dam is counting.
+  claim if @floods.last() is some(latest) {
+    latest.units == @dam.spent
+      and latest.tick + (latest.units - 1) * ticks_per_unit == @last_release
+  } else {
+    not @dam.is_open
+  }
+  claim if @dam.is_open { @tick < @last_release + ticks_per_unit }
   // The necks that the player is shown are those of the river as it is now.
   claim identical(@necks, neck.find_all(@river.channel))
   claim every neck in @necks { neck.to < @river.channel.size }
@@ -106,9 +121,10 @@ pub fn Game.open_gate(edit self) {
   claim if can_flood { @dam.is_open and @dam.spent == 1 and @last_release == @tick }
   claim if not can_flood { identical(self, old self) }
 
-  if @is_over() or not @dam.open() { return }
-  @floods.push(Flood { tick: @tick, units: 0 })
-  @pour()
+  if not @is_over() and @dam.open() and pour(edit @dam, edit @surges) {
+    @floods.push(Flood { tick: @tick, units: 1 })
+    @last_release = @tick
+  }
 }
 
 pub fn Game.shut_gate(edit self) {
@@ -180,14 +196,12 @@ pub fn Game.advance(edit self) {
   if @is_over() { return }
   @move_river()
   @turn_clock()
-  if @dam.is_open and @tick - @last_release >= ticks_per_unit { @pour() }
 }
 
-fn Game.pour(edit self) {
-  if not @dam.release() { return }
-  @surges.push(Surge { height: @dam.spent })
-  @last_release = @tick
-  @floods[@floods.size - 1].units += 1
+fn pour(edit from: Dam, edit surges: List<Surge>) -> Bool {
+  if not from.release() { return false }
+  surges.push(Surge { height: from.spent })
+  true
 }
 
 fn Game.move_river(edit self) {
@@ -201,31 +215,50 @@ fn Game.move_river(edit self) {
 
   first_new_lake = @river.lakes.size
   @necks = @river.flow(edit @surges, @surveys.size)
-  for lake in first_new_lake..@river.lakes.size {
-    invariant every event in @events[old @events.size..] { event.change is :cut(_) }
-
-    @events.push(Event { tick: @tick, change: :cut(lake) })
-  }
-
   countries = @valley.countries(@river.channel)
-  for i, country in countries {
-    invariant begins_with(@events, old @events)
+  @events.append(news(@tick, first_new_lake, @river.lakes.size, @countries, countries))
+  @countries = countries
+}
 
-    if country != @countries[i] {
-      @events.push(Event { tick: @tick, change: :moved(i, country) })
-    }
+fn news(
+  tick: Int,
+  first_new_lake: Size,
+  lakes: Size,
+  before: [Country],
+  after: [Country],
+) -> List<Event> {
+  require before.size == after.size
+  claim every i, country in after {
+    (country != before[i]) == result.has(Event { tick, change: :moved(i, country) })
   }
 
-  @countries = countries
+  var events = List<Event>()
+  for lake in first_new_lake..lakes {
+    invariant every event in events { event.change is :cut(_) }
+
+    events.push(Event { tick, change: :cut(lake) })
+  }
+
+  for i, country in after {
+    if country != before[i] { events.push(Event { tick, change: :moved(i, country) }) }
+  }
+
+  events
 }
 
 fn Game.turn_clock(edit self) {
   require not @is_over()
 
   @tick += 1
-  if @tick % ticks_per_year != 0 { return }
-  @surveys.push(Survey { channel: @river.channel, countries: @countries })
-  if @tick == last_tick { @dam.shut() } else { @dam.fill(@valley.melt) }
+  if @tick % ticks_per_year == 0 {
+    @surveys.push(Survey { channel: @river.channel, countries: @countries })
+    if @tick == last_tick { @dam.shut() } else { @dam.fill(@valley.melt) }
+  }
+
+  if @dam.is_open and @tick - @last_release >= ticks_per_unit and pour(edit @dam, edit @surges) {
+    @floods[@floods.size - 1].units += 1
+    @last_release = @tick
+  }
 }
 
 // Whether two games are the same in all that moves the water. Their villages may differ.

@@ -3,6 +3,7 @@
 import ./flood { ticks_per_unit }
 import ./game { Game, last_tick, ticks_per_year }
 import ./plan { Flood }
+import ./straight { is_straight }
 import ./valley { Valley }
 
 pub type Logbook {
@@ -12,6 +13,10 @@ pub type Logbook {
   // Fifty years take too long to play again, so this has the game as it stood about once a year.
   waypoints: List<Game> = [],
 }
+  // However a game was reached, it's the one that its floods draw when they're played straight
+  // through.
+  claim is_straight(@game)
+  claim every it in @waypoints { is_straight(it) }
 
 // Why no keeper could have released a flood.
 pub type Fault = no_units | too_soon | too_late | more_than_held(Int)
@@ -40,6 +45,7 @@ pub fn Logbook.shut_gate(edit self) { @game.shut_gate() }
 pub fn Logbook.advance(edit self) {
   is_due = @game.tick >= (@waypoints.last()?.tick else 0) + ticks_per_year
   if is_due and not @game.dam.is_open { @waypoints.push(@game) }
+  proof straight.stays_straight(@game)
   @game.advance()
 }
 

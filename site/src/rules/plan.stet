@@ -8,6 +8,8 @@ pub data Flood { tick: Int, units: Int }
 // The tick at which its last unit leaves the dam.
 pub fn Flood.end(self) -> Int { @tick + (@units - 1) * ticks_per_unit }
 
+pub spec fn Flood.ends_by(self, tick: Int) -> Bool { @tick + (@units - 1) * ticks_per_unit <= tick }
+
 // Plays the floods out to the end of the game. Each stops early if the dam runs dry.
 pub fn play(valley: Valley, floods: [Flood]) -> Game {
   claim result.is_over() and identical(result.valley, valley)
