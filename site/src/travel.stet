@@ -50,6 +50,9 @@ live records = storage.slot("records", Records {})
 task arrive {
   restart on @route
 
+  // Looking at a link, or being refused one, changes no game and no score.
+  claim never uses Storage.set
+
   if not @is_surveying { return }
   session.pause()
 

@@ -19,6 +19,12 @@ pub fn Bookmark.of_game(logbook: Logbook) -> Bookmark {
 
 // Anyone can write to a browser's storage, so this is trusted no more than a link is.
 pub fn Bookmark.opened(self, valley: Valley) -> Logbook? {
+  claim if result is some(found) {
+    identical(found.game.valley, valley)
+      and Bookmark.of_game(found) == self
+      and not found.game.dam.is_open
+  }
+
   if not 0 <= @tick <= last_tick { return none }
   floods = try link.parse_floods(@floods)
   var logbook = Logbook.replayed(valley, floods, @tick) catch _ { return none }

@@ -47,7 +47,9 @@ pub type Game {
   claim every it in @floods {
     1 <= it.units <= dam.capacity and 0 <= it.tick and it.ends_by(min(@tick, last_tick - 1))
   }
-  claim every i in 1..@floods.size { @floods[i - 1].ends_by(@floods[i].tick) }
+  claim every later in 0..@floods.size {
+    every earlier in 0..later { @floods[earlier].ends_by(@floods[later].tick) }
+  }
   // The latest is the one that the dam is counting.
   claim if @floods.last() is some(latest) {
     latest.units == @dam.spent

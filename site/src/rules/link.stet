@@ -11,6 +11,15 @@ pub type Refusal = unknown_valley | bad_form | impossible(Impossible)
 
 // `valley` is the one that the name leads to, which is the first if the name means nothing.
 pub fn Link.opened(self, valley: Valley) -> Logbook {
+  // It opens whole or not at all, and every unit of it is marked as a link's.
+  claim if succeeds {
+    identical(result.game.valley, valley)
+      and result.game.is_over()
+      and spelled(result.game.floods) == @floods
+  }
+
+  claim if succeeds { result.borrowed == result.game.dam.released }
+
   if Destination.named(@valley_name).name() != @valley_name { fail Refusal.unknown_valley }
   floods = parse_floods(@floods) else fail Refusal.bad_form
   var logbook = Logbook.replayed(valley, floods, last_tick) catch why {

@@ -16,7 +16,27 @@ pub type Logbook {
   // However a game was reached, it's the one that its floods draw when they're played straight
   // through.
   claim is_straight(@game)
-  claim every it in @waypoints { is_straight(it) }
+  claim every it in @waypoints { is_straight(it) and leads_to(it, @game) }
+  claim every later in 0..@waypoints.size {
+    every earlier in 0..later {
+      @waypoints[earlier].floods.size <= @waypoints[later].floods.size
+    }
+  }
+  claim 0 <= @borrowed <= @game.dam.released
+  claim every method { identical(@game.valley, old @game.valley) }
+
+// A waypoint lies between two floods of the game, or after the last.
+spec fn leads_to(waypoint: Game, game: Game) -> Bool {
+  identical(waypoint.valley, game.valley)
+    and not waypoint.dam.is_open
+    and waypoint.floods.is_prefix_of(game.floods)
+    and (not game.dam.is_open or waypoint.floods.size < game.floods.size)
+}
+
+// The game has had just these floods, and stands at this tick with the gate shut.
+pub spec fn Logbook.stands_at(self, floods: [Flood], tick: Int) -> Bool {
+  @game.floods[..] == floods and @game.tick == tick and not @game.dam.is_open
+}
 
 // Why no keeper could have released a flood.
 pub type Fault = no_units | too_soon | too_late | more_than_held(Int)
@@ -27,6 +47,9 @@ pub fn Logbook.new(take valley: Valley) -> Logbook { Logbook { game: Game(valley
 // The game that these floods have drawn by this tick, with the gate shut.
 pub fn Logbook.replayed(take valley: Valley, floods: [Flood], tick: Int) -> Logbook {
   require 0 <= tick <= last_tick
+  claim if succeeds {
+    identical(result.game.valley, valley) and result.stands_at(floods, tick)
+  }
 
   var logbook = Logbook(valley)
   logbook.follow(floods, tick)
@@ -39,10 +62,21 @@ pub fn Logbook.mark_borrowed(edit self, units: Int) {
   @borrowed = units
 }
 
-pub fn Logbook.open_gate(edit self) { @game.open_gate() }
-pub fn Logbook.shut_gate(edit self) { @game.shut_gate() }
+pub fn Logbook.open_gate(edit self) {
+  claim @borrowed == old @borrowed
+
+  @game.open_gate()
+}
+
+pub fn Logbook.shut_gate(edit self) {
+  claim @borrowed == old @borrowed
+
+  @game.shut_gate()
+}
 
 pub fn Logbook.advance(edit self) {
+  claim @borrowed == old @borrowed
+
   is_due = @game.tick >= (@waypoints.last()?.tick else 0) + ticks_per_year
   if is_due and not @game.dam.is_open { @waypoints.push(@game) }
   proof straight.stays_straight(@game)
@@ -51,6 +85,15 @@ pub fn Logbook.advance(edit self) {
 
 // Returns to just before the latest flood began, if there has been one.
 pub fn Logbook.take_back(edit self) {
+  spec had = old @game.floods
+  claim if had.last() is some(latest) {
+    @stands_at(had[..had.size - 1], latest.tick)
+  } else {
+    identical(self, old self)
+  }
+
+  claim @borrowed == min(old @borrowed, @game.dam.released)
+
   var floods = copy @game.floods
   latest = floods.pop() else return
   @go_back(floods, latest.tick)
@@ -59,30 +102,51 @@ pub fn Logbook.take_back(edit self) {
 // Returns to a year's first tick, counting from 0. A flood that ran on into it is cut short.
 pub fn Logbook.return_to_year(edit self, year: Size) {
   require year < @game.surveys.size
+  spec had = old @game.floods
+  claim @game.tick == year * ticks_per_year and not @game.dam.is_open
+
+  // Just the units that left the dam before that tick stay released, each in the flood that it was.
+  claim @game.floods.size <= had.size and every i, was in had {
+    kept = @game.floods.get(i) else Flood { ..was, units: 0 }
+    kept.tick == was.tick and kept.units <= was.units and every unit in 0..was.units {
+      (unit < kept.units) == (was.tick + unit * ticks_per_unit < @game.tick)
+    }
+  }
+
+  claim @borrowed == min(old @borrowed, @game.dam.released)
 
   tick = year * ticks_per_year
   @go_back(released_before(@game.floods, tick), tick)
 }
 
 fn released_before(floods: [Flood], tick: Int) -> List<Flood> {
-  floods.filter(it => it.tick < tick).map(it => {
+  begun = floods.find_where(it => it.tick >= tick) else floods.size
+  floods[..begun].map(it => {
     Flood { ..it, units: min(it.units, (tick - it.tick).ceil_div(ticks_per_unit)) }
   })
 }
 
 fn Logbook.go_back(edit self, floods: [Flood], tick: Int) {
+  proved require every it in @waypoints { it.tick >= tick or it.floods.is_prefix_of(floods) }
+  claim @stands_at(floods, tick) and @borrowed == min(old @borrowed, @game.dam.released)
+
+  borrowed = replace(edit @borrowed, 0)
   @waypoints.retain(it => it.tick < tick)
   @game = @waypoints.last() else Game(@game.valley)
   @follow(floods[@game.floods.size..], tick) catch _ { panic("these floods were played before") }
-  @borrowed = min(@borrowed, @game.dam.released)
+  @borrowed = min(borrowed, @game.dam.released)
 }
 
 // Releases more floods, and stops at `tick`.
 fn Logbook.follow(edit self, floods: [Flood], tick: Int) {
   require not @game.dam.is_open and @game.tick <= tick <= last_tick
+  claim if succeeds { @stands_at(old @game.floods + floods, tick) }
 
   last_chance = min(tick, last_tick - 1)
-  for next in floods {
+  for i, next in floods {
+    invariant @game.floods[..] == old @game.floods + floods[..i]
+    invariant not @game.dam.is_open and @game.tick <= tick
+
     if next.units < 1 { fail Impossible { flood: next, fault: :no_units } }
     if next.tick < @game.tick { fail Impossible { flood: next, fault: :too_soon } }
     if next.tick > last_chance { fail Impossible { flood: next, fault: :too_late } }
@@ -103,6 +167,20 @@ fn Logbook.follow(edit self, floods: [Flood], tick: Int) {
 
 fn Logbook.run_until(edit self, tick: Int) {
   require @game.tick <= tick <= last_tick
+  claim @game.tick == tick
+  claim if not old @game.dam.is_open { @stands_at(old @game.floods, tick) }
+
+  // A held flood goes on for as long as the dam can pay for it.
+  spec had = old @game.floods
+  spec paid_until =
+    old @game.last_release + (old @game.dam.allowance - old @game.dam.spent) * ticks_per_unit
+  claim if old @game.dam.is_open and tick < last_tick and tick <= paid_until {
+    latest = had.size - 1
+    @game.dam.is_open
+      and @game.floods.size == had.size
+      and @game.floods[..latest] == had[..latest]
+      and @game.floods[latest].tick == had[latest].tick
+  }
 
   while @game.tick < tick { @advance() }
 }

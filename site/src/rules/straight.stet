@@ -54,7 +54,7 @@ fn ticked(game: Game?) -> Game? {
 }
 
 // Until its next unit is due, an open gate makes no difference.
-pub proof fn gate_is_idle(game: Game) {
+proof fn gate_is_idle(game: Game) {
   require game.tick + 1 - game.last_release < ticks_per_unit
     or not game.dam.is_open
     or game.dam.spent == game.dam.allowance
@@ -64,6 +64,7 @@ pub proof fn gate_is_idle(game: Game) {
   }
 }
 
+// A tick either adds a unit to the latest flood, or leaves the floods as they were.
 pub proof fn stays_straight(game: Game) {
   require is_straight(game)
   claim if ticked(game) is some(next) { is_straight(next) }
