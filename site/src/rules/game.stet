@@ -235,11 +235,7 @@ fn news(
   }
 
   var events = List<Event>()
-  for lake in first_new_lake..lakes {
-    invariant every event in events { event.change is :cut(_) }
-
-    events.push(Event { tick, change: :cut(lake) })
-  }
+  for lake in first_new_lake..lakes { events.push(Event { tick, change: :cut(lake) }) }
 
   for i, country in after {
     if country != before[i] { events.push(Event { tick, change: :moved(i, country) }) }

@@ -13,8 +13,7 @@ pub type Logbook {
   // Fifty years take too long to play again, so this has the game as it stood about once a year.
   waypoints: List<Game> = [],
 }
-  // However a game was reached, it's the one that its floods draw when they're played straight
-  // through.
+  // However a game was reached, it's the one that its floods draw when played straight through.
   claim is_straight(@game)
   claim every it in @waypoints { is_straight(it) and leads_to(it, @game) }
   claim every later in 0..@waypoints.size {

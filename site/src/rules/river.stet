@@ -85,6 +85,8 @@ pub fn River.flow(edit self, edit surges: List<Surge>, year: Int) -> List<Neck> 
   var necks = neck.find_all(@channel)
   while flood.first_breach(surges, necks) is some(breach) {
     invariant every neck in necks { neck.is_in(@channel) }
+
+    // Each cut swaps the land in its own loop.
     invariant @lakes.size >= old @lakes.size
     invariant every place: Point {
       (border.is_odd(@channel, place) != border.is_odd(worn, place))

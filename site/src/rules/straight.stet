@@ -11,8 +11,7 @@ pub spec fn is_straight(game: Game) -> Bool {
   identical(some(game), if game.dam.is_open { some(straight) } else { let_go(straight) })
 }
 
-// This works backward, from the last thing that happened. Each flood is let go as late as it can
-// be.
+// This works back from the last thing that happened. Each flood is let go as late as it can be.
 spec fn drawn(valley: Valley, floods: [Flood], tick: Int) -> Game? {
   decreases (max(tick, 0), floods.size)
 
