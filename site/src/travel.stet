@@ -174,7 +174,12 @@ fn take_over() {
   keep_game()
 }
 
-fn explore() { go_to(:uncharted(1 + Random.below(river_count))) }
+// Drawing the river that's open would start it again, and forget its game.
+fn explore() {
+  var next = @here
+  while next == @here { next = :uncharted(1 + Random.below(river_count)) }
+  go_to(next)
+}
 
 fn is_won(destination: Destination) -> Bool {
   best = @records.value.best.get(destination.name()) else return false
