@@ -49,7 +49,8 @@ However a game is reached, it's the one that its floods draw when they're played
 - **Take back, or Z,** returns to just before the latest flood began, even one that's being held.
   **Play on,** in the atlas, returns to the first tick of the open year, and keeps just the units
   that left the dam before that tick. Either way the years are stopped, the gate is shut, Fast is
-  off, and what came later is forgotten. Each small map has the sizes of the floods begun that year.
+  off, and what came later is forgotten. That takes about a fifth of a second, even from 1950. Each
+  small map has the sizes of the floods begun that year.
 - **The browser keeps one game for each valley,** at the tick where it was left. Only playing saves
   it, so of two tabs the one that was played last is kept. Starting again forgets it. Leaving asks
   only if the game couldn't be kept. One that can't be read is reported, and the valley starts
@@ -101,6 +102,19 @@ These are proved, for every input:
 - **Every numbered river can be won,** by floods that are timed to the tick. It's made by playing
   random floods first and choosing the wishes to match, so some are far harder than others. That it
   has villages, and that some of them need help, is only tested.
+- **However a game is reached, it's the one that its floods draw when played straight through,** in
+  its water, river, lakes, news and maps. So no link, kept game or going back can overspend the dam.
+  That the page then shows the same advice and the same picture is only tested.
+- **Take back removes just the latest flood, and stops at the tick when it began. Play on keeps just
+  the units that left the dam before the year's first tick.** Both leave the gate shut.
+- **A link or a kept game that opens has exactly the floods that it names,** and a kept one is at
+  its tick. That every game a keeper can play does open, and each reason for a refusal, is only
+  tested.
+- **All of a link's units are marked as a link's,** and stay marked until they're gone back past. A
+  kept game opens with the number of them that was saved. That they keep a game from counting is
+  only tested.
+- **The code that opens a valley or a link saves nothing.** That nothing else saves until the keeper
+  plays, or takes a link's game over, is only tested.
 
 The proofs cover the calls that return, so they don't rule out a panic: some indexes and sums are
 checked at run time. Apart from the text on a badge, they say nothing about what's drawn, or about
@@ -120,11 +134,13 @@ These are only tested:
 - Where the banks hold still, a flood of any size does just what was estimated, and the advice says
   that it will do only when it will. That's tried on generated rivers, in ground that can't wear.
 - The gauge, the list of villages, the atlas and its lakes, and the words and colors on the map.
-- On an upright screen of 320 by 553 or more, the map, the advice, the gauge and the three buttons
-  are in view together. The flood button stays put, and the opening sentence is clear of the river.
-  That's tried on seventeen screens.
+- On a screen of at least 320 by 553 upright, or 568 by 320 sideways, the map, the advice, the gauge
+  and the four buttons are in view together. The flood button stays put, Take back is well away from
+  it, and the opening sentence is clear of the river. That's tried on 36 screens.
+- Keeping games, with two tabs, a full storage and a damaged save, and when leaving asks.
 - The controls, including gestures that are interrupted, and presses that come just after the end.
-- Which notes are played, and when a flood is heard. No test listens to the sound itself.
+- Which notes are played, when a flood is heard, and that old news is silent. No test listens to the
+  sound itself.
 
 ## Where the brief was silent
 
@@ -140,20 +156,28 @@ These are only tested:
 - The years wait for the first press, and pause when the window is left.
 - During a game, Space floods whatever has the focus, so other buttons are pressed with Enter.
 - A click that can't be held, as from a screen reader, opens the gate until the next press.
-- At the end the verdict takes the focus, and its buttons wait a moment, so that a late press for a
-  flood doesn't start another game.
+- At the end the verdict takes the focus, and its buttons and Play on wait a moment, so that a late
+  press for a flood doesn't start another game.
+- A link has to be spelled just as Copy link would spell it, so `00x6` and `valley=06` are refused,
+  as are floods with no valley. A refused link stays in the address.
+- The open valley's own button starts it again. While a link's game is showing, it opens your own
+  game there instead, and R does what Try again does.
+- Starting again doesn't ask about a finished game, and forgets it. Leaving does ask about a finished
+  game that couldn't be kept.
+- A kept game that can't be read stays in the browser until that valley is played.
 
 ## The code
 
 - `site/src/rules/` has the rules, with no vars or views. Start with `border`, `dam` and `game`.
-  The estimates are in `forecast`, and the exact answers in `promise`.
+  The estimates are in `forecast`, and the exact answers in `promise`. `logbook` goes back through a
+  game, `link` and `bookmark` write one down, and `straight` says what they all have to agree with.
 - `site/src/map/` draws on the canvas. Its text goes through the port `Lettering`, which tests read.
-- `site/src/` has the state (`session`, `travel`), the views, the sentences (`words`) and the sound,
-  which tests hear through the port `Sounding`.
+- `site/src/` has the state (`session`, `travel`, `keeping`), the views, the sentences (`words`) and
+  the sound. Tests hear that through the port `Sounding`, and refuse a copy through `Copying`.
 
 The page uses Stet's look, icons, dialog, tooltips and shortcuts. It leaves these parts out:
 
 - extra/data_table, since the villages are a short list in river order, with nothing to sort.
 - extra/zoomable, since the whole river has to stay in sight.
-- Toasts, which would cover the button or the map. The news has a place of its own.
+- Toasts, which would cover the button or the map. The news and the notices have their own places.
 - Menus, since the five valleys fit in a row, where their stars can be seen.
