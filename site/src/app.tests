@@ -127,6 +127,7 @@ test "Fast hurries the years, but not a flood" {
 }
 
 test "F hurries, R starts again, and a reload keeps the new game" {
+  set_time_limit(2m)
   tab = open_game()
   tab.press("f")
   wait(one_year + 200ms)

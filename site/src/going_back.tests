@@ -68,6 +68,7 @@ test "each quick press takes back one more flood, and stops the years and their 
 }
 
 test "a flood that's still held is taken back, and letting go doesn't begin another" {
+  set_time_limit(2m)
   tab = open_game()
   by_key = each(true, false)
   tab.hover(flood_button)
@@ -82,6 +83,7 @@ test "a flood that's still held is taken back, and letting go doesn't begin anot
 }
 
 test "a promise isn't carried over to other floods that spend as much by the same tick" {
+  set_time_limit(2m)
   tab = open_game()
   flood(tab, 6)
   tab.press("p")

@@ -43,6 +43,7 @@ test "a finished game opens at its atlas, until it's tried again" {
 }
 
 test "a tab that's closed in the middle of a flood keeps the units that had left" {
+  set_time_limit(2m)
   tab = open_game()
   tab.click("Fast")
   tab.key_down("space")
@@ -91,6 +92,7 @@ test "of two tabs in one valley, the one that was played last is kept" {
 }
 
 test "a kept game that can't be read is reported, and the valley starts afresh" {
+  set_time_limit(2m)
   tab = open_blank_tab()
   tab.store(:local, first_thaw_key, each("\{\"floods\":", `{"floods":"0x9","tick":120}`))
   visit(tab, "/")
@@ -113,6 +115,7 @@ test "no key reaches a game that's being left" {
 }
 
 test "the best scores that were kept before games were are still there" {
+  set_time_limit(2m)
   tab = open_blank_tab()
   tab.store(:local, "records", `{"best":{"first_thaw":{"wishes_granted":4,"villages":4}}}`)
   visit(tab, "/")

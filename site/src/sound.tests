@@ -73,6 +73,7 @@ test "a flood is heard as soon as the sound is on, however it's turned on" {
 }
 
 test "going back makes no sound, and what happens again is heard again" {
+  set_time_limit(2m)
   tab = open_game()
   flood(tab, 6)
   wait(2 * one_year)

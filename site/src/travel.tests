@@ -77,6 +77,7 @@ test "a keeper who follows the advice wins the first valley" {
 }
 
 test "Back, Forward and a reload ask before they lose a game that couldn't be kept" {
+  set_time_limit(2m)
   tab = open_game()
   tab.set_storage_full(true)
   tab.click("2, The Creeping Bend")

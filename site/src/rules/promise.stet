@@ -48,6 +48,7 @@ fn played_out(game: Game, units: Units) -> Game {
   }
 
   ahead.shut_gate()
+  prove ahead.is_over() or ahead.dam.released == game.dam.released + units
   while not ahead.surges.is_empty() and not ahead.is_over() { ahead.advance() }
   ahead
 }
