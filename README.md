@@ -7,8 +7,9 @@ that every village is in the country that it wants.
 **Hold the button, or Space, to flood.** Every unit of water wears the outer banks away, so bends
 grow and necks narrow. The number on a neck is the size of flood that would cut it, and hand the
 whole loop to the other country. A flood cuts any neck that it can pay for, including those that
-you'd rather it didn't. P pauses, which makes the advice exact. Z takes a flood back, F hurries, R
-starts again, M mutes and ? explains.
+you'd rather it didn't. **Or pick a number on the gauge,** and the gate shuts by itself at that size.
+P pauses, which makes the advice exact. Z takes a flood back, F hurries, R starts again, M mutes and
+? explains.
 
 There are five charted valleys, and 999 numbered rivers whose addresses you can share, such as
 `/?valley=173`. A game ends with an atlas of its fifty maps. Games and best scores are kept in the
@@ -20,6 +21,22 @@ browser.
     stet release        # writes the site to site/dist
 
 It's written in Stet, whose pages are experimental. It has only been tried in Chromium.
+
+## Picking a flood's size
+
+A picked flood is just the one that holding for those units from that tick would be, so a promise
+holds for it too. Unless it's taken over, it releases no unit past the latest pick.
+
+- **Click or tap a number on the gauge,** or Tab to it and press Enter. The keys 1 to 9 pick those
+  sizes, and 0 picks 10. The flood begins at once, and starts the years if they're stopped. The gate
+  shuts as the last unit leaves, and the years go on.
+- **While it pours, a gold ring on the gauge shows where it will stop.** Another number becomes the
+  size of that same flood. If that many units have already gone, the gate shuts at once.
+- **The flood button or Space takes it over,** and it then lasts until you let go. While you're
+  holding, picking does nothing.
+- **Pausing or Take back ends it,** and nothing of it is left over for later.
+- **Nothing is picked** by a key that repeats or comes with Ctrl, Alt or Command, by a key in the
+  atlas or a dialog, or by a finger that scrolls the page.
 
 ## The advice
 
@@ -155,7 +172,12 @@ These are only tested:
 - Only the map of 1950 counts toward the score.
 - The years wait for the first press, and pause when the window is left.
 - During a game, Space floods whatever has the focus, so other buttons are pressed with Enter.
-- A click that can't be held, as from a screen reader, opens the gate until the next press.
+- A click that can't be held, as from a screen reader, opens the gate until the next press. That
+  counts as holding, so it takes a picked flood over, and no number is heard until the gate shuts.
+- Picking more than the dam holds releases what it holds, as holding would, and the ring is on that
+  last unit. With an empty dam, a pick only starts the years.
+- A key or a finger that's still down after the dam has run dry is still holding.
+- The flood button isn't shown or announced as pressed while a picked flood pours.
 - At the end the verdict takes the focus, and its buttons and Play on wait a moment, so that a late
   press for a flood doesn't start another game.
 - A link has to be spelled just as Copy link would spell it, so `00x6` and `valley=06` are refused,
