@@ -4,6 +4,9 @@ pub const capacity = 12
 
 pub type Units = Int where 0 <= it <= capacity
 
+// A size of flood that the keeper can ask for, whether or not the dam holds that much.
+pub type Pick = Int where 1 <= it <= capacity
+
 pub type Dam {
   pub readonly stored: Units,
   pub readonly is_open: Bool = false,

@@ -1,5 +1,6 @@
 // A game that can be gone back through. Going back plays the floods again, by the same gate that
 // the keeper works, so it can't reach a game that a keeper couldn't.
+import ./dam { Pick, Units }
 import ./flood { ticks_per_unit }
 import ./game { Game, last_tick, ticks_per_year }
 import ./plan { Flood }
@@ -10,6 +11,8 @@ pub type Logbook {
   pub readonly game: Game,
   // How many of the game's units a link released. They're always its first.
   pub readonly borrowed: Int = 0,
+  // While a picked flood pours, this is the unit at which the gate will shut by itself.
+  pub readonly stops_at: Units? = none,
   // Fifty years take too long to play again, so this has the game as it stood about once a year.
   waypoints: List<Game> = [],
 }
@@ -61,16 +64,35 @@ pub fn Logbook.mark_borrowed(edit self, units: Int) {
   @borrowed = units
 }
 
+// Holds the gate open. That takes over a picked flood, if one is pouring.
 pub fn Logbook.open_gate(edit self) {
   claim @borrowed == old @borrowed
 
+  @stops_at = none
   @game.open_gate()
 }
 
 pub fn Logbook.shut_gate(edit self) {
   claim @borrowed == old @borrowed
 
+  @stops_at = none
   @game.shut_gate()
+}
+
+// Whether the gate is open, and will stay so until it's let go or the water runs out.
+pub fn Logbook.is_held(self) -> Bool { @game.dam.is_open and @stops_at is none }
+
+// Begins a flood of this size, or makes it the size of the picked flood that's pouring.
+pub fn Logbook.pick(edit self, size: Pick) {
+  claim @borrowed == old @borrowed
+
+  if @is_held() { return }
+  @game.open_gate()
+  @pour_until(min(size, @game.dam.allowance))
+}
+
+fn Logbook.pour_until(edit self, last: Units) {
+  if @game.dam.is_open and @game.dam.spent < last { @stops_at = last } else { @shut_gate() }
 }
 
 pub fn Logbook.advance(edit self) {
@@ -80,6 +102,9 @@ pub fn Logbook.advance(edit self) {
   if is_due and not @game.dam.is_open { @waypoints.push(@game) }
   proof straight.stays_straight(@game)
   @game.advance()
+
+  // A slow frame has many ticks, so the gate is shut here and not by whoever counts the frames.
+  if @stops_at is some(last) { @pour_until(last) }
 }
 
 // Returns to just before the latest flood began, if there has been one.
@@ -130,6 +155,7 @@ fn Logbook.go_back(edit self, floods: [Flood], tick: Int) {
   claim @stands_at(floods, tick) and @borrowed == min(old @borrowed, @game.dam.released)
 
   borrowed = replace(edit @borrowed, 0)
+  @stops_at = none
   @waypoints.retain(it => it.tick < tick)
   @game = @waypoints.last() else Game(@game.valley)
   @follow(floods[@game.floods.size..], tick) catch _ { panic("these floods were played before") }

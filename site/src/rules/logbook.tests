@@ -118,3 +118,97 @@ test "there's a recent waypoint to go back from, even if the gate is open at eve
   ticks = [0] + logbook.waypoints.map(it => it.tick) + [last_tick]
   for i in 1..ticks.size { expect ticks[i] - ticks[i - 1] <= 2 * ticks_per_year }
 }
+
+// First Thaw begins with 8 units, and has 3 more at each fortieth tick.
+fn first_thaw_at(tick: Int) -> Logbook { Logbook.replayed(Chart.first_thaw.valley(), [], tick) }
+
+test "a picked flood shuts the gate as its last unit leaves, and never waits for a thaw" {
+  size: Pick = each(1..=12)
+  units = min(size, 8)
+  var logbook = first_thaw_at(30)
+  logbook.pick(size)
+  for _ in 0..4 * (units - 1) {
+    expect logbook.game.dam.is_open and logbook.stops_at == units
+    logbook.advance()
+  }
+
+  expect not logbook.game.dam.is_open and logbook.stops_at is none
+  logbook.run_until(100)
+  expect logbook.game == Logbook.replayed(logbook.game.valley, floods_of([(30, units)]), 100).game
+}
+
+test "a pick that an empty dam can't pay for isn't kept for the thaw" {
+  var logbook = first_thaw_at(0)
+  logbook.pick(8)
+  logbook.run_until(30)
+  logbook.pick(2)
+  expect logbook.stops_at is none
+  logbook.run_until(60)
+  expect logbook.game.floods == floods_of([(0, 8)])
+}
+
+test "the end of 1950 cuts a picked flood short, and nothing can be picked after it" {
+  var logbook = first_thaw_at(1992)
+  logbook.pick(5)
+  logbook.run_until(last_tick)
+  expect logbook.stops_at is none
+  logbook.pick(5)
+  expect logbook.game.floods == floods_of([(1992, 2)]) and logbook.stops_at is none
+}
+
+type FewTicks = Int where 0 <= it <= 14
+type Move = pick(Pick) | press | let_go | wait(FewTicks) | take_back
+
+// The plain way to pick: a keeper who holds the gate with a number in mind, and is never late.
+data Keeper { game: Game, in_mind: Int? = none, before_floods: List<Game> = [] }
+
+fn Keeper.press(edit self) {
+  if not @game.dam.is_open and @game.dam.stored > 0 { @before_floods.push(@game) }
+  @game.open_gate()
+}
+
+fn Keeper.watch_gauge(edit self) {
+  size = @in_mind else return
+  if @game.dam.spent >= size or @game.dam.spent == @game.dam.allowance { @game.shut_gate() }
+  if not @game.dam.is_open { @in_mind = none }
+}
+
+fn Keeper.make(edit self, move: Move) {
+  match move {
+    :pick(_) if @game.dam.is_open and @in_mind is none => {}
+    :pick(size) => {
+      @press()
+      @in_mind = size
+    }
+    :press => {
+      @press()
+      @in_mind = none
+    }
+    :let_go => @game.shut_gate()
+    :wait(ticks) => for _ in 0..ticks {
+      @game.advance()
+      @watch_gauge()
+    }
+    :take_back => if @before_floods.pop() is some(earlier) { @game = earlier }
+  }
+
+  @watch_gauge()
+}
+
+test "picking does just what a keeper with perfect timing would do by holding" (moves: [Move; 20]) {
+  set_time_limit(2m)
+  var logbook = Logbook(two_loops()), keeper = Keeper { game: Game(two_loops()) }
+  for move in moves {
+    match move {
+      :pick(size) => logbook.pick(size)
+      :press => logbook.open_gate()
+      :let_go => logbook.shut_gate()
+      :wait(ticks) => for _ in 0..ticks { logbook.advance() }
+      :take_back => logbook.take_back()
+    }
+
+    keeper.make(move)
+    expect logbook.game == keeper.game
+    expect (logbook.stops_at is none) == (keeper.in_mind is none)
+  }
+}
