@@ -35,6 +35,29 @@
   transition: background-color 0.12s;
 }
 
+.gauge button {
+  position: absolute;
+  inset: 0;
+  width: 100%;
+  min-width: 0;
+  height: 100%;
+  min-height: 0;
+  padding: 0;
+  border-radius: inherit;
+  color: inherit;
+  font: inherit;
+  text-align: center;
+  touch-action: manipulation;
+  user-select: none;
+  -webkit-user-select: none;
+}
+
+.gauge button:focus-visible { z-index: 1; outline: 2px solid white; outline-offset: 1px }
+@media (hover: hover) { .gauge button:hover { background: #ffffff30 } }
+
+/* This ring is where a picked flood will stop. */
+.gauge [aria-current="true"] { box-shadow: inset 0 0 0 3px #f2c14e, 0 0 8px #f2c14e }
+
 .unit-dry { background: #ffffff12; color: #8fa3ab }
 .unit-full { background: #2f7ba3; color: white }
 .unit-poured { background: #eaf8ff; color: #123b52; box-shadow: 0 0 10px #bfe9ff99 }

@@ -1,7 +1,7 @@
 // The keeper's controls: the gauge, the one big button, the clock, and the way back.
 import icons { Icon }
 import ./words
-import ./rules/dam { Dam, capacity }
+import ./rules/dam { Dam, Pick, capacity }
 import ./session { Foresight }
 
 pub view Controls() {
@@ -46,7 +46,7 @@ view FloodButton() {
   <button
     class="flood"
     aria-label="Hold to flood"
-    aria-pressed={session.game.dam.is_open}
+    aria-pressed={session.is_held}
     class.dry={session.game.dam.stored == 0}
     on.pointerdown={
       if event.button != 0 { return }
@@ -96,7 +96,7 @@ pub fn hold_key(event: KeyEvent) {
 
 // A screen reader or a voice command can click but not hold, so one click opens and the next shuts.
 fn toggle_latch() {
-  if session.game.dam.is_open { session.let_go(:latch) } else { session.hold(:latch) }
+  if session.is_held { session.let_go(:latch) } else { session.hold(:latch) }
 }
 
 // The nth cell is the nth unit of a flood, so during one the cells are used up from the left.
@@ -112,13 +112,13 @@ view Gauge() {
   live steps = session.forecasts.steps()
 
   <div class="gauge">
-    <ol aria-hidden="true">
+    <ol aria-label="Pick a flood's size">
       for unit in 1..=capacity {
         <li
           class="unit-{cell(@dam, unit).name}"
           class.estimate={not session.forecasts.by_size[unit - 1].is_exact}
         >
-          "{unit}"
+          <PickButton size={unit}/>
           if @steps.first_where(it => it.units == unit) is some(forecast) {
             <Mark gain={forecast.gain()} is_exact={forecast.is_exact}/>
           }
@@ -132,9 +132,21 @@ view Gauge() {
   </div>
 }
 
+// This waits for the click, which a finger that scrolls the page never makes.
+view PickButton(size: Pick) {
+  <button
+    class="plain"
+    aria-label="Flood {size.with_noun("unit", "units")}"
+    aria-current={session.stops_at == size}
+    on.click={session.pick(size)}
+  >
+    "{size}"
+  </button>
+}
+
 // How many more villages would be at home after a flood of this size.
 view Mark(gain: Int, is_exact: Bool) {
-  <b class="mark" class.gain={gain > 0} class.loss={gain < 0}>
+  <b class="mark" aria-hidden="true" class.gain={gain > 0} class.loss={gain < 0}>
     if gain > 0 { "+{gain}" } else if gain < 0 { "−{-gain}" } else { "±0" }
     if not is_exact { "?" }
   </b>

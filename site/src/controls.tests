@@ -88,6 +88,9 @@ fn survey_screens(tab: BrowserTab) -> List<BoundingBox> {
     tab.resize(width, height)
     expect_all_in_view(tab, width, height)
     expect not tab.overflows_horizontally(css("html"))
+
+    // Each number's button is just its own cell, so a tap can't reach a neighbor's.
+    expect tab.bounding_boxes(css(".gauge button")) == tab.bounding_boxes(css(".gauge li"))
     below_header = tab.bounding_box(css("main")).y
     for box in tab.bounding_boxes(css("header :is(h1, button)")) {
       expect box.y >= 0.0 and box.y + box.height <= below_header

@@ -2,6 +2,7 @@
 import worker
 import ./rules/bookmark { Bookmark }
 import ./rules/charts { Chart }
+import ./rules/dam { Pick }
 import ./rules/forecast { Forecast }
 import ./rules/logbook { Logbook }
 import ./rules/outlook
@@ -27,6 +28,10 @@ pub var part_tick = 0.0
 // The gate stays open until the last of these lets go.
 pub type Hand = key(Text) | pointer(Int) | latch
 var hands = Set<Hand>()
+
+// An open gate is either held, or pouring a picked flood that stops at this unit.
+pub live is_held = @book.is_held()
+pub live stops_at = @book.stops_at
 
 pub live stakes = outlook.stakes(@game)
 pub live is_over = @game.is_over()
@@ -104,6 +109,13 @@ pub fn hold(take hand: Hand) {
 
 pub fn let_go(hand: Hand) {
   if @hands.swap_remove(hand) and @hands.is_empty() { @book.shut_gate() }
+}
+
+pub fn pick(size: Pick) {
+  // A key or a finger is still holding after the dam has run dry, but a latch is forgotten.
+  if @game.is_over() or @hands.any(hand => hand != :latch) { return }
+  @is_running = true
+  @book.pick(size)
 }
 
 pub fn pause() {
