@@ -9,6 +9,7 @@ import ./help
 import ./ledger
 import ./map/painter
 import ./map/sheet { CanvasLettering, Lettering }
+import ./rules/dam { Pick }
 import ./session
 import ./sharing { Copying, WebCopying }
 import ./sound { Sounding, WebSounding }
@@ -17,7 +18,7 @@ import ./words
 
 with Copying = WebCopying {}, Lettering = CanvasLettering {}, Sounding = WebSounding {}
 
-type Shortcut = pause | take_back | hurry | restart | mute | help
+type Shortcut = pause | take_back | hurry | restart | mute | help | pick(Pick)
 
 const commands: List<Command<Shortcut>> = [
   Command { id: :pause, label: "Play or pause", keys: "p" },
@@ -28,6 +29,11 @@ const commands: List<Command<Shortcut>> = [
   Command { id: :help, label: "How to play", keys: "?" },
 ]
 
+// The help tells of these in a sentence, since ten more rows would bury the others.
+const number_keys: List<Command<Shortcut>> = List.filled_by(10, i => {
+  Command { id: :pick(i + 1), label: "Flood {i + 1}", keys: "{(i + 1) % 10}" }
+})
+
 var listener = shortcuts.Listener()
 var shows_help = false
 live is_playable = not session.is_over and not travel.is_surveying
@@ -35,10 +41,11 @@ live is_playable = not session.is_over and not travel.is_surveying
 fn run(shortcut: Shortcut) {
   match shortcut {
     // The game that's being left is out of sight.
-    :pause | :take_back | :hurry if travel.is_surveying => {}
+    :pause | :take_back | :hurry | :pick(_) if travel.is_surveying => {}
     :pause => session.toggle_running()
     :take_back => session.take_back()
     :hurry => session.toggle_fast()
+    :pick(size) => session.pick(size)
     :restart => travel.start_again()
     :mute => sound.toggle()
     :help => {
@@ -53,7 +60,7 @@ fn press(event: KeyEvent) {
   sound.wake()
   if event.key == " " and (@is_playable or event.repeat) {
     controls.hold_key(event)
-  } else if not event.repeat and @listener.press(event, commands) is some(shortcut) {
+  } else if not event.repeat and @listener.press(event, commands + number_keys) is some(shortcut) {
     run(shortcut)
   }
 }

@@ -139,9 +139,16 @@ view PickButton(size: Pick) {
     aria-label="Flood {size.with_noun("unit", "units")}"
     aria-current={session.stops_at == size}
     on.click={session.pick(size)}
+    on.keydown={if event.key == "Enter" { pick_by_enter(event, size) }}
   >
     "{size}"
   </button>
+}
+
+// Left to itself, the browser would click the button even with Ctrl, Alt or Command held.
+fn pick_by_enter(event: KeyEvent, size: Pick) {
+  event.prevent_default()
+  if not (event.repeat or event.ctrl or event.alt or event.meta) { session.pick(size) }
 }
 
 // How many more villages would be at home after a flood of this size.

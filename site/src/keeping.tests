@@ -109,7 +109,7 @@ test "no key reaches a game that's being left" {
   tab = game_in_1904()
   before = kept(tab)
   tab.click("New river")
-  for key in ["z", "r", "p", "f"] { tab.press(key) }
+  for key in ["z", "r", "p", "f", "6"] { tab.press(key) }
   wait(300ms)
   expect kept(tab) == before and is_still(tab)
 }

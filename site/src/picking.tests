@@ -42,9 +42,9 @@ test "on River No. 6, a click on 4 does what was promised" {
 
 test "one press of a number makes one flood, however it's made" {
   set_time_limit(5m)
-  (way, size) = (Press.all[each(0..4)], each(1, 3))
+  (way, size) = (Press.all[each(0..5)], each(1, 3))
   tab = open_game()
-  press_briefly(tab, number(size), way)
+  press_briefly(tab, number(size), way, shortcut: "{size}")
   wait(one_year + 200ms)
   expect kept_floods(tab) == "0x{size}" and text(tab, ".year") == "1902"
 }
@@ -209,4 +209,117 @@ test "on a phone a tap makes one flood, a finger that scrolls makes none, and no
 
   finish(tab)
   expect copy_link(tab) == "/?valley=first_thaw&floods=0x5"
+}
+
+test "the keys 1 to 9 pick those sizes, and 0 picks 10" {
+  set_time_limit(2m)
+  tab = open_game("/?valley=drought")
+  for i, key in ["2", "3", "4", "5", "6", "7", "8", "9", "0"] {
+    tab.press(key)
+    expect stop(tab) == "{i + 2}"
+  }
+
+  tab.press("1")
+  expect stop(tab) == "" and gauge(tab) == "###########."
+}
+
+test "a number key picks once however long it's held, and not in the help or the atlas" {
+  set_time_limit(3m)
+  tab = open_game()
+  tab.press("ctrl+6")
+  tab.press("?")
+  tab.press("6")
+  tab.click("Back to the dam")
+  wait(500ms)
+  expect standing(tab) == "1901, 8 units, 1 of 4" and is_still(tab)
+
+  tab.key_down("6")
+  for _ in 0..20 {
+    wait(250ms)
+    tab.key_repeat("6")
+  }
+
+  tab.key_up("6")
+  finish(tab)
+  atlas = text(tab, "main")
+  tab.press("6")
+  wait(1s)
+  expect text(tab, "main") == atlas and text(tab, ".verdict h2") == "3 of 4 wishes granted"
+  expect copy_link(tab) == "/?valley=first_thaw&floods=0x6"
+}
+
+test "no key picks with Ctrl, Alt or Command, and Enter doesn't repeat" {
+  set_time_limit(2m)
+  tab = open_game()
+  tab.focus(number(2))
+  for modifier in ["ctrl", "alt", "meta", "ctrl+alt"] {
+    for key in ["6", "enter"] {
+      tab.press("{modifier}+{key}")
+      expect (modifier, key, gauge(tab)) == (modifier, key, "########....")
+    }
+  }
+
+  tab.key_down("enter")
+  wait(500ms)
+  tab.key_repeat("enter")
+  wait(500ms)
+  tab.key_up("enter")
+  expect kept_floods(tab) == "0x2"
+}
+
+test "a number key does nothing behind a dialog, wherever its focus has gone" {
+  set_time_limit(2m)
+  tab = open_game()
+  tab.press("2")
+  wait(500ms)
+  tab.press(each("r", "?"))
+  for _ in 0..4 {
+    tab.press("6")
+    tab.press("tab")
+  }
+
+  tab.click(css("dialog h2"))
+  tab.press("6")
+  expect tab.is_visible(css("dialog")) and kept_floods(tab) == "0x2"
+}
+
+test "Space takes over from a number key, and doesn't hear another" {
+  set_time_limit(2m)
+  tab = open_game()
+  tab.press("3")
+  wait_for_unit(tab, 2)
+  tab.key_down("space")
+  wait_for_unit(tab, 4)
+  tab.press("5")
+  wait_for_unit(tab, 7)
+  tab.key_up("space")
+  finish(tab)
+  expect copy_link(tab) == "/?valley=first_thaw&floods=0x7"
+}
+
+test "at four frames a second and in a hurry, a picked flood is still exact" {
+  set_time_limit(3m)
+  tab = open_game("/?valley=drought")
+  tab.set_frame_rate(4)
+  tab.press("0")
+  wait(600ms)
+  tab.click("Fast")
+  expect stop(tab) == "10"
+  wait(28s)
+  expect text(tab, ".verdict h2") == "4 of 6 wishes granted"
+  expect text(tab, ".verdict p")
+    .ends_with("released 10 units of water, and the river cut off 4 loops.")
+  expect copy_link(tab) == "/?valley=drought&floods=0x10"
+
+  tab.click("Try again")
+  tab.focus("How to play")
+  for size in 1..=11 {
+    tab.press("tab")
+    expect tab.is_focused(number(size))
+  }
+
+  tab.press("enter")
+  tab.press("f")
+  wait(28s)
+  expect copy_link(tab) == "/?valley=drought&floods=0x11"
 }
