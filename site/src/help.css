@@ -18,7 +18,7 @@
 .notice p { margin: 0 }
 .notice button { flex: none; width: 28px; min-width: 0; height: 28px; min-height: 0 }
 
-.help { width: 50rem }
+.help { width: 58rem }
 .help h2 { font-size: 1.5rem; font-weight: 400; outline: none }
 .help ul { display: grid; gap: 12px; margin: 0 0 16px; padding: 0; list-style: none }
 .help li { display: grid; grid-template-columns: 32px 1fr; gap: 14px; margin: 0 }
@@ -26,6 +26,7 @@
 
 .sign { display: grid; place-items: center; height: 32px; border-radius: 50%; color: white }
 .water { background: #2f7ba3 }
+.picked { border-radius: 4px; box-shadow: inset 0 0 0 3px #f2c14e }
 .bank { background: var(--paper); color: #60381c }
 .guess { border: 1px dashed; color: inherit }
 .back { background: #6f6557 }

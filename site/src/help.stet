@@ -33,6 +33,13 @@ pub view Help<T: Copy + Equal + Owned>(commands: [shortcuts.Command<T>], on.clos
         </p>
       </li>
       <li>
+        <b class="sign water picked">"4"</b>
+        <p>
+          <strong>"Or pick a flood's size on the gauge."</strong>
+          " Click or tap a number, or press 1 to 9, or 0 for 10. The gate shuts by itself at the gold ring. Until then you can pick another number, pause to end the flood, or hold to take it over."
+        </p>
+      </li>
+      <li>
         <b class="sign bank">"///"</b>
         <p>
           <strong>"Every unit wears the outer banks away."</strong>
@@ -42,7 +49,7 @@ pub view Help<T: Copy + Equal + Owned>(commands: [shortcuts.Command<T>], on.clos
       <li>
         <b class="sign helps">"6"</b>
         <p>
-          <strong>"A number is the flood that would cut a neck."</strong>
+          <strong>"A number on the map is the flood that would cut a neck."</strong>
           " The whole loop changes country, and its water becomes a lake, which is no border. Green necks would bring a village home."
         </p>
       </li>

@@ -228,6 +228,7 @@ test "a number key picks once however long it's held, and not in the help or the
   tab = open_game()
   tab.press("ctrl+6")
   tab.press("?")
+  expect text(tab, ".help li:has(.picked)").contains("press 1 to 9, or 0 for 10")
   tab.press("6")
   tab.click("Back to the dam")
   wait(500ms)
