@@ -26,6 +26,10 @@ pub type Logbook {
   }
   claim 0 <= @borrowed <= @game.dam.released
   claim every method { identical(@game.valley, old @game.valley) }
+  // No pick outlives its flood, and the gate is never open once the picked unit has gone.
+  claim if @stops_at is some(last) {
+    @game.dam.is_open and @game.dam.spent < last <= @game.dam.allowance
+  }
 
 // A waypoint lies between two floods of the game, or after the last.
 spec fn leads_to(waypoint: Game, game: Game) -> Bool {
@@ -67,6 +71,7 @@ pub fn Logbook.mark_borrowed(edit self, units: Int) {
 // Holds the gate open. That takes over a picked flood, if one is pouring.
 pub fn Logbook.open_gate(edit self) {
   claim @borrowed == old @borrowed
+  claim if old @game.dam.is_open { @is_held() and identical(@game, old @game) }
 
   @stops_at = none
   @game.open_gate()
@@ -74,6 +79,7 @@ pub fn Logbook.open_gate(edit self) {
 
 pub fn Logbook.shut_gate(edit self) {
   claim @borrowed == old @borrowed
+  claim @stands_at(old @game.floods, old @game.tick)
 
   @stops_at = none
   @game.shut_gate()
@@ -84,27 +90,46 @@ pub fn Logbook.is_held(self) -> Bool { @game.dam.is_open and @stops_at is none }
 
 // Begins a flood of this size, or makes it the size of the picked flood that's pouring.
 pub fn Logbook.pick(edit self, size: Pick) {
-  claim @borrowed == old @borrowed
+  spec was = old @game
+  spec can_begin = not was.dam.is_open and not was.is_over() and was.dam.stored > 0
+  claim @borrowed == old @borrowed and @game.tick == was.tick
+  claim @game.floods
+    == was.floods + if can_begin { [Flood { tick: was.tick, units: 1 }] } else { [] }
+
+  // The flood goes on only if it's short of both this size and what the dam held when it began.
+  claim if can_begin or old @stops_at is not none {
+    last = min(size, if can_begin { was.dam.stored } else { was.dam.allowance })
+    if @game.dam.spent < last { @stops_at == last } else { not @game.dam.is_open }
+  } else {
+    identical(self, old self)
+  }
 
   if @is_held() { return }
+  @stops_at = none
   @game.open_gate()
-  @pour_until(min(size, @game.dam.allowance))
+  @pour_until(size)
 }
 
-fn Logbook.pour_until(edit self, last: Units) {
+fn Logbook.pour_until(edit self, size: Units) {
+  last = min(size, @game.dam.allowance)
   if @game.dam.is_open and @game.dam.spent < last { @stops_at = last } else { @shut_gate() }
 }
 
 pub fn Logbook.advance(edit self) {
   claim @borrowed == old @borrowed
 
+  // Time never carries a flood past its pick, changes the pick, or makes one.
+  claim if old @stops_at is some(last) { @game.dam.spent <= last }
+  claim @stops_at == if @game.dam.is_open { old @stops_at } else { none }
+
+  picked = @stops_at.take()
   is_due = @game.tick >= (@waypoints.last()?.tick else 0) + ticks_per_year
   if is_due and not @game.dam.is_open { @waypoints.push(@game) }
   proof straight.stays_straight(@game)
   @game.advance()
 
   // A slow frame has many ticks, so the gate is shut here and not by whoever counts the frames.
-  if @stops_at is some(last) { @pour_until(last) }
+  if picked is some(last) { @pour_until(last) }
 }
 
 // Returns to just before the latest flood began, if there has been one.
@@ -199,7 +224,7 @@ fn Logbook.run_until(edit self, tick: Int) {
   spec had = old @game.floods
   spec paid_until =
     old @game.last_release + (old @game.dam.allowance - old @game.dam.spent) * ticks_per_unit
-  claim if old @game.dam.is_open and tick < last_tick and tick <= paid_until {
+  claim if (old self).is_held() and tick < last_tick and tick <= paid_until {
     latest = had.size - 1
     @game.dam.is_open
       and @game.floods.size == had.size
@@ -207,5 +232,56 @@ fn Logbook.run_until(edit self, tick: Int) {
       and @game.floods[latest].tick == had[latest].tick
   }
 
-  while @game.tick < tick { @advance() }
+  // A picked one goes on to its last unit, and no further.
+  claim if old @stops_at is some(last) {
+    latest = had.size - 1
+    whole = Flood { ..had[latest], units: last }
+    @game.dam.released <= old @game.dam.released - old @game.dam.spent + last
+      and if whole.ends_by(min(tick, last_tick - 1)) { @stands_at(had[..latest] + [whole], tick) }
+  }
+
+  while @game.tick < tick {
+    invariant @game.tick <= tick
+    invariant if not old @game.dam.is_open { @stands_at(had, @game.tick) }
+    invariant if old @stops_at is none { @stops_at is none }
+    invariant if old @stops_at is some(last) {
+      latest = had.size - 1
+      @game.floods[..] == had[..latest] + [Flood { ..had[latest], units: @game.dam.spent }]
+        and @game.dam.released == old @game.dam.released - old @game.dam.spent + @game.dam.spent
+        and @game.dam.spent <= last
+        and (@stops_at == last
+          or (not @game.dam.is_open and @game.dam.spent == last)
+          or (@game.is_over() and @game.last_release + ticks_per_unit >= last_tick))
+    }
+
+    @advance()
+  }
+}
+
+// However many ticks go by, a pick that's left alone makes one flood, of just that size or of all
+// that the dam held, unless 1950 ends first. Every game here is the one that its floods draw, so
+// it's the game that holding for those units would have made.
+pub proof fn pick_is_exact(logbook: Logbook, size: Pick, tick: Int) {
+  spec game = logbook.game
+  spec wanted = Flood { tick: game.tick, units: min(size, game.dam.stored) }
+
+  require not game.dam.is_open and game.dam.stored > 0 and not game.is_over()
+  require game.tick <= tick <= last_tick
+
+  claim if left_alone(logbook, size, tick) returns later {
+    later.game.dam.released <= game.dam.released + size
+  }
+
+  claim if wanted.ends_by(min(tick, last_tick - 1))
+      and left_alone(logbook, size, tick) returns later {
+    later.stands_at(game.floods + [wanted], tick)
+  }
+}
+
+// A claim can't call a method that edits its logbook.
+fn left_alone(logbook: Logbook, size: Pick, tick: Int) -> Logbook {
+  var later = logbook
+  later.pick(size)
+  later.run_until(tick)
+  later
 }
