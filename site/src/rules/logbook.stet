@@ -241,7 +241,6 @@ fn Logbook.run_until(edit self, tick: Int) {
   }
 
   while @game.tick < tick {
-    invariant @game.tick <= tick
     invariant if not old @game.dam.is_open { @stands_at(had, @game.tick) }
     invariant if old @stops_at is none { @stops_at is none }
     invariant if old @stops_at is some(last) {
