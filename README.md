@@ -87,6 +87,11 @@ These are proved, for every input:
 - **Water comes in whole units, and a flood never spends more than the dam held when it began.**
   Water leaves only through an open gate, and a held gate lets each unit through when it's due. The
   dam gains only its yearly thaw, and every unit is stored, released or spilled.
+- **A pick that's left alone makes one flood, begun on that tick, of just that size** or of all that
+  the dam held, unless 1950 ends first. Its game is the one that holding for those units draws.
+  Another pick changes only where that flood stops, and no unit leaves past the latest one, however
+  many ticks a frame has. No pick outlives its flood, or changes one that's held. Which presses pick
+  or take over, and that pausing shuts the gate, are only tested.
 - **A flood is exactly as high as the water that it has spent.** Its nth unit makes one surge of
   height n, which keeps that height until it leaves the river.
 - **A flood cuts the necks that it can pay for, and small floods don't add up to a large one.** No
@@ -155,6 +160,8 @@ These are only tested:
   and the four buttons are in view together. The flood button stays put, Take back is well away from
   it, and the opening sentence is clear of the river. That's tried on 36 screens.
 - Keeping games, with two tabs, a full storage and a damaged save, and when leaving asks.
+- Picking by mouse, finger and key, at four frames a second and with Fast on, and where the ring is.
+  Generated picks, presses and take-backs are compared with a keeper who holds with perfect timing.
 - The controls, including gestures that are interrupted, and presses that come just after the end.
 - Which notes are played, when a flood is heard, and that old news is silent. No test listens to the
   sound itself.
@@ -163,7 +170,8 @@ These are only tested:
 
 - A "spring flood" is spring's stored meltwater, which can be released at any time of the year. The
   dam holds 12 units, and whatever doesn't fit is lost.
-- One press is one flood. A thaw that arrives during it is kept for the next press.
+- One press is one flood, unless it changes or takes over a picked one. A thaw that arrives during a
+  flood is kept for the next.
 - Banks that touch fall in without a flood, and the river creeps a little even when it's calm.
 - Villages never drown. One that the river passes simply changes sides.
 - Every map of the atlas shows the lakes of its year as clear water, over any old courses. That
@@ -173,7 +181,7 @@ These are only tested:
 - The years wait for the first press, and pause when the window is left.
 - During a game, Space floods whatever has the focus, so other buttons are pressed with Enter.
 - A click that can't be held, as from a screen reader, opens the gate until the next press. That
-  counts as holding, so it takes a picked flood over, and no number is heard until the gate shuts.
+  counts as holding, so it takes a picked flood over, and picking does nothing until the gate shuts.
 - Picking more than the dam holds releases what it holds, as holding would, and the ring is on that
   last unit. With an empty dam, a pick only starts the years.
 - A key or a finger that's still down after the dam has run dry is still holding.
@@ -191,8 +199,9 @@ These are only tested:
 ## The code
 
 - `site/src/rules/` has the rules, with no vars or views. Start with `border`, `dam` and `game`.
-  The estimates are in `forecast`, and the exact answers in `promise`. `logbook` goes back through a
-  game, `link` and `bookmark` write one down, and `straight` says what they all have to agree with.
+  The estimates are in `forecast`, and the exact answers in `promise`. `logbook` stops a picked
+  flood and goes back through a game, `link` and `bookmark` write one down, and `straight` says what
+  they all have to agree with.
 - `site/src/map/` draws on the canvas. Its text goes through the port `Lettering`, which tests read.
 - `site/src/` has the state (`session`, `travel`, `keeping`), the views, the sentences (`words`) and
   the sound. Tests hear that through the port `Sounding`, and refuse a copy through `Copying`.

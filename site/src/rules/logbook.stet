@@ -1,5 +1,5 @@
 // A game that can be gone back through. Going back plays the floods again, by the same gate that
-// the keeper works, so it can't reach a game that a keeper couldn't.
+// the keeper works, so it can't reach a game that a keeper couldn't. A picked flood uses it too.
 import ./dam { Pick, Units }
 import ./flood { ticks_per_unit }
 import ./game { Game, last_tick, ticks_per_year }
