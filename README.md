@@ -7,9 +7,9 @@ that every village is in the country that it wants.
 **Hold the button, or Space, to flood.** Every unit of water wears the outer banks away, so bends
 grow and necks narrow. The number on a neck is the size of flood that would cut it, and hand the
 whole loop to the other country. A flood cuts any neck that it can pay for, including those that
-you'd rather it didn't. **Or pick a number on the gauge,** and the gate shuts by itself at that size.
-P pauses, which makes the advice exact. Z takes a flood back, F hurries, R starts again, M mutes and
-? explains.
+you'd rather it didn't. **Or pick a number on the gauge,** and the gate shuts by itself at that
+size. P pauses, which makes the advice exact. Z takes a flood back, F hurries, R starts again, M
+mutes and ? explains.
 
 There are five charted valleys, and 999 numbered rivers whose addresses you can share, such as
 `/?valley=173`. A game ends with an atlas of its fifty maps. Games and best scores are kept in the

@@ -110,6 +110,7 @@ pub fn Logbook.pick(edit self, size: Pick) {
   @pour_until(size)
 }
 
+// Shuts the gate if the flood has reached this size or spent all that it may.
 fn Logbook.pour_until(edit self, size: Units) {
   last = min(size, @game.dam.allowance)
   if @game.dam.is_open and @game.dam.spent < last { @stops_at = last } else { @shut_gate() }
