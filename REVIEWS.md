@@ -1,0 +1,71 @@
+# Reviews
+
+## 2027-01-09, at 5ab7cfa
+
+Three bugs, each seen on the built site in Chromium.
+
+### 1. The advice says "It's too late" of a game that one flood would win
+
+- **Input.** Open `/?valley=creeping_bend&floods=0x5-400x10-720x3-1040x5-1320x6-1600x7-1840x8`,
+  play on from 1948, and wait for the exact answer.
+- **Right answer.** Not that it's too late, or at least not as a certainty. Let the years run to
+  the first tick of 1949, and the page itself promises "Hold for 10 units to bring Heronby home."
+  Picking 10 there ends with "Every wish granted". README.md says that whatever concerns more than
+  the dam holds is an estimate, and is marked as one.
+- **What it did.** With the years stopped and 4 of 5 at home, it says "It's too late. No flood can
+  help before 1950 ends.", with no "Estimate" or "might". A player who believes it gives up a win.
+- **Again, with nine years left.** Open
+  `/?valley=drought&floods=0x11-120x4-160x1-280x3-320x1-640x7-880x7-1000x3-1040x1-1240x5-1320x1-1360x1-1400x2-1480x2-1600x3`
+  and play on from 1942. It says the same, but picking 7 as 1948 begins grants every wish.
+- In 400 random games, the sentence came up at 294 pauses on a year's first tick. At 7 of them, in
+  4 games, a single later flood helped. Plans of several floods weren't searched.
+
+### 2. A double click on a valley's button erases its finished game
+
+- **Input.** In First Thaw press 6, finish, and click Next valley. Then double-click the "1" in the
+  header to go back, with the second click about 0.2 seconds after the first is let go.
+- **Right answer.** First Thaw opens at its atlas, as it does for one click. The player asked only
+  to go there, and the browser is meant to keep that game.
+- **What it did.** First Thaw is at 1901 and the kept game is gone, with no question. A reload
+  doesn't bring it back, so its maps and its link are lost. The best score stays.
+- A double tap at 390x844 does the same. So does a double click on "1" while looking at a friend's
+  link to First Thaw, which erases your own game. A gap of 0.12 or 0.25 seconds lost the game, and
+  0.05 didn't. An unfinished game asks first. README.md does say that the open valley's button
+  starts it again, but here the player hasn't yet seen that it's open.
+
+### 3. On a phone, a double tap on Play on also floods, or takes a flood back
+
+- **Input.** At 390x844 or 320x553 with a touch screen, have First Thaw finished as your own game,
+  with the floods `64x6-160x1-176x5-247x4-299x5-381x12`. Turn to 1911, and double-tap "Play on from
+  1911", 0.12 seconds apart.
+- **Right answer.** It's 1911 and stopped, with 10 units and the floods ending `381x5`, as README.md
+  says and as a double click gives on a desktop.
+- **What it did.** Near the button's left end, it also released a unit (`400x1`) and started the
+  years. Near its right end, it went on back to 1910, and the flood `381x5` was gone from the kept
+  game. The first can be taken back, and the second has to be played again.
+
+### For the owner to decide
+
+These follow from what README.md says, but could hurt a player.
+
+- **R erases a finished game at one press,** with no question and no way back.
+- **Try again in an old tab erases a newer game.** Leave a finished game open in one tab, play on
+  from 1905 in another, and press Try again in the first. The unfinished game goes with no question.
+- **The estimate can contradict a promise that's being kept.** On River No. 6, pick the promised 4.
+  The advice turns to "Estimate: Hold for 5 units to bring Mallow and Yarrow home", and then to
+  "Save up 5" while the 4 are on their way. The fifth unit costs Mallow.
+
+### Tried, with nothing found
+
+- Picking with real mouse, key and touch events: the number pad, digits that need Shift, Ctrl, a
+  wide finger on the smallest gauge and just off the flood button, and a processor slowed 20 times.
+- The 11 opening promises on rivers 300 to 329, each picked and compared with what happened.
+- 900 random games through the rules, with up to 12 floods on one tick, picks, take-overs and going
+  back. None panicked, no flood made the river cross itself or leave the valley, and each reopened
+  from its kept form to the same river. 60 were opened as links in Chromium, and gave the same score
+  and number of loops.
+- Links with huge numbers, odd bytes, a repeated parameter and 5,001 floods. Storage that's blocked,
+  a save that's cut short, a reload after a paused pick, Back under a question, R while Space is
+  held, and Enter held on Take back.
+
+No real phone, screen reader or other browser was tried.
