@@ -82,65 +82,66 @@ However a game is reached, it's the one that its floods draw when they're played
 
 ## The rules
 
-These are proved, for every input:
+These are proved for every input, apart from what each one says is only tested. Two gaps apply to
+all of them:
+
+- The proofs are about the game behind the page. What a press does, what's drawn or said, and when a
+  game or a score is saved or erased are only tested, unless a rule here says otherwise.
+- They don't rule out a panic, since some indexes and sums are checked as the game runs.
+
+A tick is a fortieth of a year, and a surge is one unit of water on its way down the river.
 
 - **Water comes in whole units, and a flood never spends more than the dam held when it began.**
   Water leaves only through an open gate, and a held gate lets each unit through when it's due. The
   dam gains only its yearly thaw, and every unit is stored, released or spilled.
-- **A pick that's left alone makes one flood, begun on that tick, of just that size** or of all that
-  the dam held, unless 1950 ends first. Its game is the one that holding for those units draws.
-  Another pick changes only where that flood stops, and no unit leaves past the latest one, however
-  many ticks a frame has. No pick outlives its flood, or changes one that's held. Which presses pick
-  or take over, and that pausing shuts the gate, are only tested.
-- **A flood is exactly as high as the water that it has spent.** Its nth unit makes one surge of
-  height n, which keeps that height until it leaves the river.
-- **A flood cuts the necks that it can pay for, and small floods don't add up to a large one.** No
-  neck is left where the water is as high as its price. No loop is cut off unless its banks touch,
-  or one surge at its neck is that high by itself. Prices are those of the tick when the water
-  passes. Finding the necks is only tested.
+- **A pick that's left alone makes one flood of just that size,** the same as holding for those
+  units from that tick. It's smaller only if the dam held less, or if 1950 ends first.
+- **A picked flood releases no unit past the latest pick,** unless it's taken over. Another pick
+  changes only where it stops. No pick outlives its flood, or changes one that's held.
+- **A flood is exactly as high as the water that it has spent.** Its first surge has a height of 1,
+  its second 2, and so on. Each keeps its height until it leaves the river.
+- **A flood cuts the necks that it can pay for, and small floods don't add up to a large one.** A
+  neck is cut just when its banks touch, or one surge there is as high as its price at that moment.
+  Finding the necks is only tested.
 - **A neck's price is the smallest flood that spans its gap,** and is the only text on its badge. A
-  neck counts as helpful or harmful by just the villages that its cut would move. That the page
-  draws each badge, in the right place and color, is only tested.
+  neck counts as helpful or harmful by just the villages that its cut would move.
 - **A village's country depends only on the main channel,** during the game and on every map. It's
-  decided by whether a walk to the top of the map crosses the channel an odd number of times.
-  Whether one stretch crosses the walk is proved on and near the map, for any place that isn't
-  within a millionth of the map's width of that stretch. Land that's beyond the whole river on the
-  left is always Ambria's, and on the right Rosmark's, so long as the river runs the length of the
-  valley. That it does is only tested.
+  Rosmark if a walk to the top of the map crosses the channel an odd number of times. Rounding can
+  matter only within a millionth of the map's width of the river.
+- **The countries never swap sides.** Land that's beyond the whole river on the left is Ambria's,
+  and on the right Rosmark's, so long as the river runs the length of the valley. That it does is
+  only tested.
 - **Lakes aren't border, and they stay.** A cut takes the loop out of the channel and keeps it as a
-  lake. Nothing removes or alters a lake, and no lake affects anyone's country.
+  lake. The passing years never remove or alter a lake, and no lake affects anyone's country.
 - **A cut moves all the land in its loop to the other country, and no other land.** Nothing else
-  moves the border, apart from each tick's wear on the banks.
+  moves the border, apart from each tick's wear on the banks. How they wear is only tested.
 - **Nothing in a game adds, removes or moves a village, or changes its wish.** Each change of
   country is recorded in the news.
 - **There's one map for each year that has ended, and at most fifty.** Each records the river and the
   lakes as they were then, and the passing years never alter it. The score is that of the last map.
-- **A promise names just the villages that change country in its copy of the game,** where just that
-  much water is released and all of it leaves the river, unless 1950 ends first. No estimate is
-  made as a promise. That a real press does what the copy did, and all that the page shows of it, is
-  only tested.
-- **A flood that has to be saved for is estimated from the first tick at which the thaws pay for
-  it,** if they ever do. That it then counts only the cuts that come in time is only tested.
+- **A promise names just the villages that change country in a copy of the game.** The copy releases
+  that much water, and runs until all of it has left the river or 1950 ends. That a real flood does
+  the same is only tested.
+- **No estimate of a flood is labeled exact inside the game.** That doesn't cover the advice's
+  words. "It's too late" can rest on an estimate without saying so, and can be wrong (REVIEWS.md).
+- **The advice knows the first tick at which the thaws would pay for a flood,** if they ever would.
+  That it then counts only the cuts that come in time is only tested. It estimates those cuts from
+  today's banks, which will have moved by then.
 - **Every numbered river can be won,** by floods that are timed to the tick. It's made by playing
   random floods first and choosing the wishes to match, so some are far harder than others. That it
   has villages, and that some of them need help, is only tested.
 - **However a game is reached, it's the one that its floods draw when played straight through,** in
   its water, river, lakes, news and maps. So no link, kept game or going back can overspend the dam.
-  That the page then shows the same advice and the same picture is only tested.
 - **Take back removes just the latest flood, and stops at the tick when it began. Play on keeps just
   the units that left the dam before the year's first tick.** Both leave the gate shut.
 - **A link or a kept game that opens has exactly the floods that it names,** and a kept one is at
-  its tick. That every game a keeper can play does open, and each reason for a refusal, is only
-  tested.
-- **All of a link's units are marked as a link's,** and stay marked until they're gone back past. A
-  kept game opens with the number of them that was saved. That they keep a game from counting is
-  only tested.
-- **The code that opens a valley or a link saves nothing.** That nothing else saves until the keeper
-  plays, or takes a link's game over, is only tested.
-
-The proofs cover the calls that return, so they don't rule out a panic: some indexes and sums are
-checked at run time. Apart from the text on a badge, they say nothing about what's drawn, or about
-the controls that work the gate.
+  its tick. Reading the floods is checked on every call, by writing them out again and comparing.
+  That every game you can play does open, in the right valley, is only tested. So is each reason
+  for a refusal.
+- **All of a link's units are marked as a link's,** until you go back past them. A kept game opens
+  with as many marked as were saved. That they keep a game from counting is only tested.
+- **The code that opens a valley or a link saves nothing.** That doesn't cover what follows it: a
+  double click on a valley's button can erase its finished game (REVIEWS.md).
 
 These are only tested:
 
@@ -150,8 +151,9 @@ These are only tested:
 - Each charted valley can be won.
 - A numbered river has three to six villages, and isn't won by doing nothing. `stet test` tries ten,
   and slow/every_river.stet tries all 999. Its first lines say how to run it.
-- On a pause, the advice, the marks and the prospects say just what each flood does. That's tried by
-  playing every size on generated rivers, often with water on its way.
+- On a pause, the advice, the marks and the list of villages say just what each flood does, if the
+  dam can pay for it now. That's tried by playing every such size on generated rivers, often with
+  water on its way.
 - A promise is never shown for another tick or valley, and pausing to look ahead changes no map.
 - Where the banks hold still, a flood of any size does just what was estimated, and the advice says
   that it will do only when it will. That's tried on generated rivers, in ground that can't wear.
