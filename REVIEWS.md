@@ -69,3 +69,65 @@ These follow from what README.md says, but could hurt a player.
   held, and Enter held on Take back.
 
 No real phone, screen reader or other browser was tried.
+
+## 2027-01-09, a second look, at 1e78aff
+
+Two more bugs, each seen on the released site in Chromium. The code hasn't changed since the review
+above, and its bugs weren't tried again.
+
+### 4. The exact advice leaves out a flood that would make up for a loss, even one that wins
+
+- **Input.** Open
+  `/?valley=156&floods=0x8-237x8-326x9-521x4-623x10-812x6-1027x2-1119x2-1202x10-1304x6-1458x10-1586x1-1721x5`,
+  play on from 1945, and wait for the exact answer.
+- **Right answer.** Hold for 6. README.md says that the advice picks the smallest of the floods that
+  do the most good. Picking 6 there ends with 5 of 6 wishes, and releasing nothing ends with 4. The
+  list of villages beside it says that Dabchick is "freed at 6".
+- **What it did.** It says "No cut would help yet. Small floods grow the bends and narrow the necks.
+  The flood on its way will strand Yarrow.", over "Exact for a flood of up to 10 units, begun now."
+- **Again, where it costs the win.** Set `game/118` in the browser's local storage to
+  `{"floods":"0x8-215x9-372x1-567x8-805x4-968x11-1041x4-1061x1-1066x2-1194x4-1406x6-1537x1","tick":1545,"borrowed":0}`,
+  which is that game paused in 1939, and open `/?valley=118`. It says "Everyone is home. The flood
+  on its way will strand Bittern.", and advises no flood. Releasing nothing ends with 5 of 6. Picking
+  10 saves Bittern, and ends with "Every wish granted".
+- In 500 games that mixed advised and random floods, 180 of 7,675 pauses had water on its way that
+  would lower the score. At 13 of those, a flood that the dam could pay for would have made up for
+  it, and no flood was advised. Six were in The Tangle. The gauge marks that flood "±0".
+
+### 5. In a single tab, Back shows an out-of-date game, and one press then erases the kept one
+
+- **Input.** Open `/`. In the same tab go to `/?valley=173` by its address, as with a friend's link.
+  Click "1" in the header, press 6, and finish. Press the browser's Back twice, and then P.
+- **Right answer.** Back shows First Thaw's finished game, as a reload there would. README.md says
+  that the browser keeps each valley's game at the tick where it was left, and the player has
+  neither started again nor opened a second tab.
+- **What it did.** Back showed First Thaw at 1901, as if it had never been played. P then replaced
+  the finished game with one that has no floods, with no question. A reload doesn't bring it back.
+  The best score stays.
+- **Again, with an unfinished game.** Play First Thaw to 1903, and pause. In the same tab open
+  `/?valley=first_thaw&floods=64x6-160x1-176x5-247x4-299x5-381x12`, play on from 1920, choose Replace
+  it, and play to 1940. One Back shows the replaced game of 1903, and P saves it over that of 1940.
+- It needs the browser to keep the earlier page alive for Back, which Chromium did by default.
+
+### For the owner to decide
+
+- **On a small phone, badges and names cover each other.** At 568x320, Close Neighbors opens with the
+  names of Islip and Quill partly hidden, and a red 12 over Islip's houses.
+- **A second finger can't press Pause while the first holds the flood button,** so the water runs on.
+  Lifting the first finger still ends the flood.
+
+### Tried, with nothing found
+
+- 830 random screen sizes that README.md allows, with and without touch. On First Thaw's opening
+  screen the map and the controls were in view, and no button was covered.
+- 1,600 random clicks, taps, keys, resizes and Backs. Nothing threw an error, and each of 32 reloads
+  showed the same game as before it.
+- slow/every_river.stet, which found all 999 rivers sound.
+- A link of 155 floods to River No. 999, which opened in 4 seconds, and then Z 100 times in a row.
+- Best scores from two tabs, and from a page that Back restored. None fell or was lost.
+- Space as a game ends, in a finished valley that has just opened, and after Take back is disabled.
+  Keys in the help, and Enter held on Start again.
+- Dragging from Take back, turning the phone during a flood, going offline, and Save picture on a
+  phone.
+
+No real phone, screen reader or other browser was tried.
