@@ -17,7 +17,7 @@ browser.
 
     stet run --watch    # serves it at http://127.0.0.1:8080
     stet prove          # proves the claims
-    stet test           # runs the tests, and needs Chromium
+    stet test --scripts # runs the tests, and needs Chromium and node
     stet release        # writes the site to site/dist
 
 It's written in Stet, whose pages are experimental. It has only been tried in Chromium.
@@ -72,6 +72,8 @@ However a game is reached, it's the one that its floods draw when they're played
   it, so of two tabs the one that was played last is kept. Starting again forgets it. Leaving asks
   only if the game couldn't be kept. One that can't be read is reported, and the valley starts
   afresh.
+- **The browser's Back and Forward show what a reload there would,** before any press counts, and
+  change no kept game. That's so even if the browser kept the page alive.
 - **Copy link** gives an address such as `/?valley=first_thaw&floods=0x6-200x9`, with each flood's
   first tick and the units that it released. It opens that game's atlas, and looking changes no game
   and no score. Play on or Try again makes it yours, and asks first if you have a game there.
@@ -162,6 +164,8 @@ These are only tested:
   and the four buttons are in view together. The flood button stays put, Take back is well away from
   it, and the opening sentence is clear of the river. That's tried on 36 screens.
 - Keeping games, with two tabs, a full storage and a damaged save, and when leaving asks.
+- Back and Forward are compared with a reload, by the scripts in test/. They drive an ordinary
+  Chromium, since a page test's tab never keeps a page alive.
 - Picking by mouse, finger and key, at four frames a second and with Fast on, and where the ring is.
   Generated picks, presses and take-backs are compared with a keeper who holds with perfect timing.
 - The controls, including gestures that are interrupted, and presses that come just after the end.

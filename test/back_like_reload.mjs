@@ -45,7 +45,8 @@ const journeys = {
   },
 }
 
-const all_shown = async tab => [await tab.text("body"), await tab.text("dialog, [aria-pressed=true]")]
+// This leaves out only a button's tip, which goes with the pointer or the focus.
+const all_shown = tab => tab.text("header, main, dialog, [aria-pressed=true]")
 const kept_meanwhile = [games.unfinished, games.finished, "unreadable"]
 
 const cases = {}
@@ -63,7 +64,7 @@ for (const [i, [way, leave]] of Object.entries(ways_to_leave).entries()) {
       if (!is_running) assert.deepEqual(await tab.kept(), kept)
       const shown = await all_shown(tab)
       await tab.reload()
-      assert.deepEqual(shown, await all_shown(tab))
+      assert.equal(shown, await all_shown(tab))
     }
   }
 }

@@ -38,6 +38,12 @@ var listener = shortcuts.Listener()
 var shows_help = false
 live is_playable = not session.is_over and not travel.is_surveying
 
+task close_help {
+  restart on travel.returns
+
+  @shows_help = false
+}
+
 fn run(shortcut: Shortcut) {
   match shortcut {
     // The game that's being left is out of sight.

@@ -1,4 +1,5 @@
 // Moving between valleys, and remembering each one's game and best. The address says which is open.
+import browser
 import icons { Icon }
 import json { Json }
 import router
@@ -16,13 +17,17 @@ import ./words
 
 pub live here = Destination.named(router.query("valley") else "")
 
-// What the address asks for.
-data Route { destination: Destination, link: Link? = none }
+// How often Back or Forward has led here. The kept game may have changed in between.
+pub var returns = 0
+
+// What the address asks for. Coming back to an address asks afresh, as a reload does.
+data Route { destination: Destination, link: Link?, returns: Int }
 
 live route = Route {
   destination: @here,
   link: router.query("floods")
     .map(floods => Link { valley_name: router.query("valley") else "", floods }),
+  returns: @returns,
 }
 
 // The route whose game is in the session. It lags behind `route` while a river is being made.
@@ -68,6 +73,22 @@ task arrive {
   @arrived_by = @route
   @last_seen = session.bookmark
   @is_unkept = false
+}
+
+task hear_returns {
+  // The browser may have kept this page alive, just as it was left.
+  window.on_pageshow(event => if event.persisted { come_back() })
+
+  // The keeper is asked before a game that couldn't be kept is left, and may choose to stay.
+  window.on_popstate(_ => if not @has_years_to_lose { come_back() })
+}
+
+// A question that's still open was about the game as it was left.
+fn come_back() {
+  go_to.stop()
+  start_again.stop()
+  play_on.stop()
+  @returns += 1
 }
 
 // Returns false if the address has no floods, or if they're refused.
@@ -169,7 +190,7 @@ fn may_replace_own_game() -> Bool {
 
 fn take_over() {
   @is_shared = false
-  @arrived_by = Route { destination: @here }
+  @arrived_by = Route { ..@route, link: none }
   router.replace("?valley={@here.name()}")
   keep_game()
 }
