@@ -1,0 +1,98 @@
+// A double click or tap does just what one does.
+import test_tabs { BrowserTab, css, open_blank_tab, wait }
+import ./keeper { flood_button, is_still, reload, standing, text, visit }
+
+with test_tabs
+
+const the_win = "64x6-160x1-176x5-247x4-299x5-381x12"
+
+// A desktop has a mouse, and the phones have fingers.
+table Device  | width: Int | height: Int {
+  desktop     | 1280       | 800
+  phone       | 390        | 844
+  small_phone | 320        | 553
+}
+
+// A place in the window, which stays where it is whatever comes to be drawn there.
+data Spot { x: F64, y: F64 }
+
+// This scrolls a button as near as it will go to the window's foot, where the controls will be.
+fn spot_on(tab: BrowserTab, device: Device, button: Str, across: F64 = 0.5) -> Spot {
+  tab.scroll_by(css("html"), 0, tab.bounding_box(button).y + 60.0 - F64(device.height))
+  box = tab.bounding_box(button)
+  Spot { x: box.x + across * box.width, y: box.y + box.height / 2.0 }
+}
+
+fn press_at(tab: BrowserTab, device: Device, spot: Spot) {
+  root = tab.bounding_box(css("html"))
+  if device == :desktop {
+    tab.point_at(css("html"), spot.x - root.x, spot.y - root.y)
+    tab.pointer_down()
+    tab.pointer_up()
+  } else {
+    tab.finger_down(css("html"), spot.x - root.x, spot.y - root.y)
+    tab.finger_up()
+  }
+}
+
+fn press_twice(tab: BrowserTab, device: Device, spot: Spot, gap: Duration) {
+  press_at(tab, device, spot)
+  wait(gap)
+  press_at(tab, device, spot)
+}
+
+fn finished(floods: Str) -> Text { "\{\"floods\":\"{floods}\",\"tick\":2000,\"borrowed\":0}" }
+
+// Opens an address in a browser that has kept a finished game of one valley.
+fn open_after(device: Device, valley: Str, floods: Str, address: Str) -> BrowserTab {
+  tab = open_blank_tab()
+  if device != :desktop { tab.add_touch_screen() }
+  tab.resize(device.width, device.height)
+  tab.set_frame_rate(20)
+  tab.store(:local, "game/{valley}", finished(floods))
+  visit(tab, address)
+  tab
+}
+
+test "a double click on a valley's number opens its finished game, and keeps it" {
+  set_time_limit(5m)
+  device = each(Device.desktop, :phone)
+  tab = open_after(device, "first_thaw", "0x6", "/")
+  for gap in [120ms, 200ms, 400ms] {
+    tab.click("Next valley")
+    wait(1s)
+    press_twice(tab, device, spot_on(tab, device, "1, First Thaw"), gap)
+    wait(1s)
+    expect text(tab, ".verdict h2") == "3 of 4 wishes granted"
+  }
+
+  reload(tab)
+  expect text(tab, ".verdict h2") == "3 of 4 wishes granted"
+}
+
+test "on a phone, a double tap on the verdict's buttons releases no water" {
+  set_time_limit(5m)
+  (valley, button) =
+    each(("first_thaw", "Try again"), ("first_thaw", "Next valley"), ("tangle", "Another river"))
+
+  tab = open_after(:phone, valley, "0x6", "/?valley={valley}")
+  press_twice(tab, :phone, spot_on(tab, :phone, button), 200ms)
+  wait(1s)
+  expect standing(tab).starts_with("1901, 8 units") and is_still(tab)
+  expect tab.is_disabled("Take back")
+}
+
+test "a double tap on Play on neither floods nor takes back, but later taps on Take back all count" {
+  set_time_limit(5m)
+  (device, across) = (each(Device.phone, :small_phone), each(0.05, 0.95))
+  tab = open_after(device, "first_thaw", the_win, "/")
+  tab.type("Year", "1911")
+  press_twice(tab, device, spot_on(tab, device, "Play on from 1911", across: across), 120ms)
+  wait(1s)
+  expect standing(tab).starts_with("1911, 10 units") and is_still(tab)
+  expect tab.stored(:local, "game/first_thaw")?.contains(`-381x5"`) == true
+
+  press_twice(tab, device, spot_on(tab, device, "Take back"), 200ms)
+  expect standing(tab).starts_with("1908, 11 units")
+  expect tab.stored(:local, "game/first_thaw")?.contains(`-247x4"`) == true
+}
