@@ -44,8 +44,14 @@ fn press_twice(tab: BrowserTab, device: Device, spot: Spot, gap: Duration) {
 fn finished(floods: Str) -> Text { "\{\"floods\":\"{floods}\",\"tick\":2000,\"borrowed\":0}" }
 
 // Opens an address in a browser that has kept a finished game of one valley.
-fn open_after(device: Device, valley: Str, floods: Str, address: Str) -> BrowserTab {
-  tab = open_blank_tab()
+fn open_after(
+  device: Device,
+  valley: Str,
+  floods: Str,
+  address: Str,
+  browser: Str = "tab",
+) -> BrowserTab {
+  tab = open_blank_tab(browser: browser)
   if device != :desktop { tab.add_touch_screen() }
   tab.resize(device.width, device.height)
   tab.set_frame_rate(20)
@@ -95,4 +101,51 @@ test "a double tap on Play on neither floods nor takes back, but later taps on T
   press_twice(tab, device, spot_on(tab, device, "Take back"), 200ms)
   expect standing(tab).starts_with("1908, 11 units")
   expect tab.stored(:local, "game/first_thaw")?.contains(`-247x4"`) == true
+}
+
+fn all_there_is(tab: BrowserTab) -> (Text, Text, List<Text?>) {
+  (
+    tab.address(),
+    text(tab, "main, dialog"),
+    tab.stored_keys(:local).map(it => tab.stored(:local, it)),
+  )
+}
+
+const a_link = "/?valley=first_thaw&floods=0x5"
+
+// Each row is an address, the keys that lead to a button, and a button that changes the screen.
+test "whichever button changes the screen, a second press at that spot adds nothing" {
+  set_time_limit(10m)
+  (address, keys, button): (Str, List<Str>, Str) = each(
+    ("/", [], "Play on from 1950"),
+    ("/", [], "Start again"),
+    (a_link, [], "1, First Thaw"),
+    (a_link, [], "Try again"),
+    (a_link, ["r"], "Replace it"),
+    (a_link, ["r"], "Keep mine"),
+    ("/?valley=tangle", ["2", "r"], "Give it up"),
+    ("/?valley=tangle", ["2", "r"], "Stay"),
+    ("/?valley=tangle", ["?"], "Back to the dam"),
+  )
+
+  outcomes = [1, 2].map(presses => {
+    tab = open_after(:small_phone, "first_thaw", "0x6", address, browser: "{presses} presses")
+    for key in keys { tab.press(key) }
+    tab.focus(button)
+    spot = spot_on(tab, :small_phone, button, across: 0.2)
+    press_at(tab, :small_phone, spot)
+    wait(450ms)
+
+    // A finger never lands on quite the same place.
+    if presses == 2 {
+      press_at(tab, :small_phone, Spot { x: spot.x + 9.0, y: spot.y - 9.0 })
+    }
+
+    wait(500ms)
+    outcome = all_there_is(tab)
+    tab.close()
+    outcome
+  })
+
+  expect outcomes[0] == outcomes[1]
 }
