@@ -74,6 +74,9 @@ However a game is reached, it's the one that its floods draw when they're played
   afresh.
 - **The browser's Back and Forward show what a reload there would,** before any press counts, and
   change no kept game. That's so even if the browser kept the page alive.
+- **A double click or tap does one thing.** When a click or a tap opens a valley, starts again, plays
+  on or answers a question, a second at that spot within half a second does nothing. Keys still act
+  at once, and so do repeated presses of the flood button, the gauge and Take back.
 - **Copy link** gives an address such as `/?valley=first_thaw&floods=0x6-200x9`, with each flood's
   first tick and the units that it released. It opens that game's atlas, and looking changes no game
   and no score. Play on or Try again makes it yours, and asks first if you have a game there.
@@ -142,8 +145,8 @@ A tick is a fortieth of a year, and a surge is one unit of water on its way down
   for a refusal.
 - **All of a link's units are marked as a link's,** until you go back past them. A kept game opens
   with as many marked as were saved. That they keep a game from counting is only tested.
-- **The code that opens a valley or a link saves nothing.** That doesn't cover what follows it: a
-  double click on a valley's button can erase its finished game (REVIEWS.md).
+- **The code that opens a valley or a link saves nothing.** That a second click, Back or Forward
+  saves nothing either is only tested.
 
 These are only tested:
 
@@ -169,6 +172,7 @@ These are only tested:
 - Picking by mouse, finger and key, at four frames a second and with Fast on, and where the ring is.
   Generated picks, presses and take-backs are compared with a keeper who holds with perfect timing.
 - The controls, including gestures that are interrupted, and presses that come just after the end.
+- Double clicks and taps, on each button that changes the screen, and while a slow valley opens.
 - Which notes are played, when a flood is heard, and that old news is silent. No test listens to the
   sound itself.
 
@@ -194,6 +198,9 @@ These are only tested:
 - The flood button isn't shown or announced as pressed while a picked flood pours.
 - At the end the verdict takes the focus, and its buttons and Play on wait a moment, so that a late
   press for a flood doesn't start another game.
+- A second press is at the first one's spot if it's within 30 pixels, or on the same button. It's
+  also dropped after the half second, if it's made before the valley has appeared. Closing the help
+  by its button counts as answering a question.
 - A link has to be spelled just as Copy link would spell it, so `00x6` and `valley=06` are refused,
   as are floods with no valley. A refused link stays in the address.
 - The open valley's own button starts it again. While a link's game is showing, it opens your own

@@ -5,6 +5,7 @@ import widgets/shortcuts { Command }
 import widgets/tooltips
 import ./atlas
 import ./controls
+import ./double_press
 import ./help
 import ./ledger
 import ./map/painter
@@ -86,15 +87,23 @@ view Page() {
     role="presentation"
     on.keydown={press(event)}
     on.keyup={release(event)}
-    on.pointerdown={sound.wake()}
+    on.pointerdown={
+      sound.wake()
+      double_press.hear_down(event)
+    }
     on.pointerup={sound.wake()}
-    on.click={sound.wake()}
+    on.click={
+      sound.wake()
+      double_press.hear_click(event)
+    }
   >
     <header>
       <h1>"The Wandering Border"</h1>
       <travel.Signpost/>
       <div class="tools">
-        <Tool label="Start again" on.click={run(:restart)}><Icon name={icons.rotate_ccw}/></Tool>
+        <Tool label="Start again" data-changes-screen="" on.click={run(:restart)}>
+          <Icon name={icons.rotate_ccw}/>
+        </Tool>
         <Tool
           label={if sound.is_muted { "Turn sound on" } else { "Turn sound off" }}
           on.click={run(:mute)}
@@ -119,10 +128,8 @@ view Page() {
   </div>
 }
 
-view Tool(label: Str, children: view(), on.click) {
-  <button class="ghost icon" aria-label={label} data-tip={label} on.click={on.click()}>
-    children()
-  </button>
+view Tool(label: Str, children: view(), ...button) {
+  <button class="ghost icon" aria-label={label} data-tip={label} ...>children()</button>
 }
 
 view Valley() {

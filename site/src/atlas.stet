@@ -71,7 +71,12 @@ pub view Reader() {
       on.input={turn_to(value - first_year)}
     />
     <button on.click={save_picture()}><Icon name={icons.download}/>"Save picture"</button>
-    <button class="play-on" disabled={session.has_just_ended} on.click={play_on()}>
+    <button
+      class="play-on"
+      disabled={session.has_just_ended}
+      data-changes-screen=""
+      on.click={play_on()}
+    >
       <Icon name={icons.undo_2}/>"Play on from {first_year + @page}"
     </button>
     <div class="key">

@@ -1,5 +1,6 @@
 // The keeper's controls: the gauge, the one big button, the clock, and the way back.
 import icons { Icon }
+import ./double_press
 import ./words
 import ./rules/dam { Dam, Pick, capacity }
 import ./session { Foresight }
@@ -49,7 +50,7 @@ view FloodButton() {
     aria-pressed={session.is_held}
     class.dry={session.game.dam.stored == 0}
     on.pointerdown={
-      if event.button != 0 { return }
+      if event.button != 0 or double_press.is_second(event) { return }
       @was_pressed = true
       session.hold(:pointer(event.id))
     }

@@ -16,21 +16,27 @@ table Device  | width: Int | height: Int {
 // A place in the window, which stays where it is whatever comes to be drawn there.
 data Spot { x: F64, y: F64 }
 
+// A test's steps can't name what's behind a dialog.
+fn topmost(tab: BrowserTab) -> Text {
+  css(if tab.count(css("dialog")) > 0 { "dialog" } else { "html" })
+}
+
 // This scrolls a button as near as it will go to the window's foot, where the controls will be.
 fn spot_on(tab: BrowserTab, device: Device, button: Str, across: F64 = 0.5) -> Spot {
-  tab.scroll_by(css("html"), 0, tab.bounding_box(button).y + 60.0 - F64(device.height))
+  tab.scroll_by(topmost(tab), 0, tab.bounding_box(button).y + 60.0 - F64(device.height))
   box = tab.bounding_box(button)
   Spot { x: box.x + across * box.width, y: box.y + box.height / 2.0 }
 }
 
 fn press_at(tab: BrowserTab, device: Device, spot: Spot) {
-  root = tab.bounding_box(css("html"))
+  top = topmost(tab)
+  box = tab.bounding_box(top)
   if device == :desktop {
-    tab.point_at(css("html"), spot.x - root.x, spot.y - root.y)
+    tab.point_at(top, spot.x - box.x, spot.y - box.y)
     tab.pointer_down()
     tab.pointer_up()
   } else {
-    tab.finger_down(css("html"), spot.x - root.x, spot.y - root.y)
+    tab.finger_down(top, spot.x - box.x, spot.y - box.y)
     tab.finger_up()
   }
 }
@@ -70,6 +76,9 @@ test "a double click on a valley's number opens its finished game, and keeps it"
     press_twice(tab, device, spot_on(tab, device, "1, First Thaw"), gap)
     wait(1s)
     expect text(tab, ".verdict h2") == "3 of 4 wishes granted"
+
+    // If the valley's button had the focus, Space would start it again.
+    expect tab.is_focused(css(".verdict"))
   }
 
   reload(tab)
@@ -148,4 +157,13 @@ test "whichever button changes the screen, a second press at that spot adds noth
   })
 
   expect outcomes[0] == outcomes[1]
+}
+
+test "just after Play on, a key or a tap somewhere else acts at once" {
+  set_time_limit(3m)
+  by_key = each(true, false)
+  tab = open_after(:phone, "first_thaw", "0x6", "/")
+  press_at(tab, :phone, spot_on(tab, :phone, "Play on from 1950", across: 0.05))
+  if by_key { tab.press_in(flood_button, "enter") } else { tab.tap("Flood 12 units") }
+  expect standing(tab) == "1950, 11 units, 3 of 4"
 }

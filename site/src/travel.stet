@@ -216,12 +216,18 @@ pub view Signpost() {
         aria-label="{Int(chart) + 1}, {chart.title}{if is_won(:charted(chart)) { ", won" } else { "" }}"
         aria-current={@here == :charted(chart)}
         data-tip={chart.title}
+        data-changes-screen=""
         on.click={go_to(:charted(chart))}
       >
         "{Int(chart) + 1}"
       </button>
     }
-    <button class="ghost" aria-current={@here is :uncharted(_)} on.click={explore()}>
+    <button
+      class="ghost"
+      aria-current={@here is :uncharted(_)}
+      data-changes-screen=""
+      on.click={explore()}
+    >
       <Icon name={icons.compass}/>"New river"
     </button>
   </nav>
@@ -256,15 +262,30 @@ pub view Onward() {
   live is_too_soon = session.has_just_ended
 
   <div class="row">
-    <button class.primary={not @has_won} disabled={@is_too_soon} on.click={start_again()}>
+    <button
+      class.primary={not @has_won}
+      disabled={@is_too_soon}
+      data-changes-screen=""
+      on.click={start_again()}
+    >
       "Try again"
     </button>
     if @here.next_chart() is some(next) {
-      <button class.primary={@has_won} disabled={@is_too_soon} on.click={go_to(:charted(next))}>
+      <button
+        class.primary={@has_won}
+        disabled={@is_too_soon}
+        data-changes-screen=""
+        on.click={go_to(:charted(next))}
+      >
         "Next valley"
       </button>
     } else {
-      <button class.primary={@has_won} disabled={@is_too_soon} on.click={explore()}>
+      <button
+        class.primary={@has_won}
+        disabled={@is_too_soon}
+        data-changes-screen=""
+        on.click={explore()}
+      >
         "Another river"
       </button>
     }
