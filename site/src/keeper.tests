@@ -1,5 +1,5 @@
 // Steps and questions that the page tests share.
-import test_tabs { BrowserTab, TestColor, becomes_true, css, open_tab, wait }
+import test_tabs { BrowserTab, TestColor, becomes_true, css, open_blank_tab, open_tab, wait }
 
 pub const flood_button = "Hold to flood"
 pub const one_year = 2400ms
@@ -9,6 +9,24 @@ pub fn open_game(address: Str = "/", browser: Str = "tab") -> BrowserTab {
   tab = open_tab(address, browser: browser)
   tab.set_frame_rate(20)
   wait(200ms)
+  tab
+}
+
+// Opens a valley whose game the browser has kept at this tick.
+pub fn open_kept_game(valley: Str, floods: Str, tick: Int) -> BrowserTab {
+  tab = open_blank_tab()
+  tab.set_frame_rate(20)
+  tab.store(:local, "game/{valley}", "\{\"floods\":\"{floods}\",\"tick\":{tick}}")
+  visit(tab, "/?valley={valley}")
+  tab
+}
+
+// Opens a link in a browser that has kept nothing, and waits for the exact answer in that year.
+pub fn open_link_in(year: Str, link: Str) -> BrowserTab {
+  tab = open_game(link)
+  tab.type("Year", year)
+  tab.click("Play on from {year}")
+  wait(1s)
   tab
 }
 

@@ -1,7 +1,8 @@
 // These read back the forecast, as an estimate and as a promise.
 import test_tabs { BrowserTab, becomes_true, css, wait }
 import ./keeper {
-  finish, flood, flood_button, is_flooding, one_year, open_game, pause_as_year_begins, text,
+  finish, flood, flood_button, is_flooding, one_year, open_game, open_kept_game, open_link_in,
+  pause_as_year_begins, reach_end, text,
 }
 
 with test_tabs
@@ -101,6 +102,30 @@ test "First Thaw can be helped as 1950 begins, but not five ticks before the end
   wait(100ms)
   expect text(tab, ".advice") == "It's too late. No flood can help before 1950 ends."
   expect marks(tab) == "" and prospects(tab) == ""
+}
+
+test "on River No. 118 everyone is home, and the advice is the flood that keeps them there" {
+  set_time_limit(4m)
+  floods = "0x8-215x9-372x1-567x8-805x4-968x11-1041x4-1061x1-1066x2-1194x4-1406x6-1537x1"
+  (key, verdict) = each(("0", "Every wish granted"), ("p", "5 of 6 wishes granted"))
+  tab = open_kept_game("118", floods, 1545)
+  expect text(tab, ".advice").starts_with("Hold for 10 units to save Bittern.")
+  expect marks(tab).starts_with("1 −1 | 10 ±0")
+  tab.press(key)
+  reach_end(tab)
+  expect text(tab, ".verdict h2") == verdict
+}
+
+test "on River No. 156, the advice is the flood that makes up for losing Yarrow" {
+  set_time_limit(4m)
+  floods = "0x8-237x8-326x9-521x4-623x10-812x6-1027x2-1119x2-1202x10-1304x6-1458x10-1586x1-1721x5"
+  (key, verdict) = each(("6", "5 of 6 wishes granted"), ("p", "4 of 6 wishes granted"))
+  tab = open_link_in("1945", "/?valley=156&floods={floods}")
+  expect text(tab, ".advice")
+    .starts_with("Hold for 6 units to bring Dabchick home, but still lose Yarrow.")
+  tab.press(key)
+  reach_end(tab)
+  expect text(tab, ".verdict h2") == verdict
 }
 
 // In a test, the exact answer takes 10 ms.
