@@ -214,13 +214,31 @@ fn expect_only_truth(game: Game) {
     }
   }
 
+  expect_true_advice(game, all, truths)
+}
+
+// `truths` has what each flood that the dam can pay for does, beginning with none at all.
+fn expect_true_advice(game: Game, all: Forecasts, truths: [Forecast]) {
   best = truths.min_by(it => (-it.gain(), it.units)) else panic("there's always a flood of 0")
-  for sentence in advice(game, all).split_text(". ") {
-    (gains, costs) = sentence.cut_text("at the cost of")
+  said = advice(game, all)
+
+  // A keeper who's told nothing releases nothing, so a flood is named just when one does better.
+  is_worth_saving = all.by_size[game.dam.stored..].any(it => it.gain() > max(best.gain(), 0))
+  expect said.starts_with("Estimate: Save up") == is_worth_saving
+  expect said.starts_with("Hold for") == (best.units > 0 and not is_worth_saving)
+
+  doomed = truths[0].stranded
+  for sentence in said.split_text(". ") {
+    (news, old_losses) = sentence.cut_text("but still lose")
+    (gains, costs) = news.cut_text("at the cost of")
     promised = (named_in(gains, game), named_in(costs else "", game))
     match sentence.words().list() {
       ["Hold", "for", units, ..] => {
-        expect number(units) == best.units and promised == (best.freed, best.stranded)
+        (saved, freed) = gains.cut_text("bring")
+        expect number(units) == best.units and named_in(freed else "", game) == best.freed
+        expect named_in(saved, game) == doomed.filter(i => not best.stranded.has(i))
+        expect promised.1 == best.stranded.filter(i => not doomed.has(i))
+        expect named_in(old_losses else "", game) == best.stranded.filter(i => doomed.has(i))
       }
       ["That", "should", ..] => expect best.units == 0 and best.gain() > 0
       ["A", "flood", "of", units, "would", ..] => {
@@ -252,6 +270,41 @@ test "whatever is said of a flood on a pause is just what it does" (
   for _ in 0..ticks % 80 { plan.play_tick(edit game, floods) }
   game.shut_gate()
   expect_only_truth(game)
+}
+
+// Whether each of four villages is at home.
+type Homes = [Bool; 4]
+
+fn game_with(homes: Homes, stored: Units) -> Game {
+  villages = List.filled_by(4, i => {
+    Village { name: "<{i}>", place: at(550, 500), wish: if homes[i] { :rosmark } else { :ambria } }
+  })
+
+  Game(Valley { ..two_loops(), villages, water: stored })
+}
+
+// Made-up forecasts, in which each size of flood from 0 up leaves the villages as `ends` says.
+fn made_up(game: Game, ends: [Homes]) -> List<Forecast> {
+  List.filled_by(ends.size, units => {
+    countries = List.filled_by(4, i => {
+      wish = game.valley.villages[i].wish
+      if ends[units][i] { wish } else if wish == :ambria { :rosmark } else { :ambria }
+    })
+
+    Forecast { ..Forecast.of_moves(game, units, countries), is_exact: units <= game.dam.stored }
+  })
+}
+
+// A real river seldom has a flood that undoes another's harm, so this makes the outcomes up.
+test "whatever each flood would do, none beats following the exact advice" (
+  homes: Homes,
+  stored: Units,
+  ends: [Homes; 13],
+) {
+  game = game_with(homes, stored)
+  sizes = made_up(game, ends)
+  all = Forecasts { under_way: sizes[0], by_size: sizes[1..], given_time: sizes[1..] }
+  expect_true_advice(game, all, sizes[..stored + 1])
 }
 
 test "with no cut to make, the advice is to grow the bends" {
