@@ -48,6 +48,10 @@ The advice picks the smallest of the floods that do the most good. It, the marks
   country when its last water has left the river, or when 1950 ends. That includes a village that a
   bend passes, and whatever the water on its way will do. It's found by playing a copy of the game
   in a worker, which takes about a third of a second on a desktop. No press waits for it.
+- **On a pause, a flood helps if it leaves more villages at home than releasing nothing would,** even
+  if everyone is home now. The advice names whom it saves or frees, and whom you'd still lose. It
+  says to save up instead if a larger flood is estimated to do better, and to beat today's score.
+  The marks count from today's score, so a flood that saves a village can be marked "±0".
 - **Otherwise it's an estimate:** while the years run, for more than the dam holds, and until the
   promise comes. The sentence then says "Estimate" or "might", the list says "maybe", and the gauge
   has dashed cells and marks such as "+2?". If the worker can't be loaded, the estimate stays, and

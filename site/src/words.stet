@@ -12,7 +12,7 @@ pub const unreadable_game = "Your kept game couldn't be read, so this valley sta
 
 pub fn advice(game: Game, all: Forecasts) -> Text {
   (valley, coming, no_flood) = (game.valley, all.under_way, Forecast { units: 0 })
-  if game.count_home() == valley.villages.size {
+  if game.count_home() == valley.villages.size and all.advised() is none {
     return "Everyone is home."
       + (loss_on_its_way(valley, all, no_flood)
         else " Let the years run, but watch the banks, for the river never quite stops.")
@@ -23,15 +23,15 @@ pub fn advice(game: Game, all: Forecasts) -> Text {
       return "{hedge(coming)}That should do it. The flood is on its way."
     }
 
-    return "That should do it. The flood on its way will {outcome(valley, coming)}."
+    return "That should do it. The flood on its way will {outcome(valley, coming, no_flood)}."
   }
 
-  best = forecast.best(all.by_size)
+  best = all.advised()
     else return hedge(coming) + why_wait(game, all) + warning(valley, all, no_flood)
 
   water = if game.dam.is_open { game.dam.allowance } else { game.dam.stored }
   "{hedge(best)}{if water < best.units { "Save up" } else { "Hold for" }}"
-    + " {best.units.with_noun("unit", "units")} to {outcome(valley, best)}."
+    + " {best.units.with_noun("unit", "units")} to {outcome(valley, best, coming)}."
     + warning(valley, all, best)
 }
 
@@ -39,10 +39,20 @@ fn hedge(forecast: Forecast) -> Str {
   if forecast.is_exact { "" } else { "Estimate: " }
 }
 
-fn outcome(valley: Valley, forecast: Forecast) -> Text {
-  gains = "bring {names(valley, forecast.freed)} home"
-  if forecast.stranded.is_empty() { return gains }
-  "{gains}, at the cost of {names(valley, forecast.stranded)}"
+// What a flood does, beside what would happen without it. Only a promise has allowed for that.
+fn outcome(valley: Valley, forecast: Forecast, otherwise: Forecast) -> Text {
+  doomed: List<Size> = if forecast.is_exact { otherwise.stranded } else { [] }
+  saved = doomed.filter(it => not forecast.stranded.has(it))
+  still_lost = doomed.filter(it => forecast.stranded.has(it))
+  costs = forecast.stranded.filter(it => not doomed.has(it))
+
+  var gains = List<Text>()
+  if not saved.is_empty() { gains.push("save {names(valley, saved)}") }
+  if not forecast.freed.is_empty() { gains.push("bring {names(valley, forecast.freed)} home") }
+  var said = gains.join(" and ")
+  if not costs.is_empty() { said.add(", at the cost of {names(valley, costs)}") }
+  if not still_lost.is_empty() { said.add(", but still lose {names(valley, still_lost)}") }
+  said
 }
 
 // A green neck may be on the map even though no flood can use it, which needs explaining.

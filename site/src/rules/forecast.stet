@@ -68,19 +68,40 @@ pub fn Forecasts.steps(self) -> List<Forecast> {
   found
 }
 
-// Whether the keeper needn't release any more.
-pub fn Forecasts.is_enough_under_way(self) -> Bool {
-  advised = best(@by_size) else return @under_way.gain() > 0
+// The flood to ask for, if any helps. A promise counts the water on its way, so it helps if it does
+// better than releasing nothing. An estimate leaves that water out, so it has to beat today's score.
+pub fn Forecasts.advised(self) -> Forecast? {
+  // No promised flood leaves more villages at home than following the advice would.
+  claim if @under_way.is_exact {
+    followed = result else @under_way
+    every other in @by_size {
+      not other.is_exact
+        or other.gain() < followed.gain()
+        or (other.gain() == followed.gain() and (result is none or other.units >= followed.units))
+    }
+  }
 
-  // A promise counts the water on its way, so releasing nothing is just the smallest flood.
-  if @under_way.is_exact { return @under_way.gain() >= advised.gain() }
-  advised.freed.all(village => @under_way.freed.has(village))
+  // Nor is water ever asked for that does no good.
+  claim if result is some(chosen) {
+    @by_size.has(chosen)
+      and (chosen.is_exact or chosen.gain() > 0)
+      and (not @under_way.is_exact or chosen.gain() > @under_way.gain())
+  }
+
+  if not @under_way.is_exact { return best(@by_size) }
+  best(@by_size.filter(it => it.is_exact or it.gain() > 0), to_beat: @under_way.gain())
+}
+
+// Whether the water on its way does good, and the keeper needn't release any more.
+pub fn Forecasts.is_enough_under_way(self) -> Bool {
+  wanted = @advised() else return @under_way.gain() > 0
+  not @under_way.is_exact and wanted.freed.all(village => @under_way.freed.has(village))
 }
 
 // Whether it's for want of time or water that no flood helps. The last year has no thaw to wait
 // for, and no time to grow a bend and then cut it.
 pub fn Forecasts.is_too_late(self, game: Game) -> Bool {
-  if best(@by_size) is not none { return false }
+  if @advised() is not none { return false }
   if game.surveys.size >= years - 1 { return true }
   best(@given_time) is some(wanted) and @by_size[wanted.units - 1].is_cut_short
 }
@@ -187,9 +208,9 @@ fn Run.outcome(self, game: Game, units: Int, most_ticks: Int) -> Forecast {
   }
 }
 
-// The smallest of the floods that would do the most good, if any would do good.
-pub fn best(all: [Forecast]) -> Forecast? {
-  claim (result is none) == all.all(forecast => forecast.gain() <= 0)
+// The smallest of the floods that would do the most good, if any would gain more than `to_beat`.
+pub fn best(all: [Forecast], to_beat: Int = 0) -> Forecast? {
+  claim (result is none) == all.all(forecast => forecast.gain() <= to_beat)
   claim if result is some(chosen) {
     all.has(chosen) and every other in all {
       other.gain() < chosen.gain()
@@ -197,5 +218,5 @@ pub fn best(all: [Forecast]) -> Forecast? {
     }
   }
 
-  all.filter(forecast => forecast.gain() > 0).min_by(forecast => (-forecast.gain(), forecast.units))
+  all.filter(it => it.gain() > to_beat).min_by(it => (-it.gain(), it.units))
 }
