@@ -113,6 +113,20 @@ pub fn gauge(tab: BrowserTab) -> Text {
     + ".".repeat(tab.count(css(".unit-dry")))
 }
 
+// Each cell of the gauge that has a mark, as in "6 +2".
+pub fn marks(tab: BrowserTab) -> Text { text(tab, ".gauge li:has(.mark)") }
+
+pub fn prospects(tab: BrowserTab) -> Text {
+  tab.texts(css(".ledger li:has(.prospect) :is(strong, .prospect)")).join(" ")
+}
+
+pub fn is_all_estimated(tab: BrowserTab) -> Bool {
+  text(tab, ".advice").starts_with("Estimate: ")
+    and tab.count(css(".gauge .estimate")) == 12
+    and tab.texts(css(".mark")).all(mark => mark.ends_with("?"))
+    and tab.texts(css(".prospect")).all(prospect => prospect.starts_with("maybe "))
+}
+
 // What a canvas shows at a place on the map, which is 1200 across.
 pub type Paint = amber | rose | water | green | red | other
 

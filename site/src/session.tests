@@ -1,25 +1,11 @@
 // These read back the forecast, as an estimate and as a promise.
-import test_tabs { BrowserTab, becomes_true, css, wait }
+import test_tabs { becomes_true, css, wait }
 import ./keeper {
-  finish, flood, flood_button, is_flooding, one_year, open_game, open_kept_game, open_link_in,
+  finish, flood, flood_button, is_all_estimated, is_flooding, marks, prospects, one_year, open_game, open_kept_game, open_link_in,
   pause_as_year_begins, reach_end, text,
 }
 
 with test_tabs
-
-// Each cell of the gauge that has a mark, as in "6 +2".
-fn marks(tab: BrowserTab) -> Text { text(tab, ".gauge li:has(.mark)") }
-
-fn prospects(tab: BrowserTab) -> Text {
-  tab.texts(css(".ledger li:has(.prospect) :is(strong, .prospect)")).join(" ")
-}
-
-fn is_all_estimated(tab: BrowserTab) -> Bool {
-  text(tab, ".advice").starts_with("Estimate: ")
-    and tab.count(css(".gauge .estimate")) == 12
-    and tab.texts(css(".mark")).all(mark => mark.ends_with("?"))
-    and tab.texts(css(".prospect")).all(prospect => prospect.starts_with("maybe "))
-}
 
 test "the forecast is a promise while the years are stopped, and an estimate while they run" {
   tab = open_game()
