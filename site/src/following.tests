@@ -1,6 +1,11 @@
 // What the page says once a promised flood has begun.
+import json
 import test_tabs { BrowserTab, becomes_true, css, wait }
-import ./keeper { finish, marks, open_game, text }
+import ./keeper { finish, flood, is_all_estimated, marks, open_game, prospects, text }
+import ./rules/bookmark { Bookmark }
+import ./rules/destination { Destination }
+import ./rules/game { Game }
+import ./rules/samples { after_flood }
 
 with test_tabs
 
@@ -42,4 +47,72 @@ test "on River No. 6, nothing promises Mallow once a fifth unit has gone" {
 
   finish(tab)
   expect text(tab, ".verdict h2") == "3 of 6 wishes granted"
+}
+
+fn whole_forecast(tab: BrowserTab) -> (Text, Text, Text) {
+  (text(tab, ".advice"), marks(tab), prospects(tab))
+}
+
+fn tick(tab: BrowserTab, valley: Str) -> Int {
+  json.decode<Bookmark>(tab.stored(:local, "game/{valley}") else "").tick
+}
+
+type Way = picked | held | picked_larger_first | picked_and_taken_over
+
+test "however a promised flood is poured, the page keeps to it until its water has left the river" {
+  set_time_limit(8m)
+  (valley, way): (Str, Way) = each(
+    ("first_thaw", :held),
+    ("creeping_bend", :picked_larger_first),
+    ("drought", :picked),
+    ("6", :picked_and_taken_over),
+  )
+
+  tab = open_game("/?valley={valley}")
+  promised = whole_forecast(tab)
+  units = promised.0.words().list()[2].to_int() else panic("a flood is promised")
+  is_held = way is :held | :picked_and_taken_over
+  if way is :picked_larger_first | :picked_and_taken_over { tab.press("0") }
+  if is_held { tab.key_down("space") } else { tab.press("{units}") }
+  while 0 < units_poured(tab) < units {
+    expect whole_forecast(tab) == promised
+    wait(200ms)
+  }
+
+  if is_held { tab.key_up("space") }
+  outcome = promised.0.cut_text(" to ").1?.cut('.').0 else ""
+  water_gone = after_flood(Game(Destination.named(valley).valley()), units).tick
+  while tick(tab, valley) < water_gone {
+    expect text(tab, ".advice") == "That should do it. The flood on its way will {outcome}."
+    wait(100ms)
+  }
+
+  expect is_all_estimated(tab)
+}
+
+type Departure = smaller | larger | paused_while_pouring | paused_after | flooded_again | begun_late
+
+test "the estimates return as soon as the keeper departs from the promise" {
+  set_time_limit(5m)
+  tab = open_game("/?valley=drought")
+  match Departure.all[each(0..6)] {
+    :smaller => flood(tab, 8)
+    :larger => flood(tab, 10)
+    :paused_while_pouring => for key in ["9", "p", "9"] { tab.press(key) }
+    :paused_after => {
+      flood(tab, 9)
+      for _ in 0..2 { tab.press("p") }
+    }
+    :flooded_again => {
+      flood(tab, 9)
+      tab.press("2")
+    }
+    :begun_late => {
+      tab.press("p")
+      wait(200ms)
+      tab.press("9")
+    }
+  }
+
+  expect is_all_estimated(tab) and text(tab, ".certainty") == "Pause for the exact answer."
 }
