@@ -52,6 +52,11 @@ The advice picks the smallest of the floods that do the most good. It, the marks
   if everyone is home now. The advice names whom it saves or frees, and whom you'd still lose. It
   says to save up instead if a larger flood is estimated to do better, and to beat today's score.
   The marks count from today's score, so a flood that saves a village can be marked "±0".
+- **A flood that's begun from that pause keeps its promises.** While it pours, held or picked, the
+  advice, the marks and the list stay as they were. If it goes so far that the advice is no longer
+  true, that says what the units so far will do. If it ends at the advised size, the advice is that
+  it's on its way, until its water has left the river, or you pause or flood again. The marks and the
+  list are then estimates of a next flood.
 - **Otherwise it's an estimate:** while the years run, for more than the dam holds, and until the
   promise comes. The sentence then says "Estimate" or "might", the list says "maybe", and the gauge
   has dashed cells and marks such as "+2?". If the worker can't be loaded, the estimate stays, and
@@ -163,7 +168,10 @@ These are only tested:
 - On a pause, the advice, the marks and the list of villages say just what each flood does, if the
   dam can pay for it now. That's tried by playing every such size on generated rivers, often with
   water on its way.
-- A promise is never shown for another tick or valley, and pausing to look ahead changes no map.
+- A promise is never shown for another tick or valley, apart from the flood that follows it, and
+  pausing to look ahead changes no map.
+- While a promised flood is followed, the advice never asks for more. That's tried in four valleys,
+  and on made-up outcomes for every size.
 - Where the banks hold still, a flood of any size does just what was estimated, and the advice says
   that it will do only when it will. That's tried on generated rivers, in ground that can't wear.
 - The gauge, the list of villages, the atlas and its lakes, and the words and colors on the map.
@@ -216,7 +224,8 @@ These are only tested:
 ## The code
 
 - `site/src/rules/` has the rules, with no vars or views. Start with `border`, `dam` and `game`.
-  The estimates are in `forecast`, and the exact answers in `promise`. `logbook` stops a picked
+  The estimates are in `forecast`, the exact answers in `promise`, and how long those last in
+  `following`. `logbook` stops a picked
   flood and goes back through a game, `link` and `bookmark` write one down, and `straight` says what
   they all have to agree with.
 - `site/src/map/` draws on the canvas. Its text goes through the port `Lettering`, which tests read.

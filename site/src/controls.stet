@@ -8,8 +8,13 @@ import ./session { Foresight }
 pub view Controls() {
   <div class="console">
     <section class="controls" aria-label="The dam">
-      <p class="advice">{words.advice(session.game, session.forecasts)}</p>
-      <p class="certainty">{certainty(session.foresight, session.game.dam.stored)}</p>
+      if session.followed is some(promised) {
+        <p class="advice">{words.advice_as_promised(session.game, promised)}</p>
+        <p class="certainty">"Exact if you release nothing after this flood."</p>
+      } else {
+        <p class="advice">{words.advice(session.game, session.forecasts)}</p>
+        <p class="certainty">{certainty(session.foresight, session.game.dam.stored)}</p>
+      }
       <Gauge/>
       <FloodButton/>
       <div class="pace">

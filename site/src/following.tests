@@ -1,7 +1,9 @@
 // What the page says once a promised flood has begun.
 import json
 import test_tabs { BrowserTab, becomes_true, css, wait }
-import ./keeper { finish, flood, is_all_estimated, marks, open_game, prospects, text }
+import ./keeper {
+  finish, flood, is_all_estimated, marks, open_game, open_kept_game, prospects, text,
+}
 import ./rules/bookmark { Bookmark }
 import ./rules/destination { Destination }
 import ./rules/game { Game }
@@ -47,6 +49,26 @@ test "on River No. 6, nothing promises Mallow once a fifth unit has gone" {
 
   finish(tab)
   expect text(tab, ".verdict h2") == "3 of 6 wishes granted"
+}
+
+test "on River No. 6, a keeper who holds on past the promise is told what that does" {
+  set_time_limit(2m)
+  tab = open_game("/?valley=6")
+  tab.key_down("space")
+  expect becomes_true(2s, () => units_poured(tab) == 5)
+  expect text(tab, ".advice") == "If it stops now, this flood will bring Yarrow home."
+  expect text(tab, ".certainty") == "Exact if you release nothing after this flood."
+  expect marks(tab) == "4 +2 | 5 +1"
+}
+
+test "a promise that an empty dam couldn't use isn't followed by a later flood" {
+  set_time_limit(2m)
+  tab = open_kept_game("first_thaw", "0x8", 30)
+  expect text(tab, ".certainty") == "Exact only if you release nothing."
+  tab.press("3")
+  expect becomes_true(2s, () => text(tab, ".stored") == "3 units in the dam")
+  tab.press("3")
+  expect units_poured(tab) == 1 and is_all_estimated(tab)
 }
 
 fn whole_forecast(tab: BrowserTab) -> (Text, Text, Text) {

@@ -64,7 +64,7 @@ pub view Help<T: Copy + Equal + Owned>(commands: [shortcuts.Command<T>], on.clos
         <b class="sign guess">"?"</b>
         <p>
           <strong>"Pause for advice that's exact."</strong>
-          " While the years are stopped, it promises what a flood will do if you begin it now and release nothing more, and it advises any that does better than releasing nothing. While they run, and for more water than the dam holds, it's an estimate, and says so, or says “might”, “maybe” or “?”. An estimate takes the banks to hold still, so it can miss a village or strand one without warning."
+          " While the years are stopped, it promises what a flood will do if you begin it now and release nothing more, and it advises any that does better than releasing nothing. Begin one, and it keeps to that promise. Otherwise, while the years run, and for more water than the dam holds, it's an estimate, and says so, or says “might”, “maybe” or “?”. An estimate takes the banks to hold still, so it can miss a village or strand one without warning."
         </p>
       </li>
       <li>

@@ -3,6 +3,7 @@ import worker
 import ./rules/bookmark { Bookmark }
 import ./rules/charts { Chart }
 import ./rules/dam { Pick }
+import ./rules/following { Following }
 import ./rules/forecast { Forecast }
 import ./rules/logbook { Logbook }
 import ./rules/outlook
@@ -55,10 +56,20 @@ pub live foresight: Foresight = match @last_look {
   else => :looking
 }
 
+// The promises of the pause that the latest flood was begun from, for as long as they apply.
+var last_followed: Following? = none
+
+pub live followed = match @last_followed {
+  some(it) if it.applies_to(@game) => some(it.promised)
+  else => none
+}
+
 live estimates = forecast.estimates(@game)
 
 pub live forecasts = if @foresight is :found(promises) {
   @estimates.with_promises(promises)
+} else if @followed is some(promised) and @game.dam.is_open {
+  promised
 } else {
   @estimates
 }
@@ -98,7 +109,7 @@ fn stand_still() {
 
 pub fn hold(take hand: Hand) {
   if @game.is_over() { return }
-  @is_running = true
+  run_for_flood()
   if not @game.dam.is_open { @hands = Set<Hand>() }
 
   // A latch never lets go by itself, so a real press takes over from it.
@@ -114,12 +125,18 @@ pub fn let_go(hand: Hand) {
 pub fn pick(size: Pick) {
   // A key or a finger is still holding after the dam has run dry, but a latch is forgotten.
   if @game.is_over() or @hands.any(hand => hand != :latch) { return }
-  @is_running = true
+  run_for_flood()
   @book.pick(size)
+}
+
+fn run_for_flood() {
+  if @foresight is :found(_) { @last_followed = Following.begun_in(@game, @forecasts) }
+  @is_running = true
 }
 
 pub fn pause() {
   @is_running = false
+  @last_followed = none
   @hands = Set<Hand>()
   @book.shut_gate()
 }

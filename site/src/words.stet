@@ -26,13 +26,39 @@ pub fn advice(game: Game, all: Forecasts) -> Text {
     return "That should do it. The flood on its way will {outcome(valley, coming, no_flood)}."
   }
 
-  best = all.advised()
-    else return hedge(coming) + why_wait(game, all) + warning(valley, all, no_flood)
+  best =
+    all.advised() else return hedge(coming) + why_wait(game, all) + warning(valley, all, no_flood)
 
   water = if game.dam.is_open { game.dam.allowance } else { game.dam.stored }
   "{hedge(best)}{if water < best.units { "Save up" } else { "Hold for" }}"
     + " {best.units.with_noun("unit", "units")} to {outcome(valley, best, coming)}."
     + warning(valley, all, best)
+}
+
+// The advice while a flood that was begun from a pause pours, and while the advised one is on its
+// way.
+pub fn advice_as_promised(game: Game, promised: Forecasts) -> Text {
+  (valley, so_far) = (game.valley, promised.by_size[game.dam.spent - 1])
+  if not game.dam.is_open {
+    return "That should do it. The flood on its way will {outcome(valley, so_far, promised.under_way)}."
+  }
+
+  meant = match promised.advised() {
+    some(advised) if advised.is_exact => advised
+    else => promised.under_way
+  }
+
+  // What was said on the pause stands, until the flood has gone too far for it to be true.
+  if so_far.units <= meant.units or so_far.moves_same_as(meant) { return advice(game, promised) }
+  effect = if not so_far.freed.is_empty() {
+    outcome(valley, so_far, Forecast { units: 0 })
+  } else if not so_far.stranded.is_empty() {
+    "strand {names(valley, so_far.stranded)}"
+  } else {
+    "move nobody"
+  }
+
+  "If it stops now, this flood will {effect}." + warning(valley, promised, so_far)
 }
 
 fn hedge(forecast: Forecast) -> Str {

@@ -307,6 +307,35 @@ test "whatever each flood would do, none beats following the exact advice" (
   expect_true_advice(game, all, sizes[..stored + 1])
 }
 
+test "while a promised flood pours, the advice asks for no other, and says only what's still true" (
+  homes: Homes,
+  stored: Units,
+  ends: [Homes; 13],
+) {
+  set_time_limit(3m)
+  var game = game_with(homes, stored)
+  sizes = made_up(game, ends)
+  all = Forecasts { under_way: sizes[0], by_size: sizes[1..], given_time: sizes[1..] }
+  before = advice(game, all)
+  meant = sizes[if before.starts_with("Hold for") { number(before.words().list()[2]) } else { 0 }]
+  game.open_gate()
+  while game.dam.is_open {
+    so_far = sizes[game.dam.spent]
+    said = advice_as_promised(game, all)
+    if so_far.units <= meant.units or ends[so_far.units] == ends[meant.units] {
+      expect said == before
+    } else {
+      first = said.cut_text(". ").0
+      (gains, costs) = first.cut_text(if so_far.freed.is_empty() { "will" } else { "at the cost" })
+      expect first.starts_with("If it stops now")
+      expect (named_in(gains, game), named_in(costs else "", game))
+        == (so_far.freed, so_far.stranded)
+    }
+
+    for _ in 0..ticks_per_unit { game.advance() }
+  }
+}
+
 test "with no cut to make, the advice is to grow the bends" {
   var valley = two_loops()
   valley.villages[0].place = at(550, 500)

@@ -21,6 +21,10 @@ pub data Forecast {
 pub fn Forecast.gain(self) -> Int { @freed.size - @stranded.size }
 pub fn Forecast.moves(self, village: Size) -> Bool { @freed.has(village) or @stranded.has(village) }
 
+pub fn Forecast.moves_same_as(self, other: Forecast) -> Bool {
+  @freed == other.freed and @stranded == other.stranded
+}
+
 // The forecast of a flood that would leave the villages in these countries.
 pub fn Forecast.of_moves(game: Game, units: Int, countries: [Country]) -> Forecast {
   claim result.names_moves(game, countries)
@@ -61,7 +65,7 @@ pub data Forecasts {
 pub fn Forecasts.steps(self) -> List<Forecast> {
   var found = List<Forecast>(), last = Forecast { units: 0 }
   for next in @by_size {
-    if next.freed != last.freed or next.stranded != last.stranded { found.push(next) }
+    if not next.moves_same_as(last) { found.push(next) }
     last = next
   }
 
@@ -69,7 +73,8 @@ pub fn Forecasts.steps(self) -> List<Forecast> {
 }
 
 // The flood to ask for, if any helps. A promise counts the water on its way, so it helps if it does
-// better than releasing nothing. An estimate leaves that water out, so it has to beat today's score.
+// better than releasing nothing. An estimate leaves that water out, so it has to beat today's
+// score.
 pub fn Forecasts.advised(self) -> Forecast? {
   // No promised flood leaves more villages at home than following the advice would.
   claim if @under_way.is_exact {
