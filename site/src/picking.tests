@@ -1,7 +1,7 @@
 import test_tabs { BrowserTab, becomes_true, css, open_blank_tab, wait }
 import ./keeper {
   Press, copy_link, finish, flood, flood_button, gauge, is_flooding, is_still, one_year, open_game,
-  pause_as_year_begins, press_briefly, reload, standing, text, visit,
+  open_kept_game, pause_as_year_begins, press_briefly, reload, standing, text, visit,
 }
 
 with test_tabs
@@ -76,6 +76,15 @@ test "picking more than the dam holds stops at its last unit, and an empty dam k
   expect stop(tab) == ""
   wait(one_year)
   expect kept_floods(tab) == "0x8" and text(tab, ".stored") == "3 units in the dam"
+}
+
+test "late in 1950, the ring is on the last unit that has time to leave" {
+  set_time_limit(2m)
+  tab = open_kept_game("first_thaw", "", 1985)
+  tab.click(number(12))
+  expect stop(tab) == "4"
+  wait(3s)
+  expect copy_link(tab) == "/?valley=first_thaw&floods=1985x4"
 }
 
 test "pausing or taking back ends a picked flood, and leaves nothing of it for later" {
