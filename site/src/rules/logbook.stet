@@ -30,6 +30,10 @@ pub type Logbook {
   claim if @stops_at is some(last) {
     @game.dam.is_open and @game.dam.spent < last <= @game.dam.allowance
   }
+  // That unit has time to leave before 1950 ends.
+  claim if @stops_at is some(last) {
+    @game.last_release + (last - @game.dam.spent) * ticks_per_unit < last_tick
+  }
 
 // A waypoint lies between two floods of the game, or after the last.
 spec fn leads_to(waypoint: Game, game: Game) -> Bool {
