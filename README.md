@@ -30,7 +30,7 @@ holds for it too. Unless it's taken over, it releases no unit past the latest pi
 - **Click or tap a number on the gauge,** or Tab to it and press Enter. The keys 1 to 9 pick those
   sizes, and 0 picks 10. The flood begins at once, and starts the years if they're stopped. The gate
   shuts as the last unit leaves, and the years go on.
-- **While it pours, a gold ring on the gauge shows where it will stop.** Another number becomes the
+- **While it pours, a gold ring on the gauge shows the last unit that will leave.** Another number becomes the
   size of that same flood. If that many units have already gone, the gate shuts at once.
 - **The flood button or Space takes it over,** and it then lasts until you let go. While you're
   holding, picking does nothing.
@@ -111,7 +111,8 @@ A tick is a fortieth of a year, and a surge is one unit of water on its way down
 - **A pick that's left alone makes one flood of just that size,** the same as holding for those
   units from that tick. It's smaller only if the dam held less, or if 1950 ends first.
 - **A picked flood releases no unit past the latest pick,** unless it's taken over. Another pick
-  changes only where it stops. No pick outlives its flood, or changes one that's held.
+  changes only where it stops. No pick outlives its flood, or changes one that's held. The unit
+  where it's to stop is one that the dam has the water and the time to release.
 - **A flood is exactly as high as the water that it has spent.** Its first surge has a height of 1,
   its second 2, and so on. Each keeps its height until it leaves the river.
 - **A flood cuts the necks that it can pay for, and small floods don't add up to a large one.** A
@@ -205,7 +206,8 @@ These are only tested:
 - A click that can't be held, as from a screen reader, opens the gate until the next press. That
   counts as holding, so it takes a picked flood over, and picking does nothing until the gate shuts.
 - Picking more than the dam holds releases what it holds, as holding would, and the ring is on that
-  last unit. With an empty dam, a pick only starts the years.
+  last unit. Late in 1950 it's likewise on the last that has time to leave, and the gate shuts
+  there. With an empty dam, a pick only starts the years.
 - A key or a finger that's still down after the dam has run dry is still holding.
 - The flood button isn't shown or announced as pressed while a picked flood pours.
 - At the end the verdict takes the focus, and its buttons and Play on wait a moment, so that a late

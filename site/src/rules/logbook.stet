@@ -100,9 +100,12 @@ pub fn Logbook.pick(edit self, size: Pick) {
   claim @game.floods
     == was.floods + if can_begin { [Flood { tick: was.tick, units: 1 }] } else { [] }
 
-  // The flood goes on only if it's short of both this size and what the dam held when it began.
+  // The flood goes on only if it's short of this size, of what the dam held when it began, and of
+  // what can leave before 1950 ends.
   claim if can_begin or old @stops_at is not none {
-    last = min(size, if can_begin { was.dam.stored } else { was.dam.allowance })
+    water = if can_begin { was.dam.stored } else { was.dam.allowance }
+    in_time = 1 + (last_tick - 1 - @game.floods[@game.floods.size - 1].tick) / ticks_per_unit
+    last = min(min(size, water), in_time)
     if @game.dam.spent < last { @stops_at == last } else { not @game.dam.is_open }
   } else {
     identical(self, old self)
@@ -114,9 +117,10 @@ pub fn Logbook.pick(edit self, size: Pick) {
   @pour_until(size)
 }
 
-// Shuts the gate if the flood has reached this size or spent all that it may.
+// Shuts the gate if the flood has reached this size, or spent all that it has water or time for.
 fn Logbook.pour_until(edit self, size: Units) {
-  last = min(size, @game.dam.allowance)
+  in_time = @game.dam.spent + (last_tick - 1 - @game.last_release) / ticks_per_unit
+  last = min(Int(min(size, @game.dam.allowance)), in_time)
   if @game.dam.is_open and @game.dam.spent < last { @stops_at = last } else { @shut_gate() }
 }
 
@@ -253,9 +257,7 @@ fn Logbook.run_until(edit self, tick: Int) {
       @game.floods[..] == had[..latest] + [Flood { ..had[latest], units: @game.dam.spent }]
         and @game.dam.released == old @game.dam.released - old @game.dam.spent + @game.dam.spent
         and @game.dam.spent <= last
-        and (@stops_at == last
-          or (not @game.dam.is_open and @game.dam.spent == last)
-          or (@game.is_over() and @game.last_release + ticks_per_unit >= last_tick))
+        and (@stops_at == last or (not @game.dam.is_open and @game.dam.spent == last))
     }
 
     @advance()

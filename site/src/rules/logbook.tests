@@ -156,6 +156,20 @@ test "the end of 1950 cuts a picked flood short, and nothing can be picked after
   expect logbook.game.floods == floods_of([(1992, 2)]) and logbook.stops_at is none
 }
 
+test "on each of the last ticks, a pick stops at just the unit where holding would" {
+  var start = first_thaw_at(last_tick - 50)
+  while not start.game.is_over() {
+    var picked = copy start, held = copy start
+    picked.pick(12)
+    held.open_gate()
+    held.run_until(last_tick)
+    expect (picked.stops_at else 1) == held.game.dam.spent
+    picked.run_until(last_tick)
+    expect picked.game == held.game
+    start.advance()
+  }
+}
+
 type FewTicks = Int where 0 <= it <= 14
 type Move = pick(Pick) | press | let_go | wait(FewTicks) | take_back
 
