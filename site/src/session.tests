@@ -114,6 +114,21 @@ test "on River No. 156, the advice is the flood that makes up for losing Yarrow"
   expect text(tab, ".verdict h2") == verdict
 }
 
+test "The Creeping Bend only might be too late in 1948, for a flood in 1949 wins it" {
+  set_time_limit(2m)
+  floods = "0x5-400x10-720x3-1040x5-1320x6-1600x7-1840x8"
+  tab = open_link_in("1948", "/?valley=creeping_bend&floods={floods}")
+  expect text(tab, ".certainty").starts_with("Exact")
+  expect text(tab, ".advice")
+    == "Estimate: It might be too late for any flood to help before 1950 ends."
+  tab.click("Play")
+  pause_as_year_begins(tab, "1949")
+  expect text(tab, ".advice") == "Hold for 10 units to bring Heronby home."
+  tab.press("0")
+  reach_end(tab)
+  expect text(tab, ".verdict h2") == "Every wish granted"
+}
+
 // In a test, the exact answer takes 10 ms.
 test "a press doesn't wait for the exact answer, which is then never shown" {
   tab = open_game()
