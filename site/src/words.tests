@@ -253,6 +253,8 @@ fn expect_true_advice(game: Game, all: Forecasts, truths: [Forecast]) {
       ["Estimate:", "Save", "up", units, ..] => expect number(units) > game.dam.stored
       ["A", "flood", "of", units, "might", ..] => expect number(units) > game.dam.stored
       ["No", "cut", ..] | ["Another", "neck", ..] | ["The", "banks", ..] => expect best.gain() <= 0
+      // Nobody has tried the later floods, so what's said of them has to be an estimate.
+      ["Estimate:", "It", "might", "be", "too", "late", ..] => expect best.gain() <= 0
       ["Small", "floods", ..] | ["Everyone", ..] | ["Let", ..] => {}
       else => panic("nothing checks the sentence \"{sentence}\"")
     }
@@ -270,6 +272,20 @@ test "whatever is said of a flood on a pause is just what it does" (
   for _ in 0..ticks % 80 { plan.play_tick(edit game, floods) }
   game.shut_gate()
   expect_only_truth(game)
+}
+
+test "to the last tick, nothing is said for certain on a pause that playing can't bear out" {
+  set_time_limit(5m)
+  var game = Game(in_rock(Valley { ..two_loops(), water: 0, melt: each(0, 1) }))
+  for ticks_left in [200, 120, 80, 41, 40, 20, 5, 1] {
+    while game.tick < last_tick - ticks_left { game.advance() }
+    while game.dam.stored > 2 {
+      game.open_gate()
+      game.shut_gate()
+    }
+
+    expect_only_truth(game)
+  }
 }
 
 // Whether each of four villages is at home.
@@ -300,10 +316,13 @@ test "whatever each flood would do, none beats following the exact advice" (
   homes: Homes,
   stored: Units,
   ends: [Homes; 13],
+  later_ends: [Homes; 13],
+  is_cut_short: Bool,
 ) {
   game = game_with(homes, stored)
-  sizes = made_up(game, ends)
-  all = Forecasts { under_way: sizes[0], by_size: sizes[1..], given_time: sizes[1..] }
+  sizes = made_up(game, ends).map(it => Forecast { ..it, is_cut_short })
+  given_time = made_up(game, later_ends)
+  all = Forecasts { under_way: sizes[0], by_size: sizes[1..], given_time: given_time[1..] }
   expect_true_advice(game, all, sizes[..stored + 1])
 }
 
