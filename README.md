@@ -65,8 +65,9 @@ The advice picks the smallest of the floods that do the most good. It, the marks
   it leaves out any water that's ahead of it. Of 372 floods that it advised on 200 rivers, 19 missed
   a village that it named, and 5 stranded one that it didn't.
 - **Neither counts on a cut after 1950, or on water that the thaws can't supply.** If that's why no
-  flood helps, the advice is that it's too late. So it is whenever no flood helps during 1950, when
-  there's no thaw to wait for and no time to grow a bend.
+  flood helps, the advice is that it might be too late. So it is whenever no flood helps during 1950.
+- **"It might be too late" is always an estimate,** even on a pause. The page can't try every later
+  flood, or any plan of several, so such a game can sometimes still be won.
 
 ## Going back, keeping and sharing
 
@@ -137,8 +138,13 @@ A tick is a fortieth of a year, and a surge is one unit of water on its way down
 - **A promise names just the villages that change country in a copy of the game.** The copy releases
   that much water, and runs until all of it has left the river or 1950 ends. That a real flood does
   the same is only tested.
-- **No estimate of a flood is labeled exact inside the game.** That doesn't cover the advice's
-  words. "It's too late" can rest on an estimate without saying so, and can be wrong (REVIEWS.md).
+- **No estimate of a flood is labeled exact inside the game.** That the advice's words mark each one
+  is only tested.
+- **Of the floods that are promised on a pause, none leaves more villages at home than the advised
+  one would,** or than releasing nothing would if none is advised, and no smaller one does as well.
+  If the advice is to save up, that's by its estimate. A promised flood is advised only if it does
+  better than releasing nothing. That the promises reach this choice, and that the sentence names
+  the flood that's chosen, are only tested.
 - **The advice knows the first tick at which the thaws would pay for a flood,** if they ever would.
   That it then counts only the cuts that come in time is only tested. It estimates those cuts from
   today's banks, which will have moved by then.

@@ -36,7 +36,7 @@ pub view Help<T: Copy + Equal + Owned>(commands: [shortcuts.Command<T>], on.clos
         <b class="sign water picked">"4"</b>
         <p>
           <strong>"Or pick a flood's size on the gauge."</strong>
-          " Click or tap a number, or press 1 to 9, or 0 for 10. The gate shuts by itself at the gold ring. Until then you can pick another number, pause to end the flood, or hold to take it over."
+          " Click or tap a number, or press 1 to 9, or 0 for 10. The gate shuts by itself at the gold ring, which is on the last unit that will leave. Until then you can pick another number, pause to end the flood, or hold to take it over."
         </p>
       </li>
       <li>
@@ -64,14 +64,14 @@ pub view Help<T: Copy + Equal + Owned>(commands: [shortcuts.Command<T>], on.clos
         <b class="sign guess">"?"</b>
         <p>
           <strong>"Pause for advice that's exact."</strong>
-          " While the years are stopped, it promises what a flood will do if you begin it now and release nothing more, and it advises any that does better than releasing nothing. Begin one, and it keeps to that promise. Otherwise, while the years run, and for more water than the dam holds, it's an estimate, and says so, or says “might”, “maybe” or “?”. An estimate takes the banks to hold still, so it can miss a village or strand one without warning."
+          " While the years are stopped, it promises what a flood will do if you begin it now and release nothing more. It advises the smallest flood that does the most good, if any does better than releasing nothing, and keeps to its promise once you begin. Otherwise, while the years run, and for more water than the dam holds, it's an estimate, and says so, or says “might”, “maybe” or “?”. An estimate takes the banks to hold still, so it can miss a village or strand one without warning. It can't try every later flood, so a game for which it “might be too late” can sometimes still be won."
         </p>
       </li>
       <li>
         <b class="sign back"><Icon name={icons.undo_2}/></b>
         <p>
           <strong>"You can always go back."</strong>
-          " Take back undoes your latest flood, and the atlas lets you play on from any year. This browser keeps one game for each valley, and Copy link shares a finished one. Going back costs nothing, but a game doesn't count toward your best while it has water that a link released."
+          " Take back undoes your latest flood, and the atlas lets you play on from any year. This browser keeps one game for each valley, and Copy link shares a finished one. The browser's Back and Forward show the game that it has kept. Going back costs nothing, but a game doesn't count toward your best while it has water that a link released."
         </p>
       </li>
     </ul>

@@ -82,11 +82,13 @@ test "First Thaw can be helped as 1950 begins, but not five ticks before the end
   expect text(tab, ".advice") == "Hold for 5 units to bring Mallow and Osier home."
   tab.click("Play")
   wait(35 * 60ms + 50ms)
-  expect text(tab, ".advice") == "Estimate: It's too late. No flood can help before 1950 ends."
+  expect text(tab, ".advice")
+    == "Estimate: It might be too late for any flood to help before 1950 ends."
   expect marks(tab) == "" and prospects(tab) == ""
   tab.click("Pause")
   wait(100ms)
-  expect text(tab, ".advice") == "It's too late. No flood can help before 1950 ends."
+  expect text(tab, ".advice")
+    == "Estimate: It might be too late for any flood to help before 1950 ends."
   expect marks(tab) == "" and prospects(tab) == ""
 }
 

@@ -26,8 +26,7 @@ pub fn advice(game: Game, all: Forecasts) -> Text {
     return "That should do it. The flood on its way will {outcome(valley, coming, no_flood)}."
   }
 
-  best =
-    all.advised() else return hedge(coming) + why_wait(game, all) + warning(valley, all, no_flood)
+  best = all.advised() else return why_no_flood(game, all) + warning(valley, all, no_flood)
 
   water = if game.dam.is_open { game.dam.allowance } else { game.dam.stored }
   "{hedge(best)}{if water < best.units { "Save up" } else { "Hold for" }}"
@@ -81,9 +80,17 @@ fn outcome(valley: Valley, forecast: Forecast, otherwise: Forecast) -> Text {
   said
 }
 
+// No later flood has been tried, so that it's too late is an estimate even on a pause.
+fn why_no_flood(game: Game, all: Forecasts) -> Text {
+  if all.seems_too_late(game) {
+    return "Estimate: It might be too late for any flood to help before 1950 ends."
+  }
+
+  hedge(all.under_way) + why_wait(game, all)
+}
+
 // A green neck may be on the map even though no flood can use it, which needs explaining.
 fn why_wait(game: Game, all: Forecasts) -> Text {
-  if all.is_too_late(game) { return "It's too late. No flood can help before 1950 ends." }
   hoped_for = forecast.best(all.given_time)?.freed else []
   if hoped_for.first_where(village => not all.by_size.any(it => it.moves(village)))
       is some(missed) {

@@ -53,7 +53,7 @@ test "a flood that's too late to reach its neck isn't said to be on its way" {
   expect game.countries[0] == :rosmark
 }
 
-test "five ticks before the end, the advice is that it's too late" {
+test "five ticks before the end, the advice is that it might be too late" {
   var game = Game(Chart.first_thaw.valley())
   while game.tick < last_tick - 5 { game.advance() }
   for all in [forecast.estimates(game), on_pause(game)] {
@@ -63,7 +63,7 @@ test "five ticks before the end, the advice is that it's too late" {
 }
 
 // Upton's neck costs 4, and the last thaw comes as 1950 begins.
-test "it's too late once the thaws that are left can't pay for the flood" {
+test "it might be too late once the thaws that are left can't pay for the flood" {
   set_time_limit(2m)
   var game = Game(in_rock(Valley { ..two_loops(), water: 0, melt: 1 }))
   while game.surveys.size < 47 { game.advance() }
@@ -74,7 +74,7 @@ test "it's too late once the thaws that are left can't pay for the flood" {
     }
 
     expect running_advice(game) == match stored {
-      1 => "Estimate: It's too late. No flood can help before 1950 ends."
+      1 => "Estimate: It might be too late for any flood to help before 1950 ends."
       else => "Estimate: Save up 4 units to bring Upton home."
     }
   }

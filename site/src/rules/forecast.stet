@@ -103,9 +103,9 @@ pub fn Forecasts.is_enough_under_way(self) -> Bool {
   not @under_way.is_exact and wanted.freed.all(village => @under_way.freed.has(village))
 }
 
-// Whether it's for want of time or water that no flood helps. The last year has no thaw to wait
-// for, and no time to grow a bend and then cut it.
-pub fn Forecasts.is_too_late(self, game: Game) -> Bool {
+// Whether it seems to be for want of time or water that no flood helps. The last year has no thaw
+// to wait for, and little time to grow a bend and then cut it.
+pub fn Forecasts.seems_too_late(self, game: Game) -> Bool {
   if @advised() is not none { return false }
   if game.surveys.size >= years - 1 { return true }
   best(@given_time) is some(wanted) and @by_size[wanted.units - 1].is_cut_short
