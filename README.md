@@ -30,8 +30,8 @@ holds for it too. Unless it's taken over, it releases no unit past the latest pi
 - **Click or tap a number on the gauge,** or Tab to it and press Enter. The keys 1 to 9 pick those
   sizes, and 0 picks 10. The flood begins at once, and starts the years if they're stopped. The gate
   shuts as the last unit leaves, and the years go on.
-- **While it pours, a gold ring on the gauge shows the last unit that will leave.** Another number becomes the
-  size of that same flood. If that many units have already gone, the gate shuts at once.
+- **While it pours, a gold ring on the gauge shows the last unit that will leave.** Another number
+  becomes the size of that same flood. If that many units have already gone, the gate shuts at once.
 - **The flood button or Space takes it over,** and it then lasts until you let go. While you're
   holding, picking does nothing.
 - **Pausing or Take back ends it,** and nothing of it is left over for later.
@@ -48,14 +48,14 @@ The advice picks the smallest of the floods that do the most good. It, the marks
   country when its last water has left the river, or when 1950 ends. That includes a village that a
   bend passes, and whatever the water on its way will do. It's found by playing a copy of the game
   in a worker, which takes about a third of a second on a desktop. No press waits for it.
-- **On a pause, a flood helps if it leaves more villages at home than releasing nothing would,** even
-  if everyone is home now. The advice names whom it saves or frees, and whom you'd still lose. It
-  says to save up instead if a larger flood is estimated to do better, and to beat today's score.
+- **On a pause, a flood helps if it leaves more villages at home than releasing nothing would,**
+  even if everyone is home now. The advice names whom it saves or frees, and whom you'd still lose.
+  It says to save up instead if a larger flood is estimated to do better, and to beat today's score.
   The marks count from today's score, so a flood that saves a village can be marked "±0".
 - **A flood that's begun from that pause keeps its promises.** While it pours, held or picked, the
-  advice, the marks and the list stay as they were. If it goes so far that the advice is no longer
-  true, that says what the units so far will do. If it ends at the advised size, the advice is that
-  it's on its way, until its water has left the river, or you pause or flood again. The marks and the
+  advice, the marks and the list keep to them. If it goes so far that the advice is no longer true,
+  that says what the units so far will do. If it ends at the advised size, the advice is that it's
+  on its way, until its water has left the river, or you pause or flood again. The marks and the
   list are then estimates of a next flood.
 - **Otherwise it's an estimate:** while the years run, for more than the dam holds, and until the
   promise comes. The sentence then says "Estimate" or "might", the list says "maybe", and the gauge
@@ -65,7 +65,8 @@ The advice picks the smallest of the floods that do the most good. It, the marks
   it leaves out any water that's ahead of it. Of 372 floods that it advised on 200 rivers, 19 missed
   a village that it named, and 5 stranded one that it didn't.
 - **Neither counts on a cut after 1950, or on water that the thaws can't supply.** If that's why no
-  flood helps, the advice is that it might be too late. So it is whenever no flood helps during 1950.
+  flood helps, the advice is that it might be too late. So it is whenever no flood helps during
+  1950.
 - **"It might be too late" is always an estimate,** even on a pause. The page can't try every later
   flood, or any plan of several, so such a game can sometimes still be won.
 
@@ -83,10 +84,11 @@ However a game is reached, it's the one that its floods draw when they're played
   only if the game couldn't be kept. One that can't be read is reported, and the valley starts
   afresh.
 - **The browser's Back and Forward show what a reload there would,** before any press counts, and
-  change no kept game. That's so even if the browser kept the page alive.
-- **A double click or tap does one thing.** When a click or a tap opens a valley, starts again, plays
-  on or answers a question, a second at that spot within half a second does nothing. Keys still act
-  at once, and so do repeated presses of the flood button, the gauge and Take back.
+  change no kept game. That's so even if the browser kept the page alive. Only a game that couldn't
+  be kept is left showing, when they lead to the same valley within a page.
+- **A double click or tap does one thing.** When a click or a tap opens a valley, starts again,
+  plays on or answers a question, a second at that spot within half a second does nothing. Keys
+  still act at once, and so do repeated presses of the flood button, the gauge and Take back.
 - **Copy link** gives an address such as `/?valley=first_thaw&floods=0x6-200x9`, with each flood's
   first tick and the units that it released. It opens that game's atlas, and looking changes no game
   and no score. Play on or Try again makes it yours, and asks first if you have a game there.
@@ -133,8 +135,9 @@ A tick is a fortieth of a year, and a surge is one unit of water on its way down
   moves the border, apart from each tick's wear on the banks. How they wear is only tested.
 - **Nothing in a game adds, removes or moves a village, or changes its wish.** Each change of
   country is recorded in the news.
-- **There's one map for each year that has ended, and at most fifty.** Each records the river and the
-  lakes as they were then, and the passing years never alter it. The score is that of the last map.
+- **There's one map for each year that has ended, and at most fifty.** Each records the river and
+  the lakes as they were then, and the passing years never alter it. The score is that of the last
+  map.
 - **A promise names just the villages that change country in a copy of the game.** The copy releases
   that much water, and runs until all of it has left the river or 1950 ends. That a real flood does
   the same is only tested.
@@ -225,17 +228,16 @@ These are only tested:
   as are floods with no valley. A refused link stays in the address.
 - The open valley's own button starts it again. While a link's game is showing, it opens your own
   game there instead, and R does what Try again does.
-- Starting again doesn't ask about a finished game, and forgets it. Leaving does ask about a finished
-  game that couldn't be kept.
+- Starting again doesn't ask about a finished game, and forgets it. Leaving does ask about a
+  finished game that couldn't be kept.
 - A kept game that can't be read stays in the browser until that valley is played.
 
 ## The code
 
-- `site/src/rules/` has the rules, with no vars or views. Start with `border`, `dam` and `game`.
-  The estimates are in `forecast`, the exact answers in `promise`, and how long those last in
-  `following`. `logbook` stops a picked
-  flood and goes back through a game, `link` and `bookmark` write one down, and `straight` says what
-  they all have to agree with.
+- `site/src/rules/` has the rules, with no vars or views. Start with `border`, `dam` and `game`. The
+  estimates are in `forecast`, the exact answers in `promise`, and how long those last in
+  `following`. `logbook` stops a picked flood and goes back through a game, `link` and `bookmark`
+  write one down, and `straight` says what they all have to agree with.
 - `site/src/map/` draws on the canvas. Its text goes through the port `Lettering`, which tests read.
 - `site/src/` has the state (`session`, `travel`, `keeping`), the views, the sentences (`words`) and
   the sound. Tests hear that through the port `Sounding`, and refuse a copy through `Copying`.

@@ -85,6 +85,16 @@ test "a double click on a valley's number opens its finished game, and keeps it"
   expect text(tab, ".verdict h2") == "3 of 4 wishes granted"
 }
 
+test "a double click on New river opens one river" {
+  set_time_limit(2m)
+  tab = open_after(:desktop, "tangle", "", "/")
+  press_twice(tab, :desktop, spot_on(tab, :desktop, "New river"), 200ms)
+  wait(1s)
+  expect text(tab, ".briefing h2").starts_with("River No.")
+  tab.back()
+  expect tab.address() == "/"
+}
+
 test "on a phone, a double tap on the verdict's buttons releases no water" {
   set_time_limit(5m)
   (valley, button) =

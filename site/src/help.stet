@@ -64,7 +64,7 @@ pub view Help<T: Copy + Equal + Owned>(commands: [shortcuts.Command<T>], on.clos
         <b class="sign guess">"?"</b>
         <p>
           <strong>"Pause for advice that's exact."</strong>
-          " While the years are stopped, it promises what a flood will do if you begin it now and release nothing more. It advises the smallest flood that does the most good, if any does better than releasing nothing, and keeps to its promise once you begin. Otherwise, while the years run, and for more water than the dam holds, it's an estimate, and says so, or says “might”, “maybe” or “?”. An estimate takes the banks to hold still, so it can miss a village or strand one without warning. It can't try every later flood, so a game for which it “might be too late” can sometimes still be won."
+          " While the years are stopped, it promises what a flood will do if you begin it now and release nothing more, and keeps to that once you begin. It advises the smallest that does the most good. Otherwise, and for more water than the dam holds, it's an estimate, and says so, or says “might”, “maybe” or “?”. An estimate takes the banks to hold still, so it can miss a village or strand one without warning, and a game that “might be too late” can sometimes be won."
         </p>
       </li>
       <li>
