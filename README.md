@@ -221,9 +221,9 @@ These are only tested:
 - The flood button isn't shown or announced as pressed while a picked flood pours.
 - At the end the verdict takes the focus, and its buttons and Play on wait a moment, so that a late
   press for a flood doesn't start another game.
-- A second press is at the first one's spot if it's within 30 pixels, or on the same button. It's
-  also dropped after the half second, if it's made before the valley has appeared. Closing the help
-  by its button counts as answering a question.
+- A second press is at the first one's spot if it's within 30 pixels, or on the same button. The
+  half second begins once the page has dealt with the first, and lasts until the valley has appeared
+  if that's longer. Closing the help by its button counts as answering a question.
 - A link has to be spelled just as Copy link would spell it, so `00x6` and `valley=06` are refused,
   as are floods with no valley. A refused link stays in the address.
 - The open valley's own button starts it again. While a link's game is showing, it opens your own

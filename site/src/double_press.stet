@@ -34,21 +34,25 @@ pub fn hear_click(event: PointerEvent) {
   // A key's click has no count, and no spot.
   if event.click_count == 0 { return }
   button = target(event)?.closest(screen_changers) else return
-  guard_spot(FirstPress { x: event.client_x, y: event.client_y, button }, event.time_stamp)
+  guard_spot(FirstPress { x: event.client_x, y: event.client_y, button })
 }
 
 fn target(event: PointerEvent) -> Element? { browser.event_of(event.handle)?.target_element }
 
-action guard_spot(press: FirstPress, made_at: F64) {
+action guard_spot(press: FirstPress) {
   restart if running
 
   @first = press
+
+  // The time that the page spends on the first press doesn't count toward the half second.
+  await next_draw()
+  soonest_end = window.performance.now() + double_press_ms
   loop {
     _ = await Window.next_frame()
     if not travel.is_surveying { break }
   }
 
-  @first = FirstPress { ..press, ends_at: max(made_at + double_press_ms, window.performance.now()) }
+  @first = FirstPress { ..press, ends_at: max(soonest_end, window.performance.now()) }
 }
 
 // These come before any control's handlers. A mousedown would move the focus, or the atlas's
