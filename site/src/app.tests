@@ -1,5 +1,5 @@
 import test_tabs { css, wait }
-import ./keeper {
+import ./helpers {
   Press, flood, flood_button, gauge, is_flooding, one_year, open_game, paint, paint_at,
   press_briefly, text,
 }

@@ -1,5 +1,5 @@
 import test_tabs { BrowserTab, TestColor, css, wait }
-import ./keeper {
+import ./helpers {
   finish, flood, flood_button, is_lake_at, one_year, open_game, paint_at, reach_end, text,
 }
 import ./rules/destination { Destination }

@@ -1,6 +1,6 @@
 // These measure where things are on the screen.
 import test_tabs { BoundingBox, BrowserTab, css, open_blank_tab, wait }
-import ./keeper { flood_button, open_game, text }
+import ./helpers { flood_button, open_game, text }
 
 with test_tabs
 

@@ -1,6 +1,6 @@
 // A double click or tap does just what one does.
 import test_tabs { BrowserTab, css, open_blank_tab, wait }
-import ./keeper { flood_button, is_still, reload, standing, text, visit }
+import ./helpers { flood_button, is_still, reload, standing, text, visit }
 
 with test_tabs
 

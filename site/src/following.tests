@@ -1,7 +1,7 @@
 // What the page says once a promised flood has begun.
 import json
 import test_tabs { BrowserTab, becomes_true, css, wait }
-import ./keeper {
+import ./helpers {
   finish, flood, is_all_estimated, marks, open_game, open_kept_game, prospects, text,
 }
 import ./rules/bookmark { Bookmark }

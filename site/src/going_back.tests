@@ -1,5 +1,5 @@
 import test_tabs { BrowserTab, TestColor, css, wait }
-import ./keeper {
+import ./helpers {
   Press, copy_link, paint_at, press_briefly, finish, flood, flood_button, is_still, one_year,
   open_game, pause_as_year_begins, standing, text,
 }

@@ -1,5 +1,5 @@
 import test_tabs { BrowserTab, css, open_blank_tab, wait }
-import ./keeper {
+import ./helpers {
   copy_link, finish, flood, game_in_1904, is_still, one_year, open_game, reload, standing, text,
   visit,
 }

@@ -1,6 +1,6 @@
 // Opening a link, taking its game over, and what that does to the keeper's own games and scores.
 import test_tabs { BrowserTab, css, wait }
-import ./keeper {
+import ./helpers {
   copy_link, finish, flood, game_in_1904, is_still, open_game, pause_as_year_begins, reload,
   standing, text, visit,
 }

@@ -1,5 +1,5 @@
 import test_tabs { BrowserTab, becomes_true, css, open_blank_tab, wait }
-import ./keeper {
+import ./helpers {
   Press, copy_link, finish, flood, flood_button, gauge, is_flooding, is_still, one_year, open_game,
   open_kept_game, pause_as_year_begins, press_briefly, reload, standing, text, visit,
 }

@@ -1,5 +1,5 @@
 import test_tabs { css, wait }
-import ./keeper { finish, flood, open_game, text }
+import ./helpers { finish, flood, open_game, text }
 
 data RefusedCopying {}
 

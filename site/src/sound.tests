@@ -1,5 +1,5 @@
 import test_tabs { wait }
-import ./keeper { Press, flood, flood_button, one_year, open_game, press_briefly }
+import ./helpers { Press, flood, flood_button, one_year, open_game, press_briefly }
 
 data UnheardSounding {}
 

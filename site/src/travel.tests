@@ -1,5 +1,5 @@
 import test_tabs { css, wait }
-import ./keeper { finish, flood, one_year, open_game, reload, text }
+import ./helpers { finish, flood, one_year, open_game, reload, text }
 
 with test_tabs
 

@@ -1,6 +1,6 @@
 // These read back the words and digits on the map.
 import test_tabs { wait }
-import ../keeper { finish, flood, one_year, open_game }
+import ../helpers { finish, flood, one_year, open_game }
 import ./sheet { Lettering }
 
 data UnseenLettering {}

@@ -1,6 +1,6 @@
 // These read back the forecast, as an estimate and as a promise.
 import test_tabs { becomes_true, css, wait }
-import ./keeper {
+import ./helpers {
   finish, flood, flood_button, is_all_estimated, is_flooding, marks, prospects, one_year, open_game,
   open_kept_game, open_link_in, pause_as_year_begins, reach_end, text,
 }
