@@ -1,8 +1,8 @@
 // These read back the forecast, as an estimate and as a promise.
 import test_tabs { becomes_true, css, wait }
 import ./helpers {
-  finish, flood, flood_button, is_all_estimated, is_flooding, marks, prospects, one_year, open_game,
-  open_kept_game, open_link_in, pause_as_year_begins, reach_end, text,
+  finish, flood, flood_button, is_all_estimated, is_flooding, marks, one_year, open_game,
+  open_kept_game, pause_as_year_begins, play_on_from, prospects, reach_end, save_picture, text,
 }
 
 with test_tabs
@@ -108,7 +108,8 @@ test "on River No. 156, the advice is the flood that makes up for losing Yarrow"
   set_time_limit(4m)
   floods = "0x8-237x8-326x9-521x4-623x10-812x6-1027x2-1119x2-1202x10-1304x6-1458x10-1586x1-1721x5"
   (key, verdict) = each(("6", "5 of 6 wishes granted"), ("p", "4 of 6 wishes granted"))
-  tab = open_link_in("1945", "/?valley=156&floods={floods}")
+  tab = open_game("/?valley=156&floods={floods}")
+  play_on_from(tab, "1945")
   expect text(tab, ".advice")
     .starts_with("Hold for 6 units to bring Dabchick home, but still lose Yarrow.")
   tab.press(key)
@@ -119,7 +120,8 @@ test "on River No. 156, the advice is the flood that makes up for losing Yarrow"
 test "The Creeping Bend only might be too late in 1948, for a flood in 1949 wins it" {
   set_time_limit(2m)
   floods = "0x5-400x10-720x3-1040x5-1320x6-1600x7-1840x8"
-  tab = open_link_in("1948", "/?valley=creeping_bend&floods={floods}")
+  tab = open_game("/?valley=creeping_bend&floods={floods}")
+  play_on_from(tab, "1948")
   expect text(tab, ".certainty").starts_with("Exact")
   expect text(tab, ".advice")
     == "Estimate: It might be too late for any flood to help before 1950 ends."
@@ -189,9 +191,7 @@ test "looking ahead changes nothing, however often the keeper pauses" {
 
     // With Old courses on, the last map shows every year's river.
     finish(tab)
-    tab.click("Save picture")
-    wait(1s)
-    picture = tab.downloads().last()?.body else panic("a picture was saved")
+    picture = save_picture(tab)
     tab.close()
     picture
   })

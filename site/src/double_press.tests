@@ -1,17 +1,14 @@
 // A double click or tap does just what one does.
-import test_tabs { BrowserTab, css, open_blank_tab, wait }
-import ./helpers { flood_button, is_still, reload, standing, text, visit }
+import test_tabs { BrowserTab, css, wait }
+import ./helpers {
+  Device, all_that_is_kept, flood_button, is_still, kept_game, open_kept_game, reload, standing,
+  text,
+}
+import ./rules/game { last_tick }
 
 with test_tabs
 
 const the_win = "64x6-160x1-176x5-247x4-299x5-381x12"
-
-// A desktop has a mouse, and the phones have fingers.
-table Device  | width: Int | height: Int {
-  desktop     | 1280       | 800
-  phone       | 390        | 844
-  small_phone | 320        | 553
-}
 
 // A place in the window, which stays where it is whatever comes to be drawn there.
 data Spot { x: F64, y: F64 }
@@ -47,29 +44,10 @@ fn press_twice(tab: BrowserTab, device: Device, spot: Spot, gap: Duration) {
   press_at(tab, device, spot)
 }
 
-fn finished(floods: Str) -> Text { "\{\"floods\":\"{floods}\",\"tick\":2000,\"borrowed\":0}" }
-
-// Opens an address in a browser that has kept a finished game of one valley.
-fn open_after(
-  device: Device,
-  valley: Str,
-  floods: Str,
-  address: Str,
-  browser: Str = "tab",
-) -> BrowserTab {
-  tab = open_blank_tab(browser: browser)
-  if device != :desktop { tab.add_touch_screen() }
-  tab.resize(device.width, device.height)
-  tab.set_frame_rate(20)
-  tab.store(:local, "game/{valley}", finished(floods))
-  visit(tab, address)
-  tab
-}
-
 test "a double click on a valley's number opens its finished game, and keeps it" {
   set_time_limit(5m)
   device = each(Device.desktop, :phone)
-  tab = open_after(device, "first_thaw", "0x6", "/")
+  tab = open_kept_game("first_thaw", "0x6", last_tick, address: "/", device: device)
   for gap in [120ms, 200ms, 400ms] {
     tab.click("Next valley")
     wait(1s)
@@ -87,7 +65,7 @@ test "a double click on a valley's number opens its finished game, and keeps it"
 
 test "a double click on New river opens one river" {
   set_time_limit(2m)
-  tab = open_after(:desktop, "tangle", "", "/")
+  tab = open_kept_game("tangle", "", last_tick, address: "/")
   press_twice(tab, :desktop, spot_on(tab, :desktop, "New river"), 200ms)
   wait(1s)
   expect text(tab, ".briefing h2").starts_with("River No.")
@@ -100,7 +78,7 @@ test "on a phone, a double tap on the verdict's buttons releases no water" {
   (valley, button) =
     each(("first_thaw", "Try again"), ("first_thaw", "Next valley"), ("tangle", "Another river"))
 
-  tab = open_after(:phone, valley, "0x6", "/?valley={valley}")
+  tab = open_kept_game(valley, "0x6", last_tick, device: :phone)
   press_twice(tab, :phone, spot_on(tab, :phone, button), 200ms)
   wait(1s)
   expect standing(tab).starts_with("1901, 8 units") and is_still(tab)
@@ -110,24 +88,16 @@ test "on a phone, a double tap on the verdict's buttons releases no water" {
 test "a double tap on Play on neither floods nor takes back, but later taps on Take back all count" {
   set_time_limit(5m)
   (device, across) = (each(Device.phone, :small_phone), each(0.05, 0.95))
-  tab = open_after(device, "first_thaw", the_win, "/")
+  tab = open_kept_game("first_thaw", the_win, last_tick, address: "/", device: device)
   tab.type("Year", "1911")
   press_twice(tab, device, spot_on(tab, device, "Play on from 1911", across: across), 120ms)
   wait(1s)
   expect standing(tab).starts_with("1911, 10 units") and is_still(tab)
-  expect tab.stored(:local, "game/first_thaw")?.contains(`-381x5"`) == true
+  expect kept_game(tab)?.floods.ends_with("-381x5") == true
 
   press_twice(tab, device, spot_on(tab, device, "Take back"), 200ms)
   expect standing(tab).starts_with("1908, 11 units")
-  expect tab.stored(:local, "game/first_thaw")?.contains(`-247x4"`) == true
-}
-
-fn all_there_is(tab: BrowserTab) -> (Text, Text, List<Text?>) {
-  (
-    tab.address(),
-    text(tab, "main, dialog"),
-    tab.stored_keys(:local).map(it => tab.stored(:local, it)),
-  )
+  expect kept_game(tab)?.floods.ends_with("-247x4") == true
 }
 
 const a_link = "/?valley=first_thaw&floods=0x5"
@@ -148,7 +118,14 @@ test "whichever button changes the screen, a second press at that spot adds noth
   )
 
   outcomes = [1, 2].map(presses => {
-    tab = open_after(:small_phone, "first_thaw", "0x6", address, browser: "{presses} presses")
+    tab = open_kept_game(
+      "first_thaw",
+      "0x6",
+      last_tick,
+      address: address,
+      device: :small_phone,
+      browser: "{presses} presses",
+    )
     for key in keys { tab.press(key) }
     tab.focus(button)
     spot = spot_on(tab, :small_phone, button, across: 0.2)
@@ -161,7 +138,7 @@ test "whichever button changes the screen, a second press at that spot adds noth
     }
 
     wait(500ms)
-    outcome = all_there_is(tab)
+    outcome = (tab.address(), text(tab, "main, dialog"), all_that_is_kept(tab))
     tab.close()
     outcome
   })
@@ -172,7 +149,7 @@ test "whichever button changes the screen, a second press at that spot adds noth
 test "just after Play on, a key or a tap somewhere else acts at once" {
   set_time_limit(3m)
   by_key = each(true, false)
-  tab = open_after(:phone, "first_thaw", "0x6", "/")
+  tab = open_kept_game("first_thaw", "0x6", last_tick, address: "/", device: :phone)
   press_at(tab, :phone, spot_on(tab, :phone, "Play on from 1950", across: 0.05))
   if by_key { tab.press_in(flood_button, "enter") } else { tab.tap("Flood 12 units") }
   expect standing(tab) == "1950, 11 units, 3 of 4"

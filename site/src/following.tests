@@ -1,17 +1,14 @@
 // What the page says once a promised flood has begun.
-import json
 import test_tabs { BrowserTab, becomes_true, css, wait }
 import ./helpers {
-  finish, flood, is_all_estimated, marks, open_game, open_kept_game, prospects, text,
+  finish, flood, is_all_estimated, kept_game, marks, open_game, open_kept_game, prospects, text,
+  units_poured, wait_for_unit,
 }
-import ./rules/bookmark { Bookmark }
 import ./rules/destination { Destination }
 import ./rules/game { Game }
 import ./rules/samples { after_flood }
 
 with test_tabs
-
-fn units_poured(tab: BrowserTab) -> Int { tab.count(css(".unit-poured")) }
 
 test "on River No. 6, the advice never asks for more than the 4 units that it promised" {
   set_time_limit(4m)
@@ -40,7 +37,7 @@ test "on River No. 6, nothing promises Mallow once a fifth unit has gone" {
   tab = open_game("/?valley=6")
   tab.press("4")
   tab.press("5")
-  expect becomes_true(2s, () => units_poured(tab) == 0)
+  wait_for_unit(tab, 0)
   for _ in 0..10 {
     expect text(tab, ".advice").starts_with("Estimate: ")
     expect tab.texts(css(".prospect")).all(it => it.starts_with("maybe "))
@@ -55,7 +52,7 @@ test "on River No. 6, a keeper who holds on past the promise is told what that d
   set_time_limit(2m)
   tab = open_game("/?valley=6")
   tab.key_down("space")
-  expect becomes_true(2s, () => units_poured(tab) == 5)
+  wait_for_unit(tab, 5)
   expect text(tab, ".advice") == "If it stops now, this flood will bring Yarrow home."
   expect text(tab, ".certainty") == "Exact if you release nothing after this flood."
   expect marks(tab) == "4 +2 | 5 +1"
@@ -73,10 +70,6 @@ test "a promise that an empty dam couldn't use isn't followed by a later flood" 
 
 fn whole_forecast(tab: BrowserTab) -> (Text, Text, Text) {
   (text(tab, ".advice"), marks(tab), prospects(tab))
-}
-
-fn tick(tab: BrowserTab, valley: Str) -> Int {
-  json.decode<Bookmark>(tab.stored(:local, "game/{valley}") else "").tick
 }
 
 type Way = picked | held | picked_larger_first | picked_and_taken_over
@@ -104,7 +97,7 @@ test "however a promised flood is poured, the page keeps to it until its water h
   if is_held { tab.key_up("space") }
   outcome = promised.0.cut_text(" to ").1?.cut('.').0 else ""
   water_gone = after_flood(Game(Destination.named(valley).valley()), units).tick
-  while tick(tab, valley) < water_gone {
+  while (kept_game(tab, valley)?.tick else panic("the game is kept")) < water_gone {
     expect text(tab, ".advice") == "That should do it. The flood on its way will {outcome}."
     wait(100ms)
   }

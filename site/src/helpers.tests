@@ -1,5 +1,7 @@
 // Steps and questions that the page tests share.
+import json
 import test_tabs { BrowserTab, TestColor, becomes_true, css, open_blank_tab, open_tab, wait }
+import ./rules/bookmark { Bookmark }
 
 pub const flood_button = "Hold to flood"
 pub const one_year = 2400ms
@@ -12,22 +14,49 @@ pub fn open_game(address: Str = "/", browser: Str = "tab") -> BrowserTab {
   tab
 }
 
-// Opens a valley whose game the browser has kept at this tick.
-pub fn open_kept_game(valley: Str, floods: Str, tick: Int) -> BrowserTab {
-  tab = open_blank_tab()
+// A desktop has a mouse, and the phones have fingers.
+pub table Device | width: Int | height: Int {
+  desktop        | 1280       | 800
+  phone          | 390        | 844
+  small_phone    | 320        | 553
+}
+
+// Has a browser keep a valley's game at this tick, and then opens that valley or another address.
+// The game is written by hand, as it was before links could be played on, with no `borrowed`.
+pub fn open_kept_game(
+  valley: Str,
+  floods: Str,
+  tick: Int,
+  address: Str? = none,
+  device: Device = :desktop,
+  browser: Str = "tab",
+) -> BrowserTab {
+  tab = open_blank_tab(browser: browser)
+  if device != :desktop { tab.add_touch_screen() }
+  tab.resize(device.width, device.height)
   tab.set_frame_rate(20)
-  tab.store(:local, "game/{valley}", "\{\"floods\":\"{floods}\",\"tick\":{tick}}")
-  visit(tab, "/?valley={valley}")
+  tab.store(:local, game_key(valley), "\{\"floods\":\"{floods}\",\"tick\":{tick}}")
+  visit(tab, address else "/?valley={valley}")
   tab
 }
 
-// Opens a link in a browser that has kept nothing, and waits for the exact answer in that year.
-pub fn open_link_in(year: Str, link: Str) -> BrowserTab {
-  tab = open_game(link)
+pub fn game_key(valley: Str = "first_thaw") -> Text { "game/{valley}" }
+
+// The game that the browser has kept for a valley. One that can't be read fails the test.
+pub fn kept_game(tab: BrowserTab, valley: Str = "first_thaw") -> Bookmark? {
+  json.decode<Bookmark>(try tab.stored(:local, game_key(valley)))
+}
+
+// Each key in the browser's storage, with its text.
+pub fn all_that_is_kept(tab: BrowserTab) -> List<(Text, Text?)> {
+  tab.stored_keys(:local).map(key => (key, tab.stored(:local, key)))
+}
+
+// Leaves the atlas for this year, and waits for the exact answer there.
+pub fn play_on_from(tab: BrowserTab, year: Str) {
   tab.type("Year", year)
   tab.click("Play on from {year}")
-  wait(1s)
-  tab
+  wait(100ms)
 }
 
 // The first unit goes at once, and then one goes every 240 ms. This lets go midway between two.
@@ -68,6 +97,13 @@ pub fn copy_link(tab: BrowserTab) -> Text {
   "/?{url.cut_text("/?").1 else ""}"
 }
 
+// Presses Save picture, and gives the file's bytes.
+pub fn save_picture(tab: BrowserTab) -> List<u8> {
+  tab.click("Save picture")
+  wait(1s)
+  tab.downloads().last()?.body else panic("a picture was saved")
+}
+
 // Loads a page, and waits for any game that it has to play again.
 pub fn visit(tab: BrowserTab, address: Str) {
   tab.visit(address)
@@ -106,9 +142,16 @@ pub fn is_flooding(tab: BrowserTab) -> Bool {
   tab.attribute(flood_button, "aria-pressed") == "true"
 }
 
+// How many units the flood that's pouring has released. It's 0 once the gate has shut.
+pub fn units_poured(tab: BrowserTab) -> Int { tab.count(css(".unit-poured")) }
+
+pub fn wait_for_unit(tab: BrowserTab, unit: Int) {
+  expect becomes_true(2s, () => units_poured(tab) == unit)
+}
+
 // The gauge, with a "v" for each unit that's being poured, a "#" for a stored one, and then dots.
 pub fn gauge(tab: BrowserTab) -> Text {
-  "v".repeat(tab.count(css(".unit-poured")))
+  "v".repeat(units_poured(tab))
     + "#".repeat(tab.count(css(".unit-full")))
     + ".".repeat(tab.count(css(".unit-dry")))
 }

@@ -1,20 +1,16 @@
-import test_tabs { BrowserTab, css, open_blank_tab, wait }
+import test_tabs { css, open_blank_tab, wait }
 import ./helpers {
-  copy_link, finish, flood, game_in_1904, is_still, one_year, open_game, reload, standing, text,
-  visit,
+  all_that_is_kept, copy_link, finish, flood, game_in_1904, game_key, is_still, kept_game, one_year,
+  open_game, reload, standing, text, visit,
 }
 
 with test_tabs
-
-const first_thaw_key = "game/first_thaw"
-
-fn kept(tab: BrowserTab) -> Text? { tab.stored(:local, first_thaw_key) }
 
 test "each valley's game is found as it was left, and nothing asks" {
   set_time_limit(2m)
   tab = game_in_1904()
   as_left = text(tab, "main")
-  expect kept(tab) == `{"floods":"0x6","tick":120,"borrowed":0}`
+  expect tab.stored(:local, game_key()) == `{"floods":"0x6","tick":120,"borrowed":0}`
   tab.click("5, The Tangle")
   flood(tab, 2)
   reload(tab)
@@ -26,7 +22,7 @@ test "each valley's game is found as it was left, and nothing asks" {
   expect tab.name_of(css(".ledger li:nth-child(2) .ribbon")) == "At home on 3 of 3 maps"
 
   tab.click("Take back")
-  expect standing(tab) == "1901, 8 units, 1 of 4" and kept(tab) is none
+  expect standing(tab) == "1901, 8 units, 1 of 4" and kept_game(tab) is none
 }
 
 test "a finished game opens at its atlas, until it's tried again" {
@@ -52,7 +48,7 @@ test "a tab that's closed in the middle of a flood keeps the units that had left
   next = open_game()
   wait(one_year)
   expect standing(next) == "1901, 5 units, 1 of 4" and is_still(next)
-  expect kept(next)?.contains(`"0x3"`) == true
+  expect kept_game(next)?.floods == "0x3"
 }
 
 test "starting again forgets the game, but only if the keeper agrees" {
@@ -77,7 +73,7 @@ test "of two tabs in one valley, the one that was played last is kept" {
   second.press("p")
   wait(one_year)
   first.press("p")
-  expect kept(first)?.contains(`"0x1"`) == true
+  expect kept_game(first)?.floods == "0x1"
 
   // Neither of the others plays, whatever else they do.
   second.press("space")
@@ -94,7 +90,7 @@ test "of two tabs in one valley, the one that was played last is kept" {
 test "a kept game that can't be read is reported, and the valley starts afresh" {
   set_time_limit(2m)
   tab = open_blank_tab()
-  tab.store(:local, first_thaw_key, each("\{\"floods\":", `{"floods":"0x9","tick":120}`))
+  tab.store(:local, game_key(), each("\{\"floods\":", `{"floods":"0x9","tick":120}`))
   visit(tab, "/")
   expect text(tab, ".notice") == "Your kept game couldn't be read, so this valley starts afresh."
   expect standing(tab) == "1901, 8 units, 1 of 4"
@@ -107,11 +103,11 @@ test "a kept game that can't be read is reported, and the valley starts afresh" 
 test "no key reaches a game that's being left" {
   set_time_limit(2m)
   tab = game_in_1904()
-  before = kept(tab)
+  before = all_that_is_kept(tab)
   tab.click("New river")
   for key in ["z", "r", "p", "f", "6"] { tab.press(key) }
   wait(300ms)
-  expect kept(tab) == before and is_still(tab)
+  expect all_that_is_kept(tab) == before and is_still(tab)
 }
 
 test "the best scores that were kept before games were are still there" {

@@ -1,23 +1,13 @@
 // Opening a link, taking its game over, and what that does to the keeper's own games and scores.
 import test_tabs { BrowserTab, css, wait }
 import ./helpers {
-  copy_link, finish, flood, game_in_1904, is_still, open_game, pause_as_year_begins, reload,
-  standing, text, visit,
+  all_that_is_kept, copy_link, finish, flood, game_in_1904, is_still, open_game,
+  pause_as_year_begins, play_on_from, reload, save_picture, standing, text, visit,
 }
 
 with test_tabs
 
 const winning_link = "/?valley=first_thaw&floods=64x6-160x1-176x5-247x4-299x5-381x12"
-
-fn play_on_from(tab: BrowserTab, year: Str) {
-  tab.type("Year", year)
-  tab.click("Play on from {year}")
-  wait(100ms)
-}
-
-fn all_that_is_kept(tab: BrowserTab) -> List<(Text, Text?)> {
-  tab.stored_keys(:local).map(key => (key, tab.stored(:local, key)))
-}
 
 fn has_no_best(tab: BrowserTab) -> Bool {
   tab.count(css(".best")) == 0 and tab.is_visible("1, First Thaw")
@@ -157,11 +147,5 @@ test "a game that's left and resumed draws the same maps as its link does for a 
   expect text(friend, ".shelf") == text(tab, ".shelf")
 
   // With Old courses on, the last map shows every year's river.
-  pictures = [tab, friend].map(it => {
-    it.click("Save picture")
-    wait(1s)
-    it.downloads().last()?.body else panic("a picture was saved")
-  })
-
-  expect pictures[0] == pictures[1]
+  expect save_picture(tab) == save_picture(friend)
 }

@@ -1,7 +1,8 @@
 import test_tabs { BrowserTab, becomes_true, css, open_blank_tab, wait }
 import ./helpers {
-  Press, copy_link, finish, flood, flood_button, gauge, is_flooding, is_still, one_year, open_game,
-  open_kept_game, pause_as_year_begins, press_briefly, reload, standing, text, visit,
+  Press, copy_link, finish, flood, flood_button, gauge, is_flooding, is_still, kept_game, one_year,
+  open_game, open_kept_game, pause_as_year_begins, play_on_from, press_briefly, reload, standing,
+  text, visit, wait_for_unit,
 }
 
 with test_tabs
@@ -12,16 +13,6 @@ fn number(size: Int) -> Text {
 
 // The number that has the ring, if any does.
 fn stop(tab: BrowserTab) -> Text { text(tab, ".gauge [aria-current=true]") }
-
-fn wait_for_unit(tab: BrowserTab, unit: Int) {
-  expect becomes_true(5s, () => tab.count(css(".unit-poured")) == unit)
-}
-
-// The floods of the kept game, which are spelled as in a link.
-fn kept_floods(tab: BrowserTab) -> Text {
-  saved = tab.stored(:local, "game/first_thaw") else return ""
-  saved.split('"').list()[3]
-}
 
 test "on River No. 6, a click on 4 does what was promised" {
   set_time_limit(2m)
@@ -46,7 +37,7 @@ test "one press of a number makes one flood, however it's made" {
   tab = open_game()
   press_briefly(tab, number(size), way, shortcut: "{size}")
   wait(one_year + 200ms)
-  expect kept_floods(tab) == "0x{size}" and text(tab, ".year") == "1902"
+  expect kept_game(tab)?.floods == "0x{size}" and text(tab, ".year") == "1902"
 }
 
 test "another number becomes the size of the same flood" {
@@ -75,7 +66,7 @@ test "picking more than the dam holds stops at its last unit, and an empty dam k
   tab.click(number(2))
   expect stop(tab) == ""
   wait(one_year)
-  expect kept_floods(tab) == "0x8" and text(tab, ".stored") == "3 units in the dam"
+  expect kept_game(tab)?.floods == "0x8" and text(tab, ".stored") == "3 units in the dam"
 }
 
 test "late in 1950, the ring is on the last unit that has time to leave" {
@@ -136,7 +127,7 @@ test "whatever else stops the years ends a picked flood too" {
 
   tab.click("Play")
   wait(2s)
-  expect kept_floods(tab) == "0x3"
+  expect kept_game(tab)?.floods == "0x3"
 }
 
 type Grip = space | finger | latch
@@ -163,7 +154,7 @@ test "holding takes a picked flood over, and no number is heard until it's let g
   wait_for_unit(tab, 7)
   grip(tab, how, false)
   wait(1s)
-  expect kept_floods(tab) == "0x7"
+  expect kept_game(tab)?.floods == "0x7"
 }
 
 test "a key or a finger is still holding after the dam has run dry, but a latch isn't" {
@@ -182,8 +173,7 @@ test "a picked flood is the link's flood again, across a thaw and a reload" {
   set_time_limit(3m)
   link = "/?valley=first_thaw&floods=64x6-160x1-176x5-247x4-299x5-381x12"
   tab = open_game(link)
-  tab.type("Year", "1911")
-  tab.click("Play on from 1911")
+  play_on_from(tab, "1911")
   tab.click("Take back")
   expect standing(tab).starts_with("1910, 12 units")
   tab.click(number(12))
@@ -274,7 +264,7 @@ test "no key picks with Ctrl, Alt or Command, and Enter doesn't repeat" {
   tab.key_repeat("enter")
   wait(500ms)
   tab.key_up("enter")
-  expect kept_floods(tab) == "0x2"
+  expect kept_game(tab)?.floods == "0x2"
 }
 
 test "a number key does nothing behind a dialog, wherever its focus has gone" {
@@ -290,7 +280,7 @@ test "a number key does nothing behind a dialog, wherever its focus has gone" {
 
   tab.click(css("dialog h2"))
   tab.press("6")
-  expect tab.is_visible(css("dialog")) and kept_floods(tab) == "0x2"
+  expect tab.is_visible(css("dialog")) and kept_game(tab)?.floods == "0x2"
 }
 
 test "Space takes over from a number key, and doesn't hear another" {

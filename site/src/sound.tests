@@ -1,5 +1,5 @@
 import test_tabs { wait }
-import ./helpers { Press, flood, flood_button, one_year, open_game, press_briefly }
+import ./helpers { Press, flood, flood_button, one_year, open_game, play_on_from, press_briefly }
 
 data UnheardSounding {}
 
@@ -93,8 +93,7 @@ test "going back makes no sound, and what happens again is heard again" {
 test "the news that a kept game or a link comes with makes no sound" {
   set_time_limit(2m)
   tab = open_game("/?valley=first_thaw&floods=0x6-200x2")
-  tab.type("Year", "1910")
-  tab.click("Play on from 1910")
+  play_on_from(tab, "1910")
   for valley in ["2, The Creeping Bend", "1, First Thaw"] {
     tab.click(valley)
     wait(300ms)
