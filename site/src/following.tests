@@ -6,7 +6,7 @@ import ./helpers {
 }
 import ./rules/destination { Destination }
 import ./rules/game { Game }
-import ./rules/samples { after_flood }
+import ./rules/playing { after_flood }
 
 with test_tabs
 

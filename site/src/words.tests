@@ -5,8 +5,9 @@ import ./rules/destination { Destination }
 import ./rules/flood { ticks_per_unit }
 import ./rules/game { last_tick }
 import ./rules/plan { Flood }
+import ./rules/playing { after_flood, drain_to, game_at, hold_for, let_water_pass, run_for, run_to }
 import ./rules/promise
-import ./rules/samples { after_flood, at, crowded, in_rock, two_loops, village_in_each_loop }
+import ./rules/samples { at, crowded, in_rock, two_loops, village_in_each_loop }
 import ./rules/valley { Village }
 
 fn on_pause(game: Game) -> Forecasts {
@@ -37,25 +38,22 @@ test "the advice owns up to whoever the best flood would strand" {
 test "the advice changes once enough water is on its way, and not before" {
   var game = Game(Valley { ..two_loops(), water: 4 })
   game.open_gate()
-  for _ in 0..2 * ticks_per_unit { game.advance() }
+  run_for(edit game, 2 * ticks_per_unit)
   expect running_advice(game).starts_with("Estimate: Hold for 4 units")
-  for _ in 0..ticks_per_unit { game.advance() }
+  run_for(edit game, ticks_per_unit)
   expect running_advice(game) == "Estimate: That should do it. The flood is on its way."
 }
 
 test "a flood that's too late to reach its neck isn't said to be on its way" {
-  var game = Game(in_rock(two_loops()))
-  while game.tick < last_tick - 15 { game.advance() }
-  game.open_gate()
-  while game.dam.spent < 4 { game.advance() }
+  var game = game_at(in_rock(two_loops()), last_tick - 15)
+  hold_for(edit game, 4)
   expect not running_advice(game).contains("That should do it.")
-  while not game.is_over() { game.advance() }
+  run_to(edit game, last_tick)
   expect game.countries[0] == :rosmark
 }
 
 test "five ticks before the end, the advice is that it might be too late" {
-  var game = Game(Chart.first_thaw.valley())
-  while game.tick < last_tick - 5 { game.advance() }
+  game = game_at(Chart.first_thaw.valley(), last_tick - 5)
   for all in [forecast.estimates(game), on_pause(game)] {
     expect advice(game, all).contains("too late") and all.steps().is_empty()
     for village in 0..4 { expect prospect(all, village) is none }
@@ -65,14 +63,9 @@ test "five ticks before the end, the advice is that it might be too late" {
 // Upton's neck costs 4, and the last thaw comes as 1950 begins.
 test "it might be too late once the thaws that are left can't pay for the flood" {
   set_time_limit(2m)
-  var game = Game(in_rock(Valley { ..two_loops(), water: 0, melt: 1 }))
-  while game.surveys.size < 47 { game.advance() }
+  var game = game_at(in_rock(Valley { ..two_loops(), water: 0, melt: 1 }), 47 * ticks_per_year)
   for stored in reverse 1..=3 {
-    while game.dam.stored > stored {
-      game.open_gate()
-      game.shut_gate()
-    }
-
+    drain_to(edit game, stored)
     expect running_advice(game) == match stored {
       1 => "Estimate: It might be too late for any flood to help before 1950 ends."
       else => "Estimate: Save up 4 units to bring Upton home."
@@ -81,14 +74,12 @@ test "it might be too late once the thaws that are left can't pay for the flood"
 }
 
 test "a flood that will arrive is said to be on its way, though it's too late for another" {
-  var game = Game(in_rock(two_loops()))
-  while game.tick < last_tick - 22 { game.advance() }
-  game.open_gate()
-  while game.dam.spent < 4 { game.advance() }
+  var game = game_at(in_rock(two_loops()), last_tick - 22)
+  hold_for(edit game, 4)
   game.shut_gate()
   expect forecast.best(forecast.estimates(game).by_size) is none
   expect running_advice(game) == "Estimate: That should do it. The flood is on its way."
-  while not game.is_over() { game.advance() }
+  run_to(edit game, last_tick)
   expect game.countries[0] == :ambria
 }
 
@@ -100,7 +91,7 @@ test "a flood that's too large for its neck isn't said to be enough" {
   game.open_gate()
   while game.dam.is_open { game.advance() }
   expect not running_advice(game).contains("That should do it.")
-  while not game.surges.is_empty() { game.advance() }
+  let_water_pass(edit game)
   expect game.countries[0] == :ambria
 }
 
@@ -129,8 +120,7 @@ test "where the banks hold still, the advice knows what a flood will do" (seed: 
 }
 
 test "the advice knows what a flood will do, however late in the game it begins" {
-  var game = Game(in_rock(two_loops()))
-  while game.tick < last_tick - 30 { game.advance() }
+  var game = game_at(in_rock(two_loops()), last_tick - 30)
   while not game.is_over() {
     expect_promises_kept(game, 4)
     game.advance()
@@ -159,8 +149,7 @@ test "on a pause, a warning about more than the dam holds is still an estimate" 
 
 fn paused_after_pouring(valley: Valley, units: Int) -> Game {
   var game = Game(in_rock(valley))
-  game.open_gate()
-  while game.dam.spent < units { game.advance() }
+  hold_for(edit game, units)
   game.shut_gate()
   game
 }
@@ -278,12 +267,8 @@ test "to the last tick, nothing is said for certain on a pause that playing can'
   set_time_limit(5m)
   var game = Game(in_rock(Valley { ..two_loops(), water: 0, melt: each(0, 1) }))
   for ticks_left in [200, 120, 80, 41, 40, 20, 5, 1] {
-    while game.tick < last_tick - ticks_left { game.advance() }
-    while game.dam.stored > 2 {
-      game.open_gate()
-      game.shut_gate()
-    }
-
+    run_to(edit game, last_tick - ticks_left)
+    drain_to(edit game, 2)
     expect_only_truth(game)
   }
 }
@@ -351,7 +336,7 @@ test "while a promised flood pours, the advice asks for no other, and says only 
         == (so_far.freed, so_far.stranded)
     }
 
-    for _ in 0..ticks_per_unit { game.advance() }
+    run_for(edit game, ticks_per_unit)
   }
 }
 

@@ -1,7 +1,8 @@
 import ./ancient
 import ./charts { Chart }
 import ./plan { Flood }
-import ./samples { after_flood, at, in_rock, two_loops, village_in_each_loop }
+import ./playing { after_flood, drain_to, game_at, run_for }
+import ./samples { at, in_rock, two_loops, village_in_each_loop }
 import ./valley { Valley, Village }
 
 test "a flood of 4 would free Upton, and one of 8 would strand Downton too" {
@@ -57,12 +58,6 @@ test "where the banks hold still, a flood of any size does just what was forecas
   }
 }
 
-fn two_loops_with(ticks_left: Int, melt: Units = 3) -> Game {
-  var game = Game(in_rock(Valley { ..two_loops(), melt }))
-  while game.tick < last_tick - ticks_left { game.advance() }
-  game
-}
-
 fn expect_outcome(forecast: Forecast, start: Game, end: Game) {
   for i, country in end.countries { expect (country != start.countries[i]) == forecast.moves(i) }
 }
@@ -71,15 +66,11 @@ fn expect_outcome(forecast: Forecast, start: Game, end: Game) {
 test "a forecast counts only on the water and the time that are left" {
   set_time_limit(5m)
   (melt, stored) = (each(0, 1, 3), each(0, 2, 6, 12))
-  var full = two_loops_with(ticks_left: 160, melt: melt)
+  var full = game_at(in_rock(Valley { ..two_loops(), melt }), last_tick - 160)
   while not full.is_over() {
     // Single units cut nothing here.
     var start = copy full
-    while start.dam.stored > stored {
-      start.open_gate()
-      start.shut_gate()
-    }
-
+    drain_to(edit start, stored)
     all = estimates(start)
     var saving = copy start
     for units in 1..=capacity {
@@ -87,14 +78,14 @@ test "a forecast counts only on the water and the time that are left" {
       expect_outcome(all.by_size[units - 1], start, after_flood(saving, units))
     }
 
-    for _ in 0..13 { full.advance() }
+    run_for(edit full, 13)
   }
 }
 
 test "on every late tick, a flood is forecast to do the same before the press and during it" {
   set_time_limit(2m)
   units = each(4, 8)
-  var start = two_loops_with(ticks_left: 70)
+  var start = game_at(in_rock(two_loops()), last_tick - 70)
   while not start.is_over() {
     end = after_flood(start, units)
     expect_outcome(estimates(start).by_size[units - 1], start, end)

@@ -1,16 +1,13 @@
+import ./playing { game_at, let_water_pass, run_for }
 import ./river { Lake }
 import ./samples { at, two_loops }
-
-fn Game.run(edit self, ticks: Int) {
-  for _ in 0..ticks { @advance() }
-}
 
 // Holds the gate for this many units, and then waits for the water to pass.
 fn Game.flood(edit self, units: Int) {
   @open_gate()
-  @run((units - 1) * ticks_per_unit)
+  run_for(edit self, (units - 1) * ticks_per_unit)
   @shut_gate()
-  while not @surges.is_empty() { @advance() }
+  let_water_pass(edit self)
 }
 
 test "a flood breaks the necks that it can pay for, and no others" {
@@ -55,31 +52,29 @@ test "small floods don't add up to a large one" {
     game.advance()
   }
 
-  game.run(ticks_per_year)
+  run_for(edit game, ticks_per_year)
   expect game.dam.released == 5 and game.river.lakes.is_empty()
 }
 
 test "a gate that's held for ever spends only what the dam held" {
   var game = Game(two_loops())
   game.open_gate()
-  game.run(3 * ticks_per_year)
+  run_for(edit game, 3 * ticks_per_year)
   expect game.dam.released == 12 and game.dam.stored == 9
 }
 
 test "the game ends with fifty maps, and the gate stays shut" {
-  var game = Game(two_loops())
-  game.run(last_tick - 1)
+  var game = game_at(two_loops(), last_tick - 1)
   game.open_gate()
   expect not game.is_over() and game.surveys.size == 49
-  game.run(5)
+  run_for(edit game, 5)
   game.open_gate()
   expect game.is_over() and game.surveys.size == 50
   expect game.dam.released == 1 and not game.dam.is_open
 }
 
 test "a lake is on the map of the year that it was cut off, and on none before" {
-  var game = Game(two_loops())
-  game.run(ticks_per_year)
+  var game = game_at(two_loops(), ticks_per_year)
   game.flood(5)
   expect game.surveys[0].countries[0] == :rosmark and game.river.lakes_by(0).is_empty()
   expect game.surveys[1].countries[0] == :ambria and game.river.lakes_by(1).size == 1
@@ -90,16 +85,15 @@ test "fifty years of floods leave the villages and every old lake as they were" 
   valley.river.lakes = List.filled_by(40, i => Lake { shore: [at(F64(i), 50)], year: i - 40 })
   var game = Game(valley)
   game.flood(12)
-  game.run(last_tick)
+  run_for(edit game, last_tick)
   expect game.valley == valley
   expect game.river.lakes.size == 42 and game.river.lakes[..40] == valley.river.lakes[..]
 }
 
 test "a game lists each flood with the units that it really released, under the year it began" {
-  var game = Game(two_loops())
-  game.run(39)
+  var game = game_at(two_loops(), 39)
   game.open_gate()
-  game.run(60)
+  run_for(edit game, 60)
   game.flood(2)
   expect game.floods == [Flood { tick: 39, units: 12 }, Flood { tick: 99, units: 2 }]
   expect [0, 1, 2].map(year => game.flood_sizes(year)) == [[12], [], [2]]

@@ -1,4 +1,5 @@
 import ./charts { Chart }
+import ./playing { run_to }
 import ./samples { two_loops }
 
 fn floods_of(pairs: [(Int, Int)]) -> List<Flood> {
@@ -56,12 +57,12 @@ data Unit { tick: Int, is_first: Bool }
 fn played_straight(units: [Unit], until: Int) -> Game {
   var game = Game(two_loops())
   for i, unit in units {
-    while game.tick < unit.tick { game.advance() }
+    run_to(edit game, unit.tick)
     if unit.is_first { game.open_gate() }
     if units.get(i + 1)?.is_first else true { game.shut_gate() }
   }
 
-  while game.tick < until { game.advance() }
+  run_to(edit game, until)
   game
 }
 

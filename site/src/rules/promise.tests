@@ -1,12 +1,8 @@
+import ./charts { Chart }
 import ./destination { Destination }
 import ./game { last_tick, ticks_per_year }
-import ./samples { after_flood, in_rock, two_loops }
-
-fn left_alone(destination: Destination, ticks: Int = 0) -> Game {
-  var game = Game(destination.valley())
-  for _ in 0..ticks { game.advance() }
-  game
-}
+import ./playing { after_flood, drain_to, game_at, hold_for, run_for }
+import ./samples { in_rock, two_loops }
 
 // Who is moved by each size of flood, from 1 up.
 fn moved_by_size(game: Game) -> List<Text> {
@@ -18,30 +14,30 @@ fn moved_by_size(game: Game) -> List<Text> {
 
 test "on River No. 8, no flood that the dam can pay for moves anyone" {
   set_time_limit(2m)
-  expect moved_by_size(left_alone(:uncharted(8))) == List.filled(8, "")
+  expect moved_by_size(Game(Destination.uncharted(8).valley())) == List.filled(8, "")
 }
 
 test "on River No. 6, a flood of 4 frees one more village than any larger one" {
   set_time_limit(2m)
-  expect moved_by_size(left_alone(:uncharted(6)))
+  expect moved_by_size(Game(Destination.uncharted(6).valley()))
     == ["", "", "", "+Mallow+Yarrow", "+Yarrow", "+Yarrow", "+Yarrow", "+Yarrow"]
 }
 
 test "on River No. 101, a flood of 8 frees Fenwick in place of Loachley" {
   set_time_limit(2m)
-  expect moved_by_size(left_alone(:uncharted(101)))[4..]
+  expect moved_by_size(Game(Destination.uncharted(101).valley()))[4..]
     == ["+Loachley+Yarrow", "+Loachley+Yarrow", "+Loachley+Yarrow", "+Fenwick+Yarrow"]
 }
 
 test "on River No. 19 as 1902 begins, only a flood of 10 frees Quill" {
   set_time_limit(2m)
-  moved = moved_by_size(left_alone(:uncharted(19), ticks: ticks_per_year))
+  moved = moved_by_size(game_at(Destination.uncharted(19).valley(), ticks_per_year))
   expect moved.map(it => it.contains("+Quill")) == List.filled_by(11, i => i + 1 == 10)
 }
 
 test "a promise goes only as far as the end of 1950" {
   set_time_limit(2m)
-  var game = left_alone(:charted(:first_thaw), ticks: last_tick - ticks_per_year)
+  var game = game_at(Chart.first_thaw.valley(), last_tick - ticks_per_year)
   expect moved_by_size(game)[4] == "+Mallow+Osier"
   while not game.is_over() {
     for promise in promises(game) {
@@ -50,21 +46,16 @@ test "a promise goes only as far as the end of 1950" {
       }
     }
 
-    for _ in 0..5 { game.advance() }
+    run_for(edit game, 5)
   }
 }
 
 test "water that's on its way counts toward every size, even with the dam empty" {
   var game = Game(in_rock(two_loops()))
-  game.open_gate()
-  while game.dam.spent < 4 { game.advance() }
+  hold_for(edit game, 4)
   game.shut_gate()
   expect promises(game)[0].freed == [0]
   expect moved_by_size(game) == List<Text>.filled(7, "+Upton") + ["+Upton-Downton"]
-  while game.dam.stored > 0 {
-    game.open_gate()
-    game.shut_gate()
-  }
-
+  drain_to(edit game, 0)
   expect promises(game) == [Forecast { units: 0, freed: [0], is_exact: true }]
 }

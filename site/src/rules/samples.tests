@@ -3,7 +3,6 @@ import ./ancient
 import ./game { Game }
 import ./meander { spacing }
 import ./outlook
-import ./plan { Flood }
 import ./point { Point }
 import ./river { River }
 import ./valley { Valley, Village }
@@ -86,16 +85,4 @@ pub fn crowded(seed: Int) -> Valley {
   })
 
   Valley { ..valley, villages }
-}
-
-// Plays a flood, which may be of no units, until the water has left the river or the game is over.
-pub fn after_flood(start: Game, units: Int) -> Game {
-  floods = [Flood { tick: start.tick, units }].filter(it => it.units > 0)
-  var played = copy start
-  if units > 0 { plan.play_tick(edit played, floods) }
-  while not played.surges.is_empty() and not played.is_over() {
-    plan.play_tick(edit played, floods)
-  }
-
-  played
 }
