@@ -1,9 +1,11 @@
 #!/usr/bin/env node
 // Back and Forward, where the browser has kept the earlier page alive.
 import assert from "node:assert/strict"
+import { readFileSync } from "node:fs"
 import { run_cases } from "./lib/chromium.mjs"
 
-const the_win = "/?valley=first_thaw&floods=64x6-160x1-176x5-247x4-299x5-381x12"
+const winning_floods = readFileSync(new URL("../site/src/rules/first_thaw_win.txt", import.meta.url), "utf8").trim()
+const winning_link = `/?valley=first_thaw&floods=${winning_floods}`
 
 // A page that was loaded afresh would pass these cases without trying them.
 const mark_page = tab => tab.run(() => { window.is_marked = true })
@@ -35,7 +37,7 @@ await run_cases({
     await tab.press("p")
     await tab.until(() => document.querySelector(".year").innerText >= "1903")
     await tab.press("p")
-    await tab.visit(the_win)
+    await tab.visit(winning_link)
     await tab.turn_to(1920)
     await tab.click("Play on from 1920")
     await tab.click("Replace it")

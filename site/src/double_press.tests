@@ -5,10 +5,9 @@ import ./helpers {
   text,
 }
 import ./rules/game { last_tick }
+import ./rules/samples { first_thaw_win }
 
 with test_tabs
-
-const the_win = "64x6-160x1-176x5-247x4-299x5-381x12"
 
 // A place in the window, which stays where it is whatever comes to be drawn there.
 data Spot { x: F64, y: F64 }
@@ -88,7 +87,7 @@ test "on a phone, a double tap on the verdict's buttons releases no water" {
 test "a double tap on Play on neither floods nor takes back, but later taps on Take back all count" {
   set_time_limit(5m)
   (device, across) = (each(Device.phone, :small_phone), each(0.05, 0.95))
-  tab = open_kept_game("first_thaw", the_win, last_tick, address: "/", device: device)
+  tab = open_kept_game("first_thaw", first_thaw_win, last_tick, address: "/", device: device)
   tab.type("Year", "1911")
   press_twice(tab, device, spot_on(tab, device, "Play on from 1911", across: across), 120ms)
   wait(1s)

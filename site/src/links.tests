@@ -4,10 +4,9 @@ import ./helpers {
   all_that_is_kept, copy_link, finish, flood, game_in_1904, is_still, open_game,
   pause_as_year_begins, play_on_from, reload, save_picture, standing, text, visit,
 }
+import ./rules/samples { winning_link }
 
 with test_tabs
-
-const winning_link = "/?valley=first_thaw&floods=64x6-160x1-176x5-247x4-299x5-381x12"
 
 fn has_no_best(tab: BrowserTab) -> Bool {
   tab.count(css(".best")) == 0 and tab.is_visible("1, First Thaw")

@@ -4,6 +4,7 @@ import ./helpers {
   open_game, open_kept_game, pause_as_year_begins, play_on_from, press_briefly, reload, standing,
   text, visit, wait_for_unit,
 }
+import ./rules/samples { winning_link }
 
 with test_tabs
 
@@ -171,8 +172,7 @@ test "a key or a finger is still holding after the dam has run dry, but a latch 
 
 test "a picked flood is the link's flood again, across a thaw and a reload" {
   set_time_limit(3m)
-  link = "/?valley=first_thaw&floods=64x6-160x1-176x5-247x4-299x5-381x12"
-  tab = open_game(link)
+  tab = open_game(winning_link)
   play_on_from(tab, "1911")
   tab.click("Take back")
   expect standing(tab).starts_with("1910, 12 units")
@@ -180,7 +180,7 @@ test "a picked flood is the link's flood again, across a thaw and a reload" {
   expect becomes_true(10s, () => text(tab, ".year") == "1913")
   reload(tab)
   finish(tab)
-  expect text(tab, ".verdict h2") == "Every wish granted" and copy_link(tab) == link
+  expect text(tab, ".verdict h2") == "Every wish granted" and copy_link(tab) == winning_link
 }
 
 test "on a phone a tap makes one flood, a finger that scrolls makes none, and nothing moves" {

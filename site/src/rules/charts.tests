@@ -1,35 +1,25 @@
 import ./game { Game }
 import ./inspection { play_inspected }
-import ./plan { Flood, play }
+import ./link
+import ./plan { play }
+import ./samples { first_thaw_win }
 
-// One way to win each valley, as the tick and the size of each flood.
-fn solution(chart: Chart) -> List<(Int, Int)> {
+// One way to win each valley, spelled as in a link.
+fn solution(chart: Chart) -> Text {
   match chart {
-    :first_thaw => [(64, 6), (160, 1), (176, 5), (247, 4), (299, 5), (381, 12)]
-    :creeping_bend => [
-      (24, 5), (89, 4), (179, 4), (238, 5), (324, 5), (391, 3), (441, 4), (469, 5), (560, 5),
-      (643, 3), (691, 4), (721, 5), (825, 12),
-    ]
-    :neighbors => [
-      (75, 3), (122, 5), (218, 1), (247, 4), (320, 5), (416, 5), (497, 5), (635, 5), (699, 4),
-      (805, 11),
-    ]
-    :drought => [
-      (24, 10), (315, 5), (460, 1), (499, 5), (700, 5), (884, 1), (946, 5), (1123, 3), (1373, 11),
-      (1686, 4),
-    ]
-    :tangle => [
-      (17, 4), (93, 4), (139, 4), (191, 4), (248, 4), (312, 5), (375, 1), (399, 5), (470, 10),
-      (602, 2), (623, 1), (642, 2), (678, 2), (712, 4), (760, 5), (837, 2), (867, 3), (909, 4),
-      (966, 5), (1062, 5), (1123, 5), (1218, 5), (1311, 12),
-    ]
+    :first_thaw => first_thaw_win
+    :creeping_bend => "24x5-89x4-179x4-238x5-324x5-391x3-441x4-469x5-560x5-643x3-691x4-721x5-825x12"
+    :neighbors => "75x3-122x5-218x1-247x4-320x5-416x5-497x5-635x5-699x4-805x11"
+    :drought => "24x10-315x5-460x1-499x5-700x5-884x1-946x5-1123x3-1373x11-1686x4"
+    :tangle => "17x4-93x4-139x4-191x4-248x4-312x5-375x1-399x5-470x10-602x2-623x1"
+      + "-642x2-678x2-712x4-760x5-837x2-867x3-909x4-966x5-1062x5-1123x5-1218x5-1311x12"
   }
 }
 
 test "every charted valley can be won" (chart: Chart) {
   set_time_limit(2m)
   valley = chart.valley()
-  floods = solution(chart).map(((tick, units)) => Flood { tick, units })
+  floods = link.parse_floods(solution(chart)) else panic("a solution is spelled as in a link")
   expect play_inspected(valley, floods).count_home() == valley.villages.size
 }
 

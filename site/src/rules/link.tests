@@ -1,3 +1,5 @@
+import ./samples { first_thaw_win }
+
 test "an address has the valley, and each flood's first tick and units" {
   floods = [Flood { tick: 0, units: 6 }, Flood { tick: 200, units: 9 }]
   expect address(:charted(:first_thaw), floods) == "/?valley=first_thaw&floods=0x6-200x9"
@@ -37,8 +39,6 @@ test "no other form is read" {
   expect parse_floods(text) is none
 }
 
-const winning = "64x6-160x1-176x5-247x4-299x5-381x12"
-
 fn opened(floods: Str, valley_name: Str = "first_thaw") -> Logbook {
   Link { valley_name, floods }.opened(Destination.named(valley_name).valley())
 }
@@ -50,8 +50,13 @@ fn score(logbook: Logbook) -> (Int, Int, Int) {
 }
 
 test "a link that a keeper could have made opens a finished game, whose units are all borrowed" {
-  (floods, wishes, units) =
-    each((winning, 4, 33), ("", 1, 0), ("0x6-20x2", 3, 8), ("0x3-8x3", 1, 6), ("1995x2", 1, 2))
+  (floods, wishes, units) = each(
+    (first_thaw_win, 4, 33),
+    ("", 1, 0),
+    ("0x6-20x2", 3, 8),
+    ("0x3-8x3", 1, 6),
+    ("1995x2", 1, 2),
+  )
   logbook = opened(floods)
   expect logbook.game.is_over() and spelled(logbook.game.floods) == floods
   expect score(logbook).0 == wishes and score(logbook).1 == units and logbook.borrowed == units
@@ -69,7 +74,7 @@ test "a link has to name its valley as the page would" {
 }
 
 test "a game holds a link's units until it has gone back past them all" {
-  var logbook = opened(winning)
+  var logbook = opened(first_thaw_win)
   logbook.return_to_year(10)
   expect spelled(logbook.game.floods) == "64x6-160x1-176x5-247x4-299x5-381x5"
   expect logbook.game.surveys.size == 10 and logbook.game.dam.stored == 10

@@ -1,4 +1,5 @@
-// Rivers for the other tests to share. Most are simple enough to work out by hand.
+// Rivers and floods for the other tests to share. Most rivers are simple enough to work out by
+// hand.
 import ./ancient
 import ./game { Game }
 import ./meander { spacing }
@@ -6,6 +7,12 @@ import ./outlook
 import ./point { Point }
 import ./river { River }
 import ./valley { Valley, Village }
+
+// Floods that win First Thaw, spelled as in a link. They're in a file so that test/back.mjs can
+// read them too.
+const first_thaw_win_file: Str = embed "first_thaw_win.txt"
+pub const first_thaw_win: Str = first_thaw_win_file.trim()
+pub const winning_link: Text = "/?valley=first_thaw&floods={first_thaw_win}"
 
 pub fn at(x: F64, y: F64) -> Point { Point { x, y } }
 
