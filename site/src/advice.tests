@@ -2,7 +2,8 @@
 import test_tabs { becomes_true, css, wait }
 import ./helpers {
   finish, flood, flood_button, is_all_estimated, is_flooding, marks, one_year, open_game,
-  open_kept_game, pause_as_year_begins, play_on_from, prospects, reach_end, save_picture, text,
+  open_kept_game, pause_as_year_begins, play_on_from, prospects, reach_end, save_picture, standing,
+  text,
 }
 
 with test_tabs
@@ -60,6 +61,14 @@ test "in the Long Drought, holding for the 9 units that are promised brings both
   tab.click("Play")
   wait(2 * one_year)
   expect text(tab, ".ledger li:nth-child(n+5) .standing") == "Home | Home"
+}
+
+test "a game that was kept with water on its way is told what that will do" {
+  set_time_limit(2m)
+  tab = open_kept_game("first_thaw", "0x7", 30)
+  expect standing(tab) == "1901, 1 unit, 2 of 4"
+  expect text(tab, ".advice") == "That should do it. The flood on its way will bring Osier home."
+  expect text(tab, ".certainty") == "Exact for a flood of up to 1 unit, begun now."
 }
 
 test "River No. 19 promises Quill for 10 units as 1902 begins" {

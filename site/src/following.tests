@@ -58,6 +58,39 @@ test "on River No. 6, a keeper who holds on past the promise is told what that d
   expect marks(tab) == "4 +2 | 5 +1"
 }
 
+test "on River No. 173, a flood that nothing asked for is told what it does once it strands Islip" {
+  set_time_limit(2m)
+  tab = open_game("/?valley=173")
+  tab.key_down("space")
+  for (unit, advice) in [
+    (
+      4,
+      "Another neck would give way before Heronby's. Small floods may change that. A flood of 5 would strand Islip.",
+    ),
+    (5, "If it stops now, this flood will strand Islip."),
+    (8, "If it stops now, this flood will strand Islip."),
+  ] {
+    wait_for_unit(tab, unit)
+    expect text(tab, ".advice") == advice
+    expect text(tab, ".certainty") == "Exact if you release nothing after this flood."
+  }
+}
+
+test "on River No. 101, the advice to save up stands until the flood would move someone" {
+  set_time_limit(2m)
+  tab = open_game("/?valley=101")
+  tab.key_down("space")
+  for (unit, advice) in [
+    (1, "Estimate: Save up 9 units to bring Greylag, Loachley and Yarrow home."),
+    (4, "Estimate: Save up 9 units to bring Greylag, Loachley and Yarrow home."),
+    (5, "If it stops now, this flood will bring Loachley and Yarrow home."),
+    (8, "If it stops now, this flood will bring Fenwick and Yarrow home."),
+  ] {
+    wait_for_unit(tab, unit)
+    expect text(tab, ".advice") == advice
+  }
+}
+
 test "a promise that an empty dam couldn't use isn't followed by a later flood" {
   set_time_limit(2m)
   tab = open_kept_game("first_thaw", "0x8", 30)

@@ -1,7 +1,7 @@
 import test_tabs { BrowserTab, TestColor, css, wait }
 import ./helpers {
-  Press, copy_link, paint_at, press_briefly, finish, flood, flood_button, is_still, one_year,
-  open_game, pause_as_year_begins, standing, text,
+  Press, copy_link, finish, flood, flood_button, is_still, kept_game, one_year, open_game, paint_at,
+  pause_as_year_begins, play_on_from, press_briefly, reload, standing, text,
 }
 
 with test_tabs
@@ -163,5 +163,18 @@ test "playing on from a year keeps only what came before it, and leads to a new 
 
   expect map_colors(tab) == as_opened
   tab.click("Play on from 1950")
+  expect text(tab, ".best") == "Your best is 3 of 4."
+}
+
+test "playing on from 1901 forgets the whole game, but not its score" {
+  set_time_limit(2m)
+  tab = open_game()
+  tab.press("6")
+  finish(tab)
+  play_on_from(tab, "1901")
+  expect standing(tab) == "1901, 8 units, 1 of 4" and is_still(tab)
+  expect tab.is_visible(css(".premise")) and tab.is_disabled("Take back")
+  expect kept_game(tab) is none and text(tab, ".best") == "Your best is 3 of 4."
+  reload(tab)
   expect text(tab, ".best") == "Your best is 3 of 4."
 }

@@ -100,6 +100,23 @@ test "a kept game that can't be read is reported, and the valley starts afresh" 
   expect standing(tab) == "1901, 6 units, 1 of 4" and tab.count(css(".notice")) == 0
 }
 
+test "a refused link and an unreadable game share one notice, until the years move" {
+  set_time_limit(2m)
+  address = "/?valley=first_thaw&floods=0x9"
+  tab = open_blank_tab()
+  tab.store(:local, game_key(), "nonsense")
+  visit(tab, address)
+  expect text(tab, ".notice")
+    == "This link was refused, since its flood 0x9 spends more than the 8 units in the dam."
+      + " Your kept game couldn't be read, so this valley starts afresh."
+  expect standing(tab) == "1901, 8 units, 1 of 4" and tab.stored(:local, game_key()) == "nonsense"
+
+  tab.press("p")
+  wait(200ms)
+  expect tab.count(css(".notice")) == 0 and tab.address() == address
+  expect kept_game(tab) is some(kept) and kept.floods == "" and kept.tick > 0
+}
+
 test "no key reaches a game that's being left" {
   set_time_limit(2m)
   tab = game_in_1904()

@@ -136,6 +136,34 @@ test "a link with no floods opens an atlas too, which sets no best" {
   expect all_that_is_kept(tab).is_empty()
 }
 
+test "a link whose flood is on the last tick has a whole atlas, and R starts its valley unasked" {
+  set_time_limit(2m)
+  tab = open_game("/?valley=first_thaw&floods=1999x1")
+  expect text(tab, ".verdict h2") == "1 of 4 wishes granted"
+  expect text(tab, ".verdict p")
+    == "In fifty years its keeper released 1 unit of water, and the river cut off 0 loops."
+  expect tab.name_of(css(".shelf li:last-child button")) == "1950, 1 at home, a flood of 1"
+  expect text(tab, ".key > span") == "Lake | 1901–10 | 1911–20 | 1921–30 | 1931–40 | 1941–50"
+  tab.click("Old courses")
+  expect text(tab, ".key > span") == "Lake"
+
+  tab.press("r")
+  expect tab.count(css("dialog")) == 0 and standing(tab) == "1901, 8 units, 1 of 4"
+  expect tab.address() == "/?valley=first_thaw"
+}
+
+test "a link's game that's played on shows just the latest three lines of its news" {
+  set_time_limit(2m)
+  tab = open_game("/?valley=drought&floods=0x10")
+  play_on_from(tab, "1905")
+  expect standing(tab) == "1905, 6 units, 4 of 6"
+  expect tab.texts(css(".chronicle p")) == [
+    "1902: The river cut off a loop.",
+    "1902: Voleham came home to Ambria.",
+    "1902: The river cut off a loop.",
+  ]
+}
+
 test "a game that's left and resumed draws the same maps as its link does for a friend" {
   set_time_limit(3m)
   tab = game_in_1904()

@@ -1,5 +1,5 @@
 import test_tabs { css, wait }
-import ./helpers { finish, flood, one_year, open_game, reload, text }
+import ./helpers { copy_link, finish, flood, kept_game, one_year, open_game, reload, text }
 
 with test_tabs
 
@@ -40,6 +40,16 @@ test "a new river is the same for a friend who has its address" {
   friend = open_game(tab.address())
   expect tab.count(css(".ledger li")) == 6 and text(tab, ".stored") == "8 units in the dam"
   expect text(friend, "aside") == text(tab, "aside")
+}
+
+test "a river's number may have a leading zero, but its game and its link don't" {
+  set_time_limit(2m)
+  tab = open_game("/?valley=06")
+  expect text(tab, ".briefing h2") == "River No. 6"
+  tab.press("4")
+  finish(tab)
+  expect kept_game(tab, "6")?.floods == "0x4" and kept_game(tab, "06") is none
+  expect copy_link(tab) == "/?valley=6&floods=0x4"
 }
 
 test "the best score is kept, and a worse game doesn't replace it" {
