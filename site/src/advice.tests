@@ -155,16 +155,16 @@ test "a press doesn't wait for the exact answer, which is then never shown" {
   expect is_all_estimated(tab)
 }
 
-type Change = tick | unit | valley
+type Difference = tick | unit | valley
 
 test "a promise is dropped as soon as the tick, the water or the valley is another" {
   set_time_limit(2m)
-  (change, has_arrived) = (each(Change.tick, :unit, :valley), each(true, false))
+  (difference, has_arrived) = (each(Difference.tick, :unit, :valley), each(true, false))
   tab = open_game()
   tab.press("r")
   if has_arrived { wait(100ms) }
   expect is_all_estimated(tab) != has_arrived
-  match change {
+  match difference {
     :tick => {
       tab.press("p")
       wait(200ms)
@@ -179,7 +179,7 @@ test "a promise is dropped as soon as the tick, the water or the valley is anoth
 
   expect is_all_estimated(tab)
   wait(100ms)
-  expect prospects(tab) == match change {
+  expect prospects(tab) == match difference {
     :tick | :unit => "Mallow freed at 6 Osier freed at 5"
     :valley => "Sedgely freed at 6 Voleham freed at 9"
   }

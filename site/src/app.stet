@@ -11,6 +11,7 @@ import ./ledger
 import ./map/painter
 import ./map/sheet { CanvasLettering, Lettering }
 import ./rules/dam { Pick }
+import ./rules/game { first_year }
 import ./session
 import ./sharing { Copying, WebCopying }
 import ./sound { Sounding, WebSounding }
@@ -155,7 +156,7 @@ view Valley() {
         <div class="mount">
           <div class="frame">
             <painter.Map/>
-            <p class="year" role="timer">"{words.first_year + @year}"</p>
+            <p class="year" role="timer">"{first_year + @year}"</p>
           </div>
         </div>
       </div>

@@ -3,10 +3,10 @@ import browser
 import icons { Icon }
 import ./map/history { Decade }
 import ./map/water
-import ./rules/game { years }
+import ./rules/game { first_year, years }
 import ./session
 import ./travel
-import ./words { first_year }
+import ./words
 
 // The map that's open, counting from 0.
 pub var page: Size = years - 1

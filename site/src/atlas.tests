@@ -3,8 +3,9 @@ import ./helpers {
   finish, flood, flood_button, is_lake_at, one_year, open_game, paint_at, reach_end, text,
 }
 import ./rules/destination { Destination }
+import ./rules/flood as flood_rules { Flood }
 import ./rules/game { Game }
-import ./rules/plan { Flood }
+import ./rules/plan
 import ./rules/point { Point }
 import ./rules/river { Lake }
 

@@ -85,7 +85,7 @@ live rush_level = if session.is_running and not @is_muted { @highest_surge } els
 live released = session.game.dam.released
 live event_count = session.game.events.size
 
-task follow_flood {
+task set_rush {
   restart on @rush_level
 
   Sounding.rush(@speaker else return, 0.07 * F64(@rush_level).sqrt())

@@ -110,7 +110,7 @@ fn open_own_game(valley: Valley) {
 }
 
 // Only playing saves, so a tab that's opened, left or closed can't undo what another has played.
-task follow_game {
+task save_as_played {
   restart on session.bookmark
 
   if @last_seen is some(seen) and seen != session.bookmark { keep_game() }

@@ -1,12 +1,10 @@
 // The sentences that the page says about a game.
 import ./rules/forecast { Forecast, Forecasts }
-import ./rules/game { Change, Event, Game, ticks_per_year }
+import ./rules/game { Change, Event, Game, first_year, ticks_per_year }
 import ./rules/link { Refusal }
 import ./rules/logbook { Impossible }
 import ./rules/outlook
 import ./rules/valley { Valley }
-
-pub const first_year = 1901
 
 pub const unreadable_game = "Your kept game couldn't be read, so this valley starts afresh."
 
@@ -49,10 +47,10 @@ pub fn advice_as_promised(game: Game, promised: Forecasts) -> Text {
 
   // What was said on the pause stands, until the flood has gone too far for it to be true.
   if so_far.units <= meant.units or so_far.moves_same_as(meant) { return advice(game, promised) }
-  effect = if not so_far.freed.is_empty() {
+  effect = if not so_far.frees.is_empty() {
     outcome(valley, so_far, Forecast { units: 0 })
-  } else if not so_far.stranded.is_empty() {
-    "strand {names(valley, so_far.stranded)}"
+  } else if not so_far.strands.is_empty() {
+    "strand {names(valley, so_far.strands)}"
   } else {
     "move nobody"
   }
@@ -66,14 +64,14 @@ fn hedge(forecast: Forecast) -> Str {
 
 // What a flood does, beside what would happen without it. Only a promise has allowed for that.
 fn outcome(valley: Valley, forecast: Forecast, otherwise: Forecast) -> Text {
-  doomed: List<Size> = if forecast.is_exact { otherwise.stranded } else { [] }
-  saved = doomed.filter(it => not forecast.stranded.has(it))
-  still_lost = doomed.filter(it => forecast.stranded.has(it))
-  costs = forecast.stranded.filter(it => not doomed.has(it))
+  doomed: List<Size> = if forecast.is_exact { otherwise.strands } else { [] }
+  saved = doomed.filter(it => not forecast.strands.has(it))
+  still_lost = doomed.filter(it => forecast.strands.has(it))
+  costs = forecast.strands.filter(it => not doomed.has(it))
 
   var gains = List<Text>()
   if not saved.is_empty() { gains.push("save {names(valley, saved)}") }
-  if not forecast.freed.is_empty() { gains.push("bring {names(valley, forecast.freed)} home") }
+  if not forecast.frees.is_empty() { gains.push("bring {names(valley, forecast.frees)} home") }
   var said = gains.join(" and ")
   if not costs.is_empty() { said.add(", at the cost of {names(valley, costs)}") }
   if not still_lost.is_empty() { said.add(", but still lose {names(valley, still_lost)}") }
@@ -91,13 +89,13 @@ fn why_no_flood(game: Game, all: Forecasts) -> Text {
 
 // A green neck may be on the map even though no flood can use it, which needs explaining.
 fn why_wait(game: Game, all: Forecasts) -> Text {
-  hoped_for = forecast.best(all.given_time)?.freed else []
+  hoped_for = forecast.best(all.given_time)?.frees else []
   if hoped_for.first_where(village => not all.by_size.any(it => it.moves(village)))
       is some(missed) {
     return "The banks would shift before {game.valley.villages[missed].name} was freed. Small floods may change that."
   }
 
-  behind_necks = outlook.stakes(game).flat_map(stake => stake.stranded)
+  behind_necks = outlook.stakes(game).flat_map(stake => stake.frees)
   every_forecast = all.by_size + all.given_time
   blocked = behind_necks.first_where(village => not every_forecast.any(it => it.moves(village)))
     else return "No cut would help yet. Small floods grow the bends and narrow the necks."
@@ -127,7 +125,7 @@ fn loss_on_its_way(valley: Valley, all: Forecasts, advised: Forecast) -> Text? {
 }
 
 fn further_victims(forecast: Forecast, advised: Forecast) -> List<Size> {
-  forecast.stranded.filter(village => not advised.stranded.has(village))
+  forecast.strands.filter(village => not advised.strands.has(village))
 }
 
 fn names(valley: Valley, villages: [Size]) -> Text {
@@ -145,7 +143,7 @@ fn listed(all: [Text]) -> Text {
 // The smallest flood that would move a village, if there is one.
 pub fn prospect(all: Forecasts, village: Size) -> Text? {
   first = try all.by_size.first_where(it => it.moves(village))
-  fate = if first.freed.has(village) { "freed" } else { "lost" }
+  fate = if first.frees.has(village) { "freed" } else { "lost" }
   "{if first.is_exact { "" } else { "maybe " }}{fate} at {first.units}"
 }
 

@@ -2,9 +2,9 @@ import ./rules/ancient
 import ./rules/charts { Chart }
 import ./rules/dam { Units }
 import ./rules/destination { Destination }
-import ./rules/flood { ticks_per_unit }
+import ./rules/flood { Flood, ticks_per_unit }
 import ./rules/game { last_tick }
-import ./rules/plan { Flood }
+import ./rules/plan
 import ./rules/playing { after_flood, drain_to, game_at, hold_for, let_water_pass, run_for, run_to }
 import ./rules/promise
 import ./rules/samples { at, crowded, in_rock, two_loops, village_in_each_loop }
@@ -110,7 +110,7 @@ fn expect_promises_kept(start: Game, units: Int) {
   }
 
   for (was_promised, best) in readings {
-    expect was_promised == best.freed.all(i => game.countries[i] == game.valley.villages[i].wish)
+    expect was_promised == best.frees.all(i => game.countries[i] == game.valley.villages[i].wish)
   }
 }
 
@@ -173,8 +173,8 @@ fn played(start: Game, units: Int) -> Forecast {
     .filter(i => end.countries[i] != start.countries[i])
   Forecast {
     units,
-    freed: moved.filter(i => end.countries[i] == end.valley.villages[i].wish),
-    stranded: moved.filter(i => end.countries[i] != end.valley.villages[i].wish),
+    frees: moved.filter(i => end.countries[i] == end.valley.villages[i].wish),
+    strands: moved.filter(i => end.countries[i] != end.valley.villages[i].wish),
   }
 }
 
@@ -197,7 +197,7 @@ fn expect_only_truth(game: Game) {
   for village in 0..game.countries.size {
     said = prospect(all, village) else ""
     if truths[1..].first_where(it => it.moves(village)) is some(first) {
-      expect said == "{if first.freed.has(village) { "freed" } else { "lost" }} at {first.units}"
+      expect said == "{if first.frees.has(village) { "freed" } else { "lost" }} at {first.units}"
     } else {
       expect not said.starts_with("freed") and not said.starts_with("lost")
     }
@@ -216,7 +216,7 @@ fn expect_true_advice(game: Game, all: Forecasts, truths: [Forecast]) {
   expect said.starts_with("Estimate: Save up") == is_worth_saving
   expect said.starts_with("Hold for") == (best.units > 0 and not is_worth_saving)
 
-  doomed = truths[0].stranded
+  doomed = truths[0].strands
   for sentence in said.split_text(". ") {
     (news, old_losses) = sentence.cut_text("but still lose")
     (gains, costs) = news.cut_text("at the cost of")
@@ -224,20 +224,20 @@ fn expect_true_advice(game: Game, all: Forecasts, truths: [Forecast]) {
     match sentence.words().list() {
       ["Hold", "for", units, ..] => {
         (saved, freed) = gains.cut_text("bring")
-        expect number(units) == best.units and named_in(freed else "", game) == best.freed
-        expect named_in(saved, game) == doomed.filter(i => not best.stranded.has(i))
-        expect promised.1 == best.stranded.filter(i => not doomed.has(i))
-        expect named_in(old_losses else "", game) == best.stranded.filter(i => doomed.has(i))
+        expect number(units) == best.units and named_in(freed else "", game) == best.frees
+        expect named_in(saved, game) == doomed.filter(i => not best.strands.has(i))
+        expect promised.1 == best.strands.filter(i => not doomed.has(i))
+        expect named_in(old_losses else "", game) == best.strands.filter(i => doomed.has(i))
       }
       ["That", "should", ..] => expect best.units == 0 and best.gain() > 0
       ["A", "flood", "of", units, "would", ..] => {
-        expect named_in(sentence, game).all(i => truths[number(units)].stranded.has(i))
+        expect named_in(sentence, game).all(i => truths[number(units)].strands.has(i))
       }
       ["The", "flood", "on", "its", "way", "will", "bring", ..] => {
-        expect promised == (truths[0].freed, truths[0].stranded)
+        expect promised == (truths[0].frees, truths[0].strands)
       }
       ["The", "flood", "on", "its", "way", "will", "strand", ..] => {
-        expect named_in(sentence, game).all(i => truths[0].stranded.has(i))
+        expect named_in(sentence, game).all(i => truths[0].strands.has(i))
       }
       ["Estimate:", "Save", "up", units, ..] => expect number(units) > game.dam.stored
       ["A", "flood", "of", units, "might", ..] => expect number(units) > game.dam.stored
@@ -330,10 +330,10 @@ test "while a promised flood pours, the advice asks for no other, and says only 
       expect said == before
     } else {
       first = said.cut_text(". ").0
-      (gains, costs) = first.cut_text(if so_far.freed.is_empty() { "will" } else { "at the cost" })
+      (gains, costs) = first.cut_text(if so_far.frees.is_empty() { "will" } else { "at the cost" })
       expect first.starts_with("If it stops now")
       expect (named_in(gains, game), named_in(costs else "", game))
-        == (so_far.freed, so_far.stranded)
+        == (so_far.frees, so_far.strands)
     }
 
     run_for(edit game, ticks_per_unit)

@@ -1,4 +1,4 @@
-// The water that's on its way down the river. Each unit from the dam travels as one surge.
+// A flood, and its water on the way down the river. Each unit from the dam travels as one surge.
 import ./dam { Units }
 import ./neck { Neck }
 
@@ -12,6 +12,16 @@ pub const surge_length = surge_speed * ticks_per_unit
 // How hard the current wears at the banks in a tick. Every unit adds the same, whenever it's spent.
 const calm_power = 0.25
 const surge_power = 6.5
+
+// The tick at which the gate was opened, and how many units it let through.
+pub data Flood { tick: Int, units: Int }
+
+// The tick at which its last unit leaves the dam.
+pub fn Flood.end(self) -> Int { @tick + (@units - 1) * ticks_per_unit }
+
+pub spec fn Flood.ends_by(self, tick: Int) -> Bool { @tick + (@units - 1) * ticks_per_unit <= tick }
+
+pub fn Flood.is_held_at(self, tick: Int) -> Bool { @tick <= tick < @end() }
 
 // A flood rises as it goes on: its first unit has a height of 1, its second a height of 2, and so
 // on. `front` is the first point of the channel that the surge hasn't reached.
@@ -82,7 +92,7 @@ pub spec fn rolled_on(surges: List<Surge>, points: Size) -> List<Surge> {
 }
 
 // A cut renumbers the channel, so this keeps each surge where it was on the map.
-pub fn follow_cut(edit surges: List<Surge>, neck: Neck) {
+pub fn shift_past_cut(edit surges: List<Surge>, neck: Neck) {
   spec removed = neck.to - neck.from - 1
   claim heights(surges) == heights(old surges)
   claim every i, was in old surges {

@@ -16,6 +16,6 @@ test "a surge moves on each tick, and is gone once its tail has left the channel
 
 test "a cut leaves each surge where it was, or at the neck if it was in the loop" {
   var surges: List<Surge> = [20, 60, 100].map(front => Surge { height: 1, front })
-  follow_cut(edit surges, Neck { from: 30, to: 80, gap: 20.0 })
+  shift_past_cut(edit surges, Neck { from: 30, to: 80, gap: 20.0 })
   expect surges.map(surge => surge.front) == [20, 31, 51]
 }

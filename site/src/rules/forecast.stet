@@ -12,17 +12,17 @@ import ./river { River }
 // flood is cut short if 1950 would end before it had done all that it could.
 pub data Forecast {
   units: Int,
-  freed: List<Size> = [],
-  stranded: List<Size> = [],
+  frees: List<Size> = [],
+  strands: List<Size> = [],
   is_cut_short: Bool = false,
   is_exact: Bool = false,
 }
 
-pub fn Forecast.gain(self) -> Int { @freed.size - @stranded.size }
-pub fn Forecast.moves(self, village: Size) -> Bool { @freed.has(village) or @stranded.has(village) }
+pub fn Forecast.gain(self) -> Int { @frees.size - @strands.size }
+pub fn Forecast.moves(self, village: Size) -> Bool { @frees.has(village) or @strands.has(village) }
 
 pub fn Forecast.moves_same_as(self, other: Forecast) -> Bool {
-  @freed == other.freed and @stranded == other.stranded
+  @frees == other.frees and @strands == other.strands
 }
 
 // The forecast of a flood that would leave the villages in these countries.
@@ -34,9 +34,9 @@ pub fn Forecast.of_moves(game: Game, units: Int, countries: [Country]) -> Foreca
   for i, country in countries {
     if country == game.countries[i] { continue }
     if country == game.valley.villages[i].wish {
-      forecast.freed.push(i)
+      forecast.frees.push(i)
     } else {
-      forecast.stranded.push(i)
+      forecast.strands.push(i)
     }
   }
 
@@ -48,7 +48,7 @@ pub spec fn Forecast.names_moves(self, game: Game, countries: [Country]) -> Bool
   every i: Size {
     is_moved = i < countries.size and game.countries.get(i) != countries[i]
     is_home = game.valley.villages.get(i)?.wish == countries.get(i)
-    @freed.has(i) == (is_moved and is_home) and @stranded.has(i) == (is_moved and not is_home)
+    @frees.has(i) == (is_moved and is_home) and @strands.has(i) == (is_moved and not is_home)
   }
 }
 
@@ -100,7 +100,7 @@ pub fn Forecasts.advised(self) -> Forecast? {
 // Whether the water on its way does good, and the keeper needn't release any more.
 pub fn Forecasts.is_enough_under_way(self) -> Bool {
   wanted = @advised() else return @under_way.gain() > 0
-  not @under_way.is_exact and wanted.freed.all(village => @under_way.freed.has(village))
+  not @under_way.is_exact and wanted.frees.all(village => @under_way.frees.has(village))
 }
 
 // Whether it seems to be for want of time or water that no flood helps. The last year has no thaw
@@ -125,16 +125,16 @@ pub fn estimates(game: Game) -> Forecasts {
   claim not result.under_way.is_exact and result.by_size.all(it => not it.is_exact)
 
   var by_size = List<Forecast>(), given_time = List<Forecast>()
-  var run = follow(game, whole_flood(capacity))
+  var run = run_down(game, whole_flood(capacity))
   for units in reverse 1..=capacity {
     // The units above the highest that cut anything make no difference, so sizes can share a run.
-    if units < run.highest { run = follow(game, whole_flood(units)) }
+    if units < run.highest { run = run_down(game, whole_flood(units)) }
     by_size.push(run.outcome(game, units, last_tick - soonest_start(game, units)))
     given_time.push(run.outcome(game, units, Int.max_value()))
   }
 
   Forecasts {
-    under_way: follow(game, game.surges).outcome(game, 0, last_tick - game.tick),
+    under_way: run_down(game, game.surges).outcome(game, 0, last_tick - game.tick),
     by_size: by_size.reversed(),
     given_time: given_time.reversed(),
   }
@@ -168,13 +168,13 @@ fn whole_flood(units: Units) -> List<Surge> {
 
 // Where the villages are after each tick that changes the channel, and the highest water that cut
 // anything.
-data Run { changes: List<Change> = [], highest: Int = 0 }
-data Change { ticks: Int, countries: List<Country> }
+data Run { stages: List<Stage> = [], highest: Int = 0 }
+data Stage { ticks: Int, countries: List<Country> }
 
 // Runs water down the river as River.flow does, but with no wear. It has to be followed tick by
 // tick, since a cut gives the water behind it a head start, and can make or do away with other
 // necks.
-fn follow(game: Game, take surges: List<Surge>) -> Run {
+fn run_down(game: Game, take surges: List<Surge>) -> Run {
   var river = River { channel: game.river.channel }, necks = game.necks
   var run = Run {}, ticks = 0, may_be_uneven = true
   while not surges.is_empty() {
@@ -192,13 +192,13 @@ fn follow(game: Game, take surges: List<Surge>) -> Run {
     while flood.first_breach(surges, necks) is some(breach) {
       run.highest = max(run.highest, flood.height_at(surges, breach.from))
       river.cut(breach, game.surveys.size)
-      flood.follow_cut(edit surges, breach)
+      flood.shift_past_cut(edit surges, breach)
       necks = neck.find_all(river.channel)
       may_be_uneven = true
     }
 
     if may_be_uneven {
-      run.changes.push(Change { ticks, countries: game.valley.countries(river.channel) })
+      run.stages.push(Stage { ticks, countries: game.valley.countries(river.channel) })
     }
   }
 
@@ -206,10 +206,10 @@ fn follow(game: Game, take surges: List<Surge>) -> Run {
 }
 
 fn Run.outcome(self, game: Game, units: Int, most_ticks: Int) -> Forecast {
-  countries = @changes.last_where(it => it.ticks <= most_ticks)?.countries else game.countries
+  countries = @stages.last_where(it => it.ticks <= most_ticks)?.countries else game.countries
   Forecast {
     ..Forecast.of_moves(game, units, countries),
-    is_cut_short: @changes.any(it => it.ticks > most_ticks),
+    is_cut_short: @stages.any(it => it.ticks > most_ticks),
   }
 }
 

@@ -1,6 +1,7 @@
 import ./ancient
 import ./charts { Chart }
-import ./plan { Flood }
+import ./flood { Flood }
+import ./plan
 import ./playing { after_flood, drain_to, game_at, run_for }
 import ./samples { at, in_rock, two_loops, village_in_each_loop }
 import ./valley { Valley, Village }
@@ -8,8 +9,8 @@ import ./valley { Valley, Village }
 test "a flood of 4 would free Upton, and one of 8 would strand Downton too" {
   all = estimates(Game(two_loops()))
   expect all.steps() == [
-    Forecast { units: 4, freed: [0], stranded: [] },
-    Forecast { units: 8, freed: [0], stranded: [1] },
+    Forecast { units: 4, frees: [0], strands: [] },
+    Forecast { units: 8, frees: [0], strands: [1] },
   ]
   expect best(all.by_size)?.units == 4
 }
@@ -41,7 +42,7 @@ test "a flood that takes a short cut can reach a dearer neck first" {
   expect Game(valley).countries == [:rosmark, :ambria]
   expect plan.play(valley, [Flood { tick: 0, units: 11 }]).surveys[2].countries
     == [:ambria, :ambria]
-  expect estimates(Game(valley)).by_size[11 - 1].freed == [0]
+  expect estimates(Game(valley)).by_size[11 - 1].frees == [0]
 }
 
 test "where the banks hold still, a flood of any size does just what was forecast" (seed: u16) {
@@ -52,8 +53,8 @@ test "where the banks hold still, a flood of any size does just what was forecas
     expected = all.by_size[units - 1]
     for i, country in after_flood(start, units).countries {
       has_moved = country != start.countries[i]
-      expect expected.freed.has(i) == (has_moved and country == :ambria)
-      expect expected.stranded.has(i) == (has_moved and country == :rosmark)
+      expect expected.frees.has(i) == (has_moved and country == :ambria)
+      expect expected.strands.has(i) == (has_moved and country == :rosmark)
     }
   }
 }

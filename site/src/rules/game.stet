@@ -2,13 +2,13 @@
 // floods at the same ticks always draw the same maps.
 import ./border { Country }
 import ./dam { Dam }
-import ./flood { Surge, ticks_per_unit }
+import ./flood { Flood, Surge, ticks_per_unit }
 import ./neck { Neck }
-import ./plan { Flood }
 import ./point { Point }
 import ./river { River }
 import ./valley { Valley }
 
+pub const first_year = 1901
 pub const years = 50
 pub const ticks_per_year = 40
 pub const last_tick = years * ticks_per_year

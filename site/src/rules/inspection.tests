@@ -1,10 +1,11 @@
 // Plays a game and inspects the river after every tick. The geometry here is its own, so that a
 // slip in the game's can't hide itself.
 import ./border
+import ./flood { Flood }
 import ./game { Game }
 import ./meander { height, width }
 import ./neck { Neck }
-import ./plan { Flood }
+import ./plan
 import ./point { Point }
 import ./samples { at }
 import ./valley { Valley }

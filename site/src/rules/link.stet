@@ -1,8 +1,8 @@
 // A game as an address, such as /?valley=first_thaw&floods=0x6-200x9.
 import ./destination { Destination }
+import ./flood { Flood }
 import ./game { last_tick }
 import ./logbook { Impossible, Logbook }
-import ./plan { Flood }
 import ./valley { Valley }
 
 // The two parts of an address, just as they came.

@@ -1,9 +1,8 @@
 // A game that can be gone back through. Going back plays the floods again, by the same gate that
 // the keeper works, so it can't reach a game that a keeper couldn't. A picked flood uses it too.
 import ./dam { Pick, Units }
-import ./flood { ticks_per_unit }
+import ./flood { Flood, ticks_per_unit }
 import ./game { Game, last_tick, ticks_per_year }
-import ./plan { Flood }
 import ./straight { is_straight }
 import ./valley { Valley }
 
@@ -62,7 +61,7 @@ pub fn Logbook.replayed(take valley: Valley, floods: [Flood], tick: Int) -> Logb
   }
 
   var logbook = Logbook(valley)
-  logbook.follow(floods, tick)
+  logbook.replay(floods, tick)
   logbook
 }
 
@@ -192,12 +191,12 @@ fn Logbook.go_back(edit self, floods: [Flood], tick: Int) {
   @stops_at = none
   @waypoints.retain(it => it.tick < tick)
   @game = @waypoints.last() else Game(@game.valley)
-  @follow(floods[@game.floods.size..], tick) catch _ { panic("these floods were played before") }
+  @replay(floods[@game.floods.size..], tick) catch _ { panic("these floods were played before") }
   @borrowed = min(borrowed, @game.dam.released)
 }
 
 // Releases more floods, and stops at `tick`.
-fn Logbook.follow(edit self, floods: [Flood], tick: Int) {
+fn Logbook.replay(edit self, floods: [Flood], tick: Int) {
   require not @game.dam.is_open and @game.tick <= tick <= last_tick
   claim if succeeds { @stands_at(old @game.floods + floods, tick) }
 

@@ -4,19 +4,19 @@ import ./game { Game }
 import ./neck { Neck }
 import ./point { Point }
 
-// A neck, the loop behind it, and the villages in that loop, by their positions in the valley's
-// list.
-pub data Stake { price: Int, shore: List<Point>, stranded: List<Size>, at_home: List<Size> }
+// A neck, the loop behind it, and the villages that cutting it would bring home or strand, by their
+// positions in the valley's list.
+pub data Stake { price: Int, shore: List<Point>, frees: List<Size>, strands: List<Size> }
 
 // What cutting a neck would do for the villages behind it.
 pub type Effect = helps | harms | mixed | nothing
 
 pub fn Stake.effect(self) -> Effect {
   // A neck that's shown as harmless strands nobody, and one that's shown as helpful frees someone.
-  claim (result is :helps | :nothing) == @at_home.is_empty()
-  claim (result is :helps | :mixed) == not @stranded.is_empty()
+  claim (result is :helps | :nothing) == @strands.is_empty()
+  claim (result is :helps | :mixed) == not @frees.is_empty()
 
-  effect_of(not @stranded.is_empty(), not @at_home.is_empty())
+  effect_of(not @frees.is_empty(), not @strands.is_empty())
 }
 
 table effect_of(frees_some: Bool, strands_some: Bool) -> Effect {
@@ -43,8 +43,7 @@ spec fn Stake.describes(self, game: Game, neck: Neck) -> Bool {
     and every i, village in game.valley.villages {
       would_move = border.is_inside(@shore, village.place)
       is_home = game.river.country_at(village.place) == village.wish
-      @stranded.has(i) == (would_move and not is_home)
-        and @at_home.has(i) == (would_move and is_home)
+      @frees.has(i) == (would_move and not is_home) and @strands.has(i) == (would_move and is_home)
     }
 }
 
@@ -53,10 +52,10 @@ fn stake_at(game: Game, neck: Neck) -> Stake {
   claim result.describes(game, neck)
 
   shore = game.river.loop_behind(neck)
-  var stake = Stake { price: neck.price(), shore, stranded: [], at_home: [] }
+  var stake = Stake { price: neck.price(), shore, frees: [], strands: [] }
   for i, village in game.valley.villages {
     if not border.encloses(shore, village.place) { continue }
-    if game.countries[i] == village.wish { stake.at_home.push(i) } else { stake.stranded.push(i) }
+    if game.countries[i] == village.wish { stake.strands.push(i) } else { stake.frees.push(i) }
   }
 
   stake

@@ -11,6 +11,6 @@ test "neighbors can want opposite things, and a village outside the loops isn't 
   valley.villages.push(Village { name: "Nextdoor", place: at(330, 220), wish: :rosmark })
   valley.villages.push(Village { name: "Faraway", place: at(550, 100), wish: :rosmark })
   all = stakes(Game(valley))
-  expect all[0].effect() == :mixed and all[0].stranded == [0] and all[0].at_home == [2]
-  expect all[1].stranded == [] and all[1].at_home == [1]
+  expect all[0].effect() == :mixed and all[0].frees == [0] and all[0].strands == [2]
+  expect all[1].frees == [] and all[1].strands == [1]
 }

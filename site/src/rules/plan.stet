@@ -1,14 +1,7 @@
-// A whole game's floods, written down.
-import ./flood { ticks_per_unit }
+// Plays a whole game from its floods, which are written down beforehand.
+import ./flood { Flood }
 import ./game { Game }
 import ./valley { Valley, Village }
-
-pub data Flood { tick: Int, units: Int }
-
-// The tick at which its last unit leaves the dam.
-pub fn Flood.end(self) -> Int { @tick + (@units - 1) * ticks_per_unit }
-
-pub spec fn Flood.ends_by(self, tick: Int) -> Bool { @tick + (@units - 1) * ticks_per_unit <= tick }
 
 // Plays the floods out to the end of the game. Each stops early if the dam runs dry.
 pub fn play(valley: Valley, floods: [Flood]) -> Game {
@@ -24,8 +17,6 @@ pub fn play_tick(edit played: Game, floods: [Flood]) {
   if not floods.any(it => it.is_held_at(played.tick)) { played.shut_gate() }
   played.advance()
 }
-
-fn Flood.is_held_at(self, tick: Int) -> Bool { @tick <= tick < @end() }
 
 // The villages have no effect on the river, so the same floods leave it in the same place.
 pub proof fn villages_do_not_steer(valley: Valley, villages: List<Village>, floods: [Flood]) {

@@ -1,5 +1,6 @@
 // These play whole games on made-up rivers, and look at the river after every tick.
 import ./ancient
+import ./flood { ticks_per_unit }
 import ./game
 import ./inspection { play_inspected }
 import ./samples { two_loops }

@@ -1,6 +1,7 @@
 // The tests' own ways of playing a game. They never call `logbook` or `promise`, which they check.
+import ./flood { Flood }
 import ./game { Game }
-import ./plan { Flood }
+import ./plan
 import ./valley { Valley }
 
 pub fn run_for(edit game: Game, ticks: Int) {

@@ -7,8 +7,8 @@ import ./samples { in_rock, two_loops }
 // Who is moved by each size of flood, from 1 up.
 fn moved_by_size(game: Game) -> List<Text> {
   promises(game)[1..].map(promise => {
-    freed = promise.freed.map(i => "+{game.valley.villages[i].name}")
-    (freed + promise.stranded.map(i => "-{game.valley.villages[i].name}")).join("")
+    freed = promise.frees.map(i => "+{game.valley.villages[i].name}")
+    (freed + promise.strands.map(i => "-{game.valley.villages[i].name}")).join("")
   })
 }
 
@@ -54,8 +54,8 @@ test "water that's on its way counts toward every size, even with the dam empty"
   var game = Game(in_rock(two_loops()))
   hold_for(edit game, 4)
   game.shut_gate()
-  expect promises(game)[0].freed == [0]
+  expect promises(game)[0].frees == [0]
   expect moved_by_size(game) == List<Text>.filled(7, "+Upton") + ["+Upton-Downton"]
   drain_to(edit game, 0)
-  expect promises(game) == [Forecast { units: 0, freed: [0], is_exact: true }]
+  expect promises(game) == [Forecast { units: 0, frees: [0], is_exact: true }]
 }

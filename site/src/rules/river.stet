@@ -96,7 +96,7 @@ pub fn River.flow(edit self, edit surges: List<Surge>, year: Int) -> List<Neck> 
     decreases @channel.size
 
     @cut(breach, year)
-    flood.follow_cut(edit surges, breach)
+    flood.shift_past_cut(edit surges, breach)
     necks = neck.find_all(@channel)
   }
 

@@ -5,9 +5,10 @@
 import random
 import ./ancient
 import ./border { country_at }
+import ./flood { Flood }
 import ./game { Game, ticks_per_year }
 import ./meander { height, width }
-import ./plan { Flood }
+import ./plan
 import ./point { Point }
 import ./valley { Valley, Village }
 

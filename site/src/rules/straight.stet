@@ -1,7 +1,6 @@
 // What it means to play some floods straight through from 1901. Only claims use this.
-import ./flood { ticks_per_unit }
+import ./flood { Flood, ticks_per_unit }
 import ./game { Game, last_tick }
-import ./plan { Flood }
 import ./valley { Valley }
 
 // Whether a game is, in every part, the one that its floods draw by its tick. Only the gate may
