@@ -177,7 +177,7 @@ view Verdict() {
     if travel.is_shared {
       <b class="shared">"A shared game in {travel.here.title()}"</b>
     }
-    <h2>{words.verdict(session.game)}</h2>
+    <h2>{words.verdict(session.game.score())}</h2>
     <p>{words.summary(session.game, travel.is_shared)}</p>
     <travel.Remarks/>
     <travel.Onward/>

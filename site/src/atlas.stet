@@ -116,14 +116,13 @@ pub view Shelf() {
 }
 
 view Thumbnail(year: Size) {
-  live valley = session.game.valley
-  live home = @valley.count_home(session.game.surveys[year].countries)
+  live score = session.game.valley.score(session.game.surveys[year].countries)
   live sizes = session.game.flood_sizes(year)
 
   <button
     class="plain"
-    class.perfect={@home == @valley.villages.size}
-    aria-label="{first_year + year}, {@home} at home{words.flood_sizes(@sizes)}"
+    class.perfect={@score.grants_every_wish()}
+    aria-label="{first_year + year}, {@score.wishes_granted} at home{words.flood_sizes(@sizes)}"
     aria-current={@page == year}
     on.click={
       turn_to(year)
@@ -132,7 +131,7 @@ view Thumbnail(year: Size) {
   >
     <canvas on.mount={history.draw_thumbnail(element, session.game, year)}></canvas>
     <span>"{first_year + year}"</span>
-    <span>"{@home}/{@valley.villages.size}"</span>
+    <span>"{@score.wishes_granted}/{@score.villages}"</span>
     <small class="floods">
       for i, units in @sizes key i { <b>"{units}"</b>" " }
     </small>

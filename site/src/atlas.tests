@@ -193,7 +193,7 @@ test "every map of the atlas shows just the lakes of its year, however old they 
   (name, units) = each(("8", 5), ("first_thaw", 6), ("drought", 12))
   game = plan.play(Destination.named(name).valley(), [Flood { tick: 0, units }])
   lakes = game.river.lakes.filter_map(lake => (lake.year, try open_water(game, lake).first()))
-  expect lakes.count(((year, _)) => year >= 0) == game.river.lakes.count(lake => lake.year >= 0)
+  expect lakes.count(((year, _)) => year >= 0) == game.count_loops_cut()
 
   tab = open_game("/?valley={name}")
   flood(tab, units)

@@ -110,7 +110,7 @@ type Cell = poured | full | dry
 
 fn cell(dam: Dam, unit: Int) -> Cell {
   if dam.is_open and unit <= dam.spent { return :poured }
-  if unit <= (if dam.is_open { dam.allowance } else { dam.stored }) { :full } else { :dry }
+  if unit <= dam.largest_flood() { :full } else { :dry }
 }
 
 view Gauge() {

@@ -11,6 +11,7 @@ import ./rules/charts { Chart }
 import ./rules/destination { Destination, river_count }
 import ./rules/link { Link }
 import ./rules/logbook { Logbook }
+import ./rules/score { Score }
 import ./rules/valley { Valley }
 import ./session
 import ./words
@@ -45,9 +46,7 @@ pub var notices = List<Text>()
 var last_seen: Bookmark? = none
 var is_unkept = false
 
-data Best { wishes_granted: Int, villages: Int }
-data Records { best: Map<Text, Best> = Map() }
-Best is Json
+data Records { best: Map<Text, Score> = Map() }
 Records is Json
 
 live records = storage.slot("records", Records {})
@@ -125,7 +124,7 @@ fn keep_game() {
 
 fn keep_record() {
   name = @arrived_at.name()
-  score = Best { wishes_granted: session.game.count_home(), villages: session.game.countries.size }
+  score = session.game.score()
   @records.change(it => {
     if score.wishes_granted >= (it.best.get(name)?.wishes_granted else 0) { it.best[name] = score }
   })
@@ -204,7 +203,7 @@ fn explore() {
 
 fn is_won(destination: Destination) -> Bool {
   best = @records.value.best.get(destination.name()) else return false
-  best.wishes_granted == best.villages
+  best.grants_every_wish()
 }
 
 pub view Signpost() {
@@ -258,7 +257,7 @@ pub view Remarks() {
 
 // What to do after a game. Moving on comes first only if the valley is won.
 pub view Onward() {
-  live has_won = session.game.count_home() == session.game.countries.size
+  live has_won = session.game.score().grants_every_wish()
   live is_too_soon = session.has_just_ended
 
   <div class="row">

@@ -4,13 +4,14 @@ import ./rules/game { Change, Event, Game, first_year, ticks_per_year }
 import ./rules/link { Refusal }
 import ./rules/logbook { Impossible }
 import ./rules/outlook
+import ./rules/score { Score }
 import ./rules/valley { Valley }
 
 pub const unreadable_game = "Your kept game couldn't be read, so this valley starts afresh."
 
 pub fn advice(game: Game, all: Forecasts) -> Text {
   (valley, coming, no_flood) = (game.valley, all.under_way, Forecast { units: 0 })
-  if game.count_home() == valley.villages.size and all.advised() is none {
+  if game.score().grants_every_wish() and all.advised() is none {
     return "Everyone is home."
       + (loss_on_its_way(valley, all, no_flood)
         else " Let the years run, but watch the banks, for the river never quite stops.")
@@ -26,7 +27,7 @@ pub fn advice(game: Game, all: Forecasts) -> Text {
 
   best = all.advised() else return why_no_flood(game, all) + warning(valley, all, no_flood)
 
-  water = if game.dam.is_open { game.dam.allowance } else { game.dam.stored }
+  water = game.dam.largest_flood()
   "{hedge(best)}{if water < best.units { "Save up" } else { "Hold for" }}"
     + " {best.units.with_noun("unit", "units")} to {outcome(valley, best, coming)}."
     + warning(valley, all, best)
@@ -163,13 +164,13 @@ pub fn flood_sizes(sizes: [Int]) -> Text {
   ", {if sizes.size == 1 { "a flood" } else { "floods" }} of {listed(sizes.map(it => "{it}"))}"
 }
 
-pub fn verdict(game: Game) -> Text {
-  (home, all) = (game.count_home(), game.valley.villages.size)
-  if home == all { "Every wish granted" } else { "{home} of {all} wishes granted" }
+pub fn verdict(score: Score) -> Text {
+  if score.grants_every_wish() { return "Every wish granted" }
+  "{score.wishes_granted} of {score.villages} wishes granted"
 }
 
 pub fn summary(game: Game, is_shared: Bool) -> Text {
-  cuts = game.river.lakes.count(lake => lake.year >= 0)
+  cuts = game.count_loops_cut()
   keeper = if is_shared { "its keeper" } else { "you" }
   "In fifty years {keeper} released {game.dam.released.with_noun("unit", "units")} of water,"
     + " and the river cut off {cuts.with_noun("loop", "loops")}."

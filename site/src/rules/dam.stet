@@ -31,6 +31,11 @@ pub fn Dam.new(stored: Units) -> Dam {
   Dam { stored, received: stored }
 }
 
+// The largest that the flood that's pouring can grow, or else one that's begun now.
+pub fn Dam.largest_flood(self) -> Units {
+  if @is_open { @allowance } else { @stored }
+}
+
 // Takes in a spring's meltwater. Whatever doesn't fit is lost.
 pub fn Dam.fill(edit self, melt: Units) {
   claim @stored == min(old @stored + melt, capacity)

@@ -6,6 +6,7 @@ import ./flood { Flood, Surge, ticks_per_unit }
 import ./neck { Neck }
 import ./point { Point }
 import ./river { River }
+import ./score { Score }
 import ./valley { Valley }
 
 pub const first_year = 1901
@@ -106,6 +107,10 @@ pub fn Game.count_home(self) -> Size {
 
   @valley.count_home(@countries)
 }
+
+pub fn Game.score(self) -> Score { @valley.score(@countries) }
+
+pub fn Game.count_loops_cut(self) -> Size { @river.lakes.count(lake => lake.was_cut_in_game()) }
 
 // The sizes of the floods that were begun in a year, counting from 0.
 pub fn Game.flood_sizes(self, year: Size) -> List<Int> {

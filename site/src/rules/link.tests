@@ -46,7 +46,7 @@ fn opened(floods: Str, valley_name: Str = "first_thaw") -> Logbook {
 // The wishes, the units and the loops.
 fn score(logbook: Logbook) -> (Int, Int, Int) {
   played = logbook.game
-  (played.count_home(), played.dam.released, played.river.lakes.count(lake => lake.year >= 0))
+  (played.count_home(), played.dam.released, played.count_loops_cut())
 }
 
 test "a link that a keeper could have made opens a finished game, whose units are all borrowed" {

@@ -9,6 +9,9 @@ import ./point { Point }
 // An abandoned loop. `year` is how many years had passed when it was cut off.
 pub data Lake { shore: List<Point>, year: Int }
 
+// The lakes that a valley begins with date from before its first year.
+pub fn Lake.was_cut_in_game(self) -> Bool { @year >= 0 }
+
 // A lake's two ends are the banks of the neck that was cut.
 pub spec fn Lake.was_paid_for(self, heights: [Units]) -> Bool {
   if @shore.size < 2 { return false }

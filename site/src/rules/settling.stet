@@ -114,7 +114,7 @@ fn judge(place: Point, careful: Game, habitual: [Game]) -> Site? {
 }
 
 fn is_cut_off(played: Game, place: Point) -> Bool {
-  played.river.lakes.any(lake => lake.year >= 0 and border.encloses(lake.shore, place))
+  played.river.lakes.any(lake => lake.was_cut_in_game() and border.encloses(lake.shore, place))
 }
 
 fn distance(line: [Point], place: Point) -> F64 {

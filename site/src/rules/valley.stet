@@ -3,6 +3,7 @@ import ./border { Country }
 import ./dam { Units }
 import ./point { Point }
 import ./river { River }
+import ./score { Score }
 
 pub data Village { name: Text, place: Point, wish: Country }
 
@@ -40,4 +41,8 @@ pub fn Valley.count_home(self, countries: [Country]) -> Size {
   }
 
   count
+}
+
+pub fn Valley.score(self, countries: [Country]) -> Score {
+  Score { wishes_granted: @count_home(countries), villages: @villages.size }
 }
