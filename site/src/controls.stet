@@ -3,18 +3,13 @@ import icons { Icon }
 import ./double_press
 import ./words
 import ./rules/dam { Dam, Pick, capacity }
-import ./session { Foresight }
+import ./session
 
 pub view Controls() {
   <div class="console">
     <section class="controls" aria-label="The dam">
-      if session.followed is some(promised) {
-        <p class="advice">{words.advice_as_promised(session.game, promised)}</p>
-        <p class="certainty">"Exact if you release nothing after this flood."</p>
-      } else {
-        <p class="advice">{words.advice(session.game, session.forecasts)}</p>
-        <p class="certainty">{certainty(session.foresight, session.game.dam.stored)}</p>
-      }
+      <p class="advice">{words.advice(session.game.valley, session.counsel.advice)}</p>
+      <p class="certainty">{words.certainty(session.counsel.certainty)}</p>
       <Gauge/>
       <FloodButton/>
       <div class="pace">
@@ -33,16 +28,6 @@ pub view Controls() {
       <TakeBack/>
     </section>
   </div>
-}
-
-fn certainty(foresight: Foresight, stored: Int) -> Text {
-  match foresight {
-    :needs_pause => "Pause for the exact answer."
-    :looking => "Working out the exact answer…"
-    :failed => "The exact answer couldn't be worked out."
-    :found(_) if stored == 0 => "Exact only if you release nothing."
-    :found(_) => "Exact for a flood of up to {stored.with_noun("unit", "units")}, begun now."
-  }
 }
 
 view FloodButton() {

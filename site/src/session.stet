@@ -1,10 +1,10 @@
 // The game that's being played, its clock, and whatever is holding the gate open.
 import worker
+import ./rules/adviser { Pause, Search }
 import ./rules/bookmark { Bookmark }
 import ./rules/charts { Chart }
 import ./rules/dam { Pick }
-import ./rules/following { Following }
-import ./rules/forecast { Forecast }
+import ./rules/forecast
 import ./rules/logbook { Logbook }
 import ./rules/outlook
 import ./rules/promise
@@ -46,33 +46,20 @@ pub live bookmark = Bookmark.of_game(@book)
 data Position { round: Int, bookmark: Bookmark }
 live position = Position { round: @round, bookmark: @bookmark }
 
-// How the search for the exact answer stands. It fails if the worker's script can't be loaded.
-pub type Foresight = needs_pause | looking | failed | found(List<Forecast>)
-var last_look: (Position, Foresight)? = none
+// The latest search for promises, which is good only for the position that it was made from.
+var last_look: (Position, Search)? = none
 
-pub live foresight: Foresight = match @last_look {
-  _ if @is_running => :needs_pause
+live search: Search = match @last_look {
   some((seen_from, seen)) if seen_from == @position => seen
   else => :looking
 }
 
-// The promises of the pause that the latest flood was begun from, for as long as they apply.
-var last_followed: Following? = none
-
-pub live followed = match @last_followed {
-  some(it) if it.applies_to(@game) => some(it.promised)
-  else => none
-}
+// The pause that the latest flood was begun from, if it had promises. The next pause forgets it.
+var begun_from: Pause? = none
 
 live estimates = forecast.estimates(@game)
-
-pub live forecasts = if @foresight is :found(promises) {
-  @estimates.with_promises(promises)
-} else if @followed is some(promised) and @game.dam.is_open {
-  promised
-} else {
-  @estimates
-}
+pub live counsel = adviser.counsel(@game, @is_running, @search, @begun_from, () => @estimates)
+pub live forecasts = @counsel.forecasts
 
 // This plays ahead on another core, so that no press has to wait for it.
 task look_ahead {
@@ -130,13 +117,13 @@ pub fn pick(size: Pick) {
 }
 
 fn run_for_flood() {
-  if @foresight is :found(_) { @last_followed = Following.begun_in(@game, @forecasts) }
+  if @counsel.certainty is :promised(_) { @begun_from = Pause.of_game(@game, @forecasts) }
   @is_running = true
 }
 
 pub fn pause() {
   @is_running = false
-  @last_followed = none
+  @begun_from = none
   @hands = Set<Hand>()
   @book.shut_gate()
 }

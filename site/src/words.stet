@@ -1,132 +1,67 @@
 // The sentences that the page says about a game.
-import ./rules/forecast { Forecast, Forecasts }
+import ./rules/adviser { Advice, Certainty, Kind, Outcome, Warning }
+import ./rules/forecast { Forecasts }
 import ./rules/game { Change, Event, Game, first_year, ticks_per_year }
 import ./rules/link { Refusal }
 import ./rules/logbook { Impossible }
-import ./rules/outlook
 import ./rules/score { Score }
 import ./rules/valley { Valley }
 
 pub const unreadable_game = "Your kept game couldn't be read, so this valley starts afresh."
 
-pub fn advice(game: Game, all: Forecasts) -> Text {
-  (valley, coming, no_flood) = (game.valley, all.under_way, Forecast { units: 0 })
-  if game.score().grants_every_wish() and all.advised() is none {
-    return "Everyone is home."
-      + (loss_on_its_way(valley, all, no_flood)
-        else " Let the years run, but watch the banks, for the river never quite stops.")
-  }
-
-  if all.is_enough_under_way() {
-    if not coming.is_exact {
-      return "{hedge(coming)}That should do it. The flood is on its way."
-    }
-
-    return "That should do it. The flood on its way will {outcome(valley, coming, no_flood)}."
-  }
-
-  best = all.advised() else return why_no_flood(game, all) + warning(valley, all, no_flood)
-
-  water = game.dam.largest_flood()
-  "{hedge(best)}{if water < best.units { "Save up" } else { "Hold for" }}"
-    + " {best.units.with_noun("unit", "units")} to {outcome(valley, best, coming)}."
-    + warning(valley, all, best)
+pub fn advice(valley: Valley, given: Advice) -> Text {
+  hedge = if given.is_estimate { "Estimate: " } else { "" }
+  caution = given.warning.map(it => " {warning(valley, it)}") else ""
+  "{hedge}{gist(valley, given.kind)}{caution}"
 }
 
-// The advice while a flood that was begun from a pause pours, and while the advised one is on its
-// way.
-pub fn advice_as_promised(game: Game, promised: Forecasts) -> Text {
-  (valley, so_far) = (game.valley, promised.by_size[game.dam.spent - 1])
-  if not game.dam.is_open {
-    return "That should do it. The flood on its way will {outcome(valley, so_far, promised.under_way)}."
+fn gist(valley: Valley, kind: Kind) -> Text {
+  match kind {
+    :everyone_home => "Everyone is home."
+    :enough(it) => "That should do it. The flood on its way will {outcome(valley, it)}."
+    :seems_enough => "That should do it. The flood is on its way."
+    :hold(units, it) => "Hold for {units.with_noun("unit", "units")} to {outcome(valley, it)}."
+    :save_up(units, it) => "Save up {units.with_noun("unit", "units")} to {outcome(valley, it)}."
+    :gone_past(it) => "If it stops now, this flood will {outcome(valley, it)}."
+    :too_late => "It might be too late for any flood to help before 1950 ends."
+    :banks_would_shift(village) => "The banks would shift before {valley.villages[village].name} was freed. Small floods may change that."
+    :other_neck_first(village) => "Another neck would give way before {valley.villages[village].name}'s. Small floods may change that."
+    :no_cut_yet => "No cut would help yet. Small floods grow the bends and narrow the necks."
   }
-
-  meant = match promised.advised() {
-    some(advised) if advised.is_exact => advised
-    else => promised.under_way
-  }
-
-  // What was said on the pause stands, until the flood has gone too far for it to be true.
-  if so_far.units <= meant.units or so_far.moves_same_as(meant) { return advice(game, promised) }
-  effect = if not so_far.frees.is_empty() {
-    outcome(valley, so_far, Forecast { units: 0 })
-  } else if not so_far.strands.is_empty() {
-    "strand {names(valley, so_far.strands)}"
-  } else {
-    "move nobody"
-  }
-
-  "If it stops now, this flood will {effect}." + warning(valley, promised, so_far)
 }
 
-fn hedge(forecast: Forecast) -> Str {
-  if forecast.is_exact { "" } else { "Estimate: " }
-}
-
-// What a flood does, beside what would happen without it. Only a promise has allowed for that.
-fn outcome(valley: Valley, forecast: Forecast, otherwise: Forecast) -> Text {
-  doomed: List<Size> = if forecast.is_exact { otherwise.strands } else { [] }
-  saved = doomed.filter(it => not forecast.strands.has(it))
-  still_lost = doomed.filter(it => forecast.strands.has(it))
-  costs = forecast.strands.filter(it => not doomed.has(it))
-
+fn outcome(valley: Valley, it: Outcome) -> Text {
   var gains = List<Text>()
-  if not saved.is_empty() { gains.push("save {names(valley, saved)}") }
-  if not forecast.frees.is_empty() { gains.push("bring {names(valley, forecast.frees)} home") }
+  if not it.saves.is_empty() { gains.push("save {names(valley, it.saves)}") }
+  if not it.frees.is_empty() { gains.push("bring {names(valley, it.frees)} home") }
+  if gains.is_empty() {
+    return if it.strands.is_empty() { "move nobody" } else { "strand {names(valley, it.strands)}" }
+  }
+
   var said = gains.join(" and ")
-  if not costs.is_empty() { said.add(", at the cost of {names(valley, costs)}") }
-  if not still_lost.is_empty() { said.add(", but still lose {names(valley, still_lost)}") }
+  if not it.strands.is_empty() { said.add(", at the cost of {names(valley, it.strands)}") }
+  if not it.still_loses.is_empty() { said.add(", but still lose {names(valley, it.still_loses)}") }
   said
 }
 
-// No later flood has been tried, so that it's too late is an estimate even on a pause.
-fn why_no_flood(game: Game, all: Forecasts) -> Text {
-  if all.seems_too_late(game) {
-    return "Estimate: It might be too late for any flood to help before 1950 ends."
+fn warning(valley: Valley, it: Warning) -> Text {
+  match it {
+    :sure_loss(villages) => "The flood on its way will strand {names(valley, villages)}."
+    :larger_flood(units, villages, is_estimate) => "A flood of {units} {if is_estimate { "might" } else { "would" }} strand {names(valley, villages)}."
+    :river_creeps => "Let the years run, but watch the banks, for the river never quite stops."
   }
-
-  hedge(all.under_way) + why_wait(game, all)
 }
 
-// A green neck may be on the map even though no flood can use it, which needs explaining.
-fn why_wait(game: Game, all: Forecasts) -> Text {
-  hoped_for = forecast.best(all.given_time)?.frees else []
-  if hoped_for.first_where(village => not all.by_size.any(it => it.moves(village)))
-      is some(missed) {
-    return "The banks would shift before {game.valley.villages[missed].name} was freed. Small floods may change that."
+// The line under the advice.
+pub fn certainty(it: Certainty) -> Text {
+  match it {
+    :needs_pause => "Pause for the exact answer."
+    :looking => "Working out the exact answer…"
+    :failed => "The exact answer couldn't be worked out."
+    :promised(0) => "Exact only if you release nothing."
+    :promised(up_to) => "Exact for a flood of up to {up_to.with_noun("unit", "units")}, begun now."
+    :following => "Exact if you release nothing after this flood."
   }
-
-  behind_necks = outlook.stakes(game).flat_map(stake => stake.frees)
-  every_forecast = all.by_size + all.given_time
-  blocked = behind_necks.first_where(village => not every_forecast.any(it => it.moves(village)))
-    else return "No cut would help yet. Small floods grow the bends and narrow the necks."
-
-  "Another neck would give way before {game.valley.villages[blocked].name}'s. Small floods may change that."
-}
-
-// Names the next size of flood that would strand someone whom the advised one wouldn't.
-fn warning(valley: Valley, all: Forecasts, advised: Forecast) -> Text {
-  if loss_on_its_way(valley, all, advised) is some(loss) { return loss }
-  for larger in all.by_size {
-    victims = further_victims(larger, advised)
-    if larger.units > advised.units and not victims.is_empty() {
-      verb = if larger.is_exact { "would" } else { "might" }
-      return " A flood of {larger.units} {verb} strand {names(valley, victims)}."
-    }
-  }
-
-  ""
-}
-
-// Whom the water on its way is sure to strand. A promised flood has already allowed for that.
-fn loss_on_its_way(valley: Valley, all: Forecasts, advised: Forecast) -> Text? {
-  victims = further_victims(all.under_way, advised)
-  if not all.under_way.is_exact or advised.is_exact or victims.is_empty() { return none }
-  " The flood on its way will strand {names(valley, victims)}."
-}
-
-fn further_victims(forecast: Forecast, advised: Forecast) -> List<Size> {
-  forecast.strands.filter(village => not advised.strands.has(village))
 }
 
 fn names(valley: Valley, villages: [Size]) -> Text {

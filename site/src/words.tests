@@ -1,8 +1,10 @@
+import ./rules/adviser { Pause }
 import ./rules/ancient
 import ./rules/charts { Chart }
 import ./rules/dam { Units }
 import ./rules/destination { Destination }
 import ./rules/flood { Flood, ticks_per_unit }
+import ./rules/forecast { Forecast }
 import ./rules/game { last_tick }
 import ./rules/plan
 import ./rules/playing { after_flood, drain_to, game_at, hold_for, let_water_pass, run_for, run_to }
@@ -14,8 +16,13 @@ fn on_pause(game: Game) -> Forecasts {
   forecast.estimates(game).with_promises(promise.promises(game))
 }
 
-fn paused_advice(game: Game) -> Text { advice(game, on_pause(game)) }
-fn running_advice(game: Game) -> Text { advice(game, forecast.estimates(game)) }
+// The advice that these forecasts lead to, or those of the pause that a flood was begun from.
+fn advice_from(game: Game, all: Forecasts, begun_from: Pause? = none) -> Text {
+  advice(game.valley, adviser.counsel(game, true, :looking, begun_from, () => all).advice)
+}
+
+fn paused_advice(game: Game) -> Text { advice_from(game, on_pause(game)) }
+fn running_advice(game: Game) -> Text { advice_from(game, forecast.estimates(game)) }
 
 test "the advice names the best flood, and the size at which one does harm" {
   expect running_advice(Game(two_loops()))
@@ -55,7 +62,7 @@ test "a flood that's too late to reach its neck isn't said to be on its way" {
 test "five ticks before the end, the advice is that it might be too late" {
   game = game_at(Chart.first_thaw.valley(), last_tick - 5)
   for all in [forecast.estimates(game), on_pause(game)] {
-    expect advice(game, all).contains("too late") and all.steps().is_empty()
+    expect advice_from(game, all).contains("too late") and all.steps().is_empty()
     for village in 0..4 { expect prospect(all, village) is none }
   }
 }
@@ -103,7 +110,7 @@ fn expect_promises_kept(start: Game, units: Int) {
   while not game.surges.is_empty() and not game.is_over() {
     all = forecast.estimates(game)
     if not game.dam.is_open and forecast.best(all.by_size) is some(best) {
-      readings.push((advice(game, all).contains("That should do it."), best))
+      readings.push((advice_from(game, all).contains("That should do it."), best))
     }
 
     plan.play_tick(edit game, floods)
@@ -209,7 +216,7 @@ fn expect_only_truth(game: Game) {
 // `truths` has what each flood that the dam can pay for does, beginning with none at all.
 fn expect_true_advice(game: Game, all: Forecasts, truths: [Forecast]) {
   best = truths.min_by(it => (-it.gain(), it.units)) else panic("there's always a flood of 0")
-  said = advice(game, all)
+  said = advice_from(game, all)
 
   // A keeper who's told nothing releases nothing, so a flood is named just when one does better.
   is_worth_saving = all.by_size[game.dam.stored..].any(it => it.gain() > max(best.gain(), 0))
@@ -320,12 +327,12 @@ test "while a promised flood pours, the advice asks for no other, and says only 
   var game = game_with(homes, stored)
   sizes = made_up(game, ends)
   all = Forecasts { under_way: sizes[0], by_size: sizes[1..], given_time: sizes[1..] }
-  before = advice(game, all)
+  (before, pause) = (advice_from(game, all), Pause.of_game(game, all))
   meant = sizes[if before.starts_with("Hold for") { number(before.words().list()[2]) } else { 0 }]
   game.open_gate()
   while game.dam.is_open {
     so_far = sizes[game.dam.spent]
-    said = advice_as_promised(game, all)
+    said = advice_from(game, all, begun_from: pause)
     if so_far.units <= meant.units or ends[so_far.units] == ends[meant.units] {
       expect said == before
     } else {

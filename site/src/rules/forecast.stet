@@ -3,7 +3,7 @@
 import ./border { Country }
 import ./dam { Units, capacity }
 import ./flood { Surge, surge_length, ticks_per_unit }
-import ./game { Game, last_tick, ticks_per_year, years }
+import ./game { Game, last_tick, ticks_per_year }
 import ./meander
 import ./neck
 import ./river { River }
@@ -95,20 +95,6 @@ pub fn Forecasts.advised(self) -> Forecast? {
 
   if not @under_way.is_exact { return best(@by_size) }
   best(@by_size.filter(it => it.is_exact or it.gain() > 0), to_beat: @under_way.gain())
-}
-
-// Whether the water on its way does good, and the keeper needn't release any more.
-pub fn Forecasts.is_enough_under_way(self) -> Bool {
-  wanted = @advised() else return @under_way.gain() > 0
-  not @under_way.is_exact and wanted.frees.all(village => @under_way.frees.has(village))
-}
-
-// Whether it seems to be for want of time or water that no flood helps. The last year has no thaw
-// to wait for, and little time to grow a bend and then cut it.
-pub fn Forecasts.seems_too_late(self, game: Game) -> Bool {
-  if @advised() is not none { return false }
-  if game.surveys.size >= years - 1 { return true }
-  best(@given_time) is some(wanted) and @by_size[wanted.units - 1].is_cut_short
 }
 
 // Puts promises, which begin with a flood of no units, in the place of their estimates.
