@@ -50,11 +50,6 @@ html { scrollbar-gutter: stable }
   font-variant-numeric: lining-nums tabular-nums;
 }
 
-.verdict { display: grid; gap: 8px; padding: 14px 16px; border-radius: 3px; background: var(--paper); color: var(--ink); outline: none }
-.verdict h2 { margin: 0; color: inherit; font-size: 1.5rem; font-weight: 400 }
-.verdict p { margin: 0; font: 1rem/1.35 var(--font-heading) }
-.shared { justify-self: start; padding: 1px 8px; border-radius: 4px; background: #2f7ba3; color: white; font-size: 0.85rem }
-
 .tools { display: flex; gap: 2px; margin-inline-start: 10px }
 .surveying { grid-column: 1 / -1; margin: 35dvh 0; color: var(--paper); font: italic 1.5rem var(--font-heading); text-align: center }
 

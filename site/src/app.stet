@@ -4,6 +4,7 @@ import widgets/dialog
 import widgets/shortcuts { Command }
 import widgets/tooltips
 import ./atlas
+import ./briefing
 import ./controls
 import ./double_press
 import ./help
@@ -13,10 +14,10 @@ import ./map/sheet { CanvasLettering, Lettering }
 import ./rules/dam { Pick }
 import ./rules/game { first_year }
 import ./session
-import ./sharing { Copying, WebCopying }
+import ./signpost
 import ./sound { Sounding, WebSounding }
 import ./travel
-import ./words
+import ./verdict { Copying, WebCopying }
 
 with Copying = WebCopying {}, Lettering = CanvasLettering {}, Sounding = WebSounding {}
 
@@ -100,11 +101,16 @@ view Page() {
   >
     <header>
       <h1>"The Wandering Border"</h1>
-      <travel.Signpost/>
+      <signpost.Signpost/>
       <div class="tools">
-        <Tool label="Start again" data-changes-screen="" on.click={run(:restart)}>
+        <double_press.ScreenChanger
+          class="ghost icon"
+          aria-label="Start again"
+          data-tip="Start again"
+          on.click={run(:restart)}
+        >
           <Icon name={icons.rotate_ccw}/>
-        </Tool>
+        </double_press.ScreenChanger>
         <Tool
           label={if sound.is_muted { "Turn sound on" } else { "Turn sound off" }}
           on.click={run(:mute)}
@@ -163,24 +169,10 @@ view Valley() {
       if session.is_over { <atlas.Reader/> } else { <controls.Controls/> }
     </div>
     <aside>
-      if session.is_over { <Verdict/> } else { <travel.Briefing/> }
+      if session.is_over { <verdict.Verdict/> } else { <briefing.Briefing/> }
       <ledger.Ledger countries={@countries}/>
       if not session.is_over { <ledger.Chronicle/> }
     </aside>
     if session.is_over { <atlas.Shelf/> }
   </main>
-}
-
-// This takes the focus, so that a late press of Space can't click the button that had it.
-view Verdict() {
-  <section class="verdict light" role="status" tabindex="-1" autofocus>
-    if travel.is_shared {
-      <b class="shared">"A shared game in {travel.here.title()}"</b>
-    }
-    <h2>{words.verdict(session.game.score())}</h2>
-    <p>{words.summary(session.game, travel.is_shared)}</p>
-    <travel.Remarks/>
-    <travel.Onward/>
-    <sharing.CopyLink/>
-  </section>
 }

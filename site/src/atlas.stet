@@ -1,6 +1,7 @@
 // The fifty maps of a finished game, and the controls for leafing through them.
 import browser
 import icons { Icon }
+import ./double_press { ScreenChanger }
 import ./map/history { Decade }
 import ./map/water
 import ./rules/game { first_year, years }
@@ -71,14 +72,9 @@ pub view Reader() {
       on.input={turn_to(value - first_year)}
     />
     <button on.click={save_picture()}><Icon name={icons.download}/>"Save picture"</button>
-    <button
-      class="play-on"
-      disabled={session.has_just_ended}
-      data-changes-screen=""
-      on.click={play_on()}
-    >
+    <ScreenChanger class="play-on" disabled={session.has_just_ended} on.click={play_on()}>
       <Icon name={icons.undo_2}/>"Play on from {first_year + @page}"
-    </button>
+    </ScreenChanger>
     <div class="key">
       <span>
         <i

@@ -4,6 +4,11 @@
 import browser
 import ./travel
 
+// A button that changes the screen has to be one of these, unless it's in a dialog.
+pub view ScreenChanger(children: view(), ...button) {
+  <button data-changes-screen="" ...>children()</button>
+}
+
 const screen_changers = "[data-changes-screen], dialog button"
 const double_press_ms = 500.0
 

@@ -1,17 +1,13 @@
 // Moving between valleys, and remembering each one's game and best. The address says which is open.
 import browser
-import icons { Icon }
-import json { Json }
 import router
-import storage
 import widgets/dialog
+import ./bests
 import ./keeping
 import ./rules/bookmark { Bookmark }
-import ./rules/charts { Chart }
 import ./rules/destination { Destination, river_count }
 import ./rules/link { Link }
 import ./rules/logbook { Logbook }
-import ./rules/score { Score }
 import ./rules/valley { Valley }
 import ./session
 import ./words
@@ -45,11 +41,6 @@ pub var notices = List<Text>()
 // The game as this tab found it or last saved it, and whether the browser refused that save.
 var last_seen: Bookmark? = none
 var is_unkept = false
-
-data Records { best: Map<Text, Score> = Map() }
-Records is Json
-
-live records = storage.slot("records", Records {})
 
 task arrive {
   restart on @route
@@ -119,26 +110,19 @@ fn keep_game() {
   @notices = []
   @last_seen = session.bookmark
   @is_unkept = not keeping.save(@arrived_at, session.bookmark)
-  if session.is_over and not session.holds_borrowed_water { keep_record() }
+  if session.is_over and not session.holds_borrowed_water {
+    bests.offer(@arrived_at, session.game.score())
+  }
 }
 
-fn keep_record() {
-  name = @arrived_at.name()
-  score = session.game.score()
-  @records.change(it => {
-    if score.wishes_granted >= (it.best.get(name)?.wishes_granted else 0) { it.best[name] = score }
-  })
-}
-
-live has_years_to_lose = session.has_begun and @is_unkept
+pub live has_years_to_lose = session.has_begun and @is_unkept
 const years_lost = "The years that you've played will be lost."
-const not_kept = "This browser couldn't keep your game."
 
 // This covers Back, Forward and a reload. The page's own buttons ask in `go_to`.
 task guard_game {
   run while @has_years_to_lose
 
-  await router.ask_before_leaving("Leave this valley? {not_kept} {years_lost}")
+  await router.ask_before_leaving("Leave this valley? {words.not_kept} {years_lost}")
 }
 
 fn gives_up(question: Str, detail: Str) -> Bool {
@@ -147,11 +131,12 @@ fn gives_up(question: Str, detail: Str) -> Bool {
 }
 
 // Going to the valley that's already open starts it again, unless a link's game is showing.
-action go_to(destination: Destination) {
+pub action go_to(destination: Destination) {
   skip if running
 
   if destination == @here and not @is_shared { return start_again() }
-  if @has_years_to_lose and not await gives_up("Leave this valley?", "{not_kept} {years_lost}") {
+  if @has_years_to_lose
+      and not await gives_up("Leave this valley?", "{words.not_kept} {years_lost}") {
     return
   }
 
@@ -195,98 +180,10 @@ fn take_over() {
 }
 
 // Drawing the river that's open would start it again, and forget its game.
-fn explore() {
+pub fn explore() {
   var next = @here
   while next == @here { next = :uncharted(1 + Random.below(river_count)) }
   go_to(next)
 }
 
-fn is_won(destination: Destination) -> Bool {
-  best = @records.value.best.get(destination.name()) else return false
-  best.grants_every_wish()
-}
-
-pub view Signpost() {
-  <nav aria-label="Valleys">
-    for chart in Chart.all {
-      <button
-        class="ghost"
-        class.won={is_won(:charted(chart))}
-        aria-label="{Int(chart) + 1}, {chart.title}{if is_won(:charted(chart)) { ", won" } else { "" }}"
-        aria-current={@here == :charted(chart)}
-        data-tip={chart.title}
-        data-changes-screen=""
-        on.click={go_to(:charted(chart))}
-      >
-        "{Int(chart) + 1}"
-      </button>
-    }
-    <button
-      class="ghost"
-      aria-current={@here is :uncharted(_)}
-      data-changes-screen=""
-      on.click={explore()}
-    >
-      <Icon name={icons.compass}/>"New river"
-    </button>
-  </nav>
-}
-
 pub fn dismiss_notices() { @notices = [] }
-
-pub view Briefing() {
-  <section class="briefing">
-    <h2>{@here.title()}</h2>
-    <p>{@here.brief()}</p>
-    <Remarks/>
-  </section>
-}
-
-// These go in the verdict too, since a valley whose game is finished opens there.
-pub view Remarks() {
-  if @records.value.best.get(@here.name()) is some(best) {
-    <small class="remark best">"Your best is {best.wishes_granted} of {best.villages}."</small>
-  }
-  if session.holds_borrowed_water {
-    <small class="remark borrowed">
-      "This game has water that a link released, so it doesn't count toward your best."
-    </small>
-  }
-  if @has_years_to_lose { <small class="remark unkept">{not_kept}</small> }
-}
-
-// What to do after a game. Moving on comes first only if the valley is won.
-pub view Onward() {
-  live has_won = session.game.score().grants_every_wish()
-  live is_too_soon = session.has_just_ended
-
-  <div class="row">
-    <button
-      class.primary={not @has_won}
-      disabled={@is_too_soon}
-      data-changes-screen=""
-      on.click={start_again()}
-    >
-      "Try again"
-    </button>
-    if @here.next_chart() is some(next) {
-      <button
-        class.primary={@has_won}
-        disabled={@is_too_soon}
-        data-changes-screen=""
-        on.click={go_to(:charted(next))}
-      >
-        "Next valley"
-      </button>
-    } else {
-      <button
-        class.primary={@has_won}
-        disabled={@is_too_soon}
-        data-changes-screen=""
-        on.click={explore()}
-      >
-        "Another river"
-      </button>
-    }
-  </div>
-}

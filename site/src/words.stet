@@ -7,6 +7,7 @@ import ./rules/logbook { Impossible }
 import ./rules/score { Score }
 import ./rules/valley { Valley }
 
+pub const not_kept = "This browser couldn't keep your game."
 pub const unreadable_game = "Your kept game couldn't be read, so this valley starts afresh."
 
 pub fn advice(valley: Valley, given: Advice) -> Text {
