@@ -11,6 +11,7 @@ import ./help
 import ./ledger
 import ./map/painter
 import ./map/sheet { CanvasLettering, Lettering }
+import ./notices
 import ./rules/dam { Pick }
 import ./rules/game { first_year }
 import ./session
@@ -154,8 +155,8 @@ view Valley() {
   <main>
     <div class="table" class.playing={not session.is_over}>
       <div class="stage">
-        if not travel.notices.is_empty() {
-          <help.Notice text={travel.notices.join(" ")} on.dismiss={travel.dismiss_notices()}/>
+        if not notices.all.is_empty() {
+          <help.Notice text={notices.all.join(" ")} on.dismiss={notices.clear()}/>
         } else if travel.here == :charted(:first_thaw) and not session.has_begun {
           <help.Premise/>
         }

@@ -1,5 +1,6 @@
 // What's said of the open valley, beside its map.
 import ./bests
+import ./keeping
 import ./session
 import ./travel
 import ./words
@@ -22,5 +23,5 @@ pub view Remarks() {
       "This game has water that a link released, so it doesn't count toward your best."
     </small>
   }
-  if travel.has_years_to_lose { <small class="remark unkept">{words.not_kept}</small> }
+  if keeping.has_years_to_lose { <small class="remark unkept">{words.not_kept}</small> }
 }

@@ -3,6 +3,7 @@ import browser
 import icons { Icon }
 import ./briefing
 import ./double_press { ScreenChanger }
+import ./keeping
 import ./rules/link
 import ./session
 import ./travel
@@ -11,11 +12,11 @@ import ./words
 // This takes the focus, so that a late press of Space can't click the button that had it.
 pub view Verdict() {
   <section class="verdict light" role="status" tabindex="-1" autofocus>
-    if travel.is_shared {
+    if keeping.is_shared {
       <b class="shared">"A shared game in {travel.here.title()}"</b>
     }
     <h2>{words.verdict(session.game.score())}</h2>
-    <p>{words.summary(session.game, travel.is_shared)}</p>
+    <p>{words.summary(session.game, keeping.is_shared)}</p>
     <briefing.Remarks/>
     <Onward/>
     <CopyLink/>
