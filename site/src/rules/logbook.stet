@@ -1,5 +1,6 @@
-// A game that can be gone back through. Going back plays the floods again, by the same gate that
-// the keeper works, so it can't reach a game that a keeper couldn't. A picked flood uses it too.
+// A game, with the two things that work its gate for the keeper: a pick, which shuts it at a chosen
+// unit, and going back, which plays the earlier floods again. Both only open and shut the gate as a
+// keeper does, so neither can reach a game that a keeper couldn't.
 import ./dam { Pick, Units }
 import ./flood { Flood, ticks_per_unit }
 import ./game { Game, last_tick, ticks_per_year }
@@ -111,16 +112,18 @@ pub fn Logbook.pick(edit self, size: Pick) {
   }
 
   if @is_held() { return }
-  @stops_at = none
   @game.open_gate()
-  @pour_until(size)
+  @stops_at = pour_until(edit @game, size)
 }
 
 // Shuts the gate if the flood has reached this size, or spent all that it has water or time for.
-fn Logbook.pour_until(edit self, size: Units) {
-  in_time = @game.dam.spent + (last_tick - 1 - @game.last_release) / ticks_per_unit
-  last = min(Int(min(size, @game.dam.allowance)), in_time)
-  if @game.dam.is_open and @game.dam.spent < last { @stops_at = last } else { @shut_gate() }
+// Otherwise it returns the unit at which that will be so.
+fn pour_until(edit game: Game, size: Units) -> Units? {
+  in_time = game.dam.spent + (last_tick - 1 - game.last_release) / ticks_per_unit
+  last = min(Int(min(size, game.dam.allowance)), in_time)
+  if game.dam.is_open and game.dam.spent < last { return last }
+  game.shut_gate()
+  none
 }
 
 pub fn Logbook.advance(edit self) {
@@ -130,14 +133,13 @@ pub fn Logbook.advance(edit self) {
   claim if old @stops_at is some(last) { @game.dam.spent <= last }
   claim @stops_at == if @game.dam.is_open { old @stops_at } else { none }
 
-  picked = @stops_at.take()
   is_due = @game.tick >= (@waypoints.last()?.tick else 0) + ticks_per_year
   if is_due and not @game.dam.is_open { @waypoints.push(@game) }
   proof straight.stays_straight(@game)
   @game.advance()
 
   // A slow frame has many ticks, so the gate is shut here and not by whoever counts the frames.
-  if picked is some(last) { @pour_until(last) }
+  if @stops_at is some(last) { @stops_at = pour_until(edit @game, last) }
 }
 
 // Returns to just before the latest flood began, if there has been one.
@@ -187,6 +189,8 @@ fn Logbook.go_back(edit self, floods: [Flood], tick: Int) {
   proved require every it in @waypoints { it.tick >= tick or it.floods.is_prefix_of(floods) }
   claim @stands_at(floods, tick) and @borrowed == min(old @borrowed, @game.dam.released)
 
+  // `replay` needs the type's claims to hold, and a waypoint may have released fewer units than a
+  // link did. So none count as borrowed until the floods have been played again.
   borrowed = replace(edit @borrowed, 0)
   @stops_at = none
   @waypoints.retain(it => it.tick < tick)
