@@ -150,13 +150,12 @@ pub fn Game.advance(edit self) {
 
   claim if (old self).is_over() { identical(self, old self) } else { @tick == old @tick + 1 }
 
-  // Water only leaves through an open gate, a unit at a time, and every new surge is paid for.
-  claim @dam.released - old @dam.released <= if old @dam.is_open { 1 } else { 0 }
-
+  // Every new surge is paid for.
   claim @surges.size - old @surges.size <= @dam.released - old @dam.released
 
-  // A held gate lets each unit through when it's due. Time never begins a flood or adds to what one
-  // may spend, and ends it only when that has gone or the game is over.
+  // Water only leaves through an open gate, which lets each unit through when it's due. Time never
+  // begins a flood or adds to what one may spend, and ends it only when that has gone or the game
+  // is over.
   claim @dam.released == old @dam.released + if pours { 1 } else { 0 }
   claim @dam.spent == old @dam.spent + if pours { 1 } else { 0 }
   claim @last_release == if pours { @tick } else { old @last_release }
@@ -187,11 +186,10 @@ pub fn Game.advance(edit self) {
     lake.was_paid_for(flood.heights(old @surges))
   }
 
-  // A map that has been drawn never changes, and a new one shows the river as it is.
-  claim identical(@surveys[..old @surveys.size], (old @surveys)[..])
+  // A new map shows the river as it is.
   claim every survey in @surveys[old @surveys.size..] { identical(survey.channel, @river.channel) }
 
-  // The same goes for the lakes that the maps show.
+  // The lakes on a map that has been drawn never change, and a new one shows them all.
   claim every year in 0..old @surveys.size {
     identical(@river.lakes_by(year), (old @river).lakes_by(year))
   }

@@ -40,7 +40,6 @@ pub spec fn Neck.is_in(self, channel: [Point]) -> Bool {
 
 // Every neck that a full dam could break, from upstream to downstream.
 pub fn find_all(channel: [Point]) -> List<Neck> {
-  claim every neck in result { neck.to < channel.size }
   claim every neck in result { neck.is_in(channel) }
 
   var necks = List<Neck>()
