@@ -108,7 +108,11 @@ pub fn Game.count_home(self) -> Size {
   @valley.count_home(@countries)
 }
 
-pub fn Game.score(self) -> Score { @valley.score(@countries) }
+pub fn Game.score(self) -> Score {
+  claim result.wishes_granted == @count_home() and result.villages == @valley.villages.size
+
+  @valley.score(@countries)
+}
 
 pub fn Game.count_loops_cut(self) -> Size { @river.lakes.count(lake => lake.was_cut_in_game()) }
 
