@@ -1,10 +1,25 @@
 import test_tabs { css, wait }
 import ./helpers {
-  Press, flood, flood_button, gauge, is_flooding, one_year, open_game, paint, paint_at,
-  press_briefly, text,
+  Press, finish, flood, flood_button, gauge, is_flooding, one_year, open_game, paint, paint_at,
+  press_briefly, standing, text,
 }
 
 with test_tabs
+
+test "the README's first game goes as it says" {
+  set_time_limit(2m)
+  tab = open_game()
+  expect standing(tab) == "1901, 8 units, 1 of 4"
+  expect text(tab, ".advice") == "Hold for 6 units to bring Mallow and Osier home."
+  tab.press("6")
+  wait(1500ms)
+  expect text(tab, ".stored") == "2 units in the dam"
+  wait(1500ms)
+  expect text(tab, ".tally") == "3 of 4 villages at home"
+  expect text(tab, ".standing") == "Home | Home | Home | Stranded"
+  finish(tab)
+  expect text(tab, ".verdict h2") == "3 of 4 wishes granted"
+}
 
 test "the years wait for the keeper, and each spring adds to the dam until it's full" {
   tab = open_game()

@@ -109,7 +109,7 @@ fn weighed(game: Game, certainty: Certainty, take forecasts: Forecasts) -> Couns
   Counsel { certainty, advice: weigh(game, forecasts), forecasts }
 }
 
-// The advice that these forecasts call for. The first kind that fits is given.
+// The advice that these forecasts call for.
 fn weigh(game: Game, all: Forecasts) -> Advice {
   coming = all.under_way
   best = all.advised() else return without_flood(game, all)
